@@ -1,0 +1,18 @@
+// Helpers for the tests that call the real server.
+import json
+import server/scenarios { TestClient, as_user }
+
+pub const admin_token: Str = "the admin's token for tests"
+
+pub fn with_token(name: Str, token: Str) -> TestClient {
+  as_user(name).with_header("authorization", "Bearer {token}")
+}
+
+pub fn admin() -> TestClient { with_token("admin", admin_token) }
+
+pub fn add_account(name: Str, role: Str) -> TestClient {
+  id = admin()
+    .post("/accounts", json.object().put("name", name).put("role", role).finish())
+    .int_at("id")
+  with_token(name, admin().post("/accounts/{id}/token", "").text_at("token"))
+}
