@@ -1,6 +1,7 @@
 // Who is calling, and which rows they may reach. A statement takes each table from one of these
 // functions, and the library adds the owner's condition, so a handler can't forget it.
 
+import error
 import json { Json }
 import keys
 import sql { Row }
@@ -18,7 +19,7 @@ pub Role is Json
 pub Role is Row
 
 // The first migration adds this account, which is a senior's.
-const admin_id: Str = "1"
+pub const admin_id: Str = "1"
 
 data TokenOwner is Row { id: Int, role: Role }
 
@@ -48,8 +49,10 @@ Accounts is tables.OfMember {
   member_column = "id"
 }
 
-pub fn accounts_for_staff(staff: Staff<Text>) -> sql.Writable<Accounts, sql.Everyone> {
-  Accounts.whole().for_staff(staff)
+// Only the admin manages accounts. A senior who could make a token could keep it after leaving.
+pub fn accounts_for(admin: Staff<Text>) -> sql.Writable<Accounts, sql.Everyone> {
+  if admin.id != admin_id { fail error.forbidden("only the admin manages accounts") }
+  Accounts.whole().for_staff(admin)
 }
 
 pub type Varieties {}

@@ -1,13 +1,19 @@
 // The routes for regional varieties. Each variety has its own rules, and shares none with another.
 import json { Json }
-import server/db { Tx }
-import server/http { Staff }
+import server/db { Page, Tx }
+import server/http { SignedIn, Staff }
+import server/owned
 import server/verbs { Verbs }
-import ./access
+import ./access { Variety }
 import ./names { Description, Name }
 
 pub fn add_routes(edit router: http.Router<Text>) {
+  router.read("GET /varieties", list_varieties)
   router.change("PUT /varieties/:variety", set_variety)
+}
+
+fn list_varieties(_: SignedIn<Text>, paging: owned.Wanted<200>) -> Page<Variety> {
+  db.page<Variety>(access.varieties(), "name", paging.page())
 }
 
 data NewVariety is Json { description: Description }
