@@ -1,0 +1,34 @@
+// Words, roots and suffixes are compared letter for letter, however a keyboard wrote each letter.
+import error
+import unicode
+
+// The longest words in use have about half as many.
+pub const max_letters = 100
+
+// Returns the text in lower case, with accents composed and a straight apostrophe. Returns none
+// unless it's one run of letters, since dropping a stray character would change the word.
+pub fn standardize(text: Str) -> Text? {
+  standard = unicode.nfc(unicode.lower_simple(text)).replace("’", "'").replace("ʼ", "'")
+  chars = standard.char_list()
+  first = try chars.first()
+
+  // A piece that began with an accent could take it from the letter before it.
+  if is_accent(first) or chars.size > max_letters { return none }
+  if not chars.all(char => is_letter(char) or is_accent(char)) { return none }
+  standard
+}
+
+// The apostrophe marks an ejective, as in t'anta. Central varieties write a long vowel with a
+// colon.
+fn is_letter(char: Char) -> Bool { unicode.is_letter(char) or char is '\'' | ':' }
+
+fn is_accent(char: Char) -> Bool { char is '\u{300}'..='\u{36f}' }
+
+// Standardizes a field of a request, or fails with 400.
+pub fn read_field(field: Str, text: Str) -> Text {
+  error.check_field(
+    field,
+    standardize(text),
+    "must be 1 to 100 letters, with no spaces or punctuation",
+  )
+}
