@@ -68,3 +68,31 @@ pub fn varieties() -> sql.Rows<Variety> { Varieties.readable() }
 pub fn varieties_for(senior: Staff<Text>) -> sql.Writable<Varieties, sql.Everyone> {
   Varieties.whole().for_staff(senior)
 }
+
+pub type Classes {}
+pub data Class is Json, Row { variety: Text, name: Text, may_end_word: Bool }
+
+Classes is tables.Unowned {
+  name = "class"
+  Public = Class
+}
+
+pub fn classes() -> sql.Rows<Class> { Classes.readable() }
+
+pub fn classes_for(senior: Staff<Text>) -> sql.Writable<Classes, sql.Everyone> {
+  Classes.whole().for_staff(senior)
+}
+
+pub type Links {}
+pub data Link is Json, Row { variety: Text, class: Text, next_class: Text }
+
+Links is tables.Unowned {
+  name = "link"
+  Public = Link
+}
+
+pub fn links() -> sql.Rows<Link> { Links.readable() }
+
+pub fn links_for(senior: Staff<Text>) -> sql.Writable<Links, sql.Everyone> {
+  Links.whole().for_staff(senior)
+}

@@ -16,3 +16,15 @@ pub fn add_account(name: Str, role: Str) -> TestClient {
     .int_at("id")
   with_token(name, admin().post("/accounts/{id}/token", "").text_at("token"))
 }
+
+pub fn add_variety(variety: Str) {
+  expect admin().put("/varieties/{variety}", `{"description":"For a test"}`).status() == 204
+}
+
+pub fn add_class(variety: Str, class: Str, after: [Str] = [], may_end_word: Bool = true) {
+  body = json.object().put("may_end_word", may_end_word).finish()
+  expect admin().put("/varieties/{variety}/classes/{class}", body).status() == 204
+  for earlier in after {
+    expect admin().put("/varieties/{variety}/links/{earlier}/{class}", "").status() == 204
+  }
+}

@@ -1,4 +1,5 @@
 // The tables. `stet test` checks every statement in the program against them.
+// Each foreign key between a variety's rules includes the variety, so no rule can name another's.
 import server/db
 import server/idempotency_sql
 
@@ -27,6 +28,23 @@ pub Migrations is db.Schema {
     db.step(
       "create_variety",
       "create table variety (name text primary key, description text not null)",
+    ),
+    db.step(
+      "create_class",
+      """
+        create table class (
+          variety text not null references variety,
+          name text not null,
+          may_end_word boolean not null,
+          primary key (variety, name));
+        create table link (
+          variety text not null,
+          class text not null,
+          next_class text not null,
+          primary key (variety, class, next_class),
+          foreign key (variety, class) references class,
+          foreign key (variety, next_class) references class)
+        """,
     ),
   ]
 }

@@ -3,7 +3,7 @@ import keys { FakeKeys }
 import server/db { Schema }
 import server/scenarios { anonymous }
 import server/test_db
-import ./clients { add_account, admin, admin_token, with_token }
+import ./clients { add_account, add_class, add_variety, admin, admin_token, with_token }
 
 with scenarios
 
@@ -55,5 +55,39 @@ test "a senior enters a variety, and can describe it again" {
     expect rosa.put("/varieties/Cusco", `{"description":"Cusco"}`).status() == 404
     expect ana.get("/varieties").json_at("items")
       == `[{"name":"cusco","description":"Cusco-Collao"}]`
+  })
+}
+
+// ## Classes and links
+
+test "a link joins two classes of one variety" {
+  with_server(() => {
+    for variety in ["cusco", "ancash"] { add_variety(variety) }
+    add_class("cusco", "noun")
+    add_class("cusco", "case", after: ["noun", "noun"])
+    add_class("ancash", "plural", may_end_word: false)
+
+    expect admin().put("/varieties/cusco/links/noun/plural", "").status() == 404
+    expect admin().put("/varieties/puno/classes/noun", `{"may_end_word":true}`).status() == 404
+    expect admin().get("/varieties/cusco/links").json_at("items")
+      == `[{"variety":"cusco","class":"noun","next_class":"case"}]`
+    expect admin().get("/varieties/ancash/links").int_at("items.size") == 0
+    expect admin().get("/varieties/ancash/classes").json_at("items")
+      == `[{"variety":"ancash","name":"plural","may_end_word":false}]`
+    expect admin().get("/varieties/puno/classes").status() == 404
+  })
+}
+
+test "a variety or a class can be removed only once nothing names it" {
+  with_server(() => {
+    add_variety("cusco")
+    add_class("cusco", "noun", after: ["noun"])
+    expect admin().delete("/varieties/cusco").status() == 409
+    expect admin().delete("/varieties/cusco/classes/noun").status() == 409
+
+    for path in ["/links/noun/noun", "/classes/noun", ""] {
+      expect admin().delete("/varieties/cusco{path}").status() == 204
+      expect admin().delete("/varieties/cusco{path}").status() == 404
+    }
   })
 }
