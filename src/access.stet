@@ -8,6 +8,7 @@ import sql { Row }
 import server/auth
 import server/http { Staff }
 import server/tables
+import ./grammar { Kind }
 
 // ## Callers
 // A handler that takes a SignedIn is for every interpreter, and one that takes a Staff is for
@@ -95,4 +96,26 @@ pub fn links() -> sql.Rows<Link> { Links.readable() }
 
 pub fn links_for(senior: Staff<Text>) -> sql.Writable<Links, sql.Everyone> {
   Links.whole().for_staff(senior)
+}
+
+pub type Pieces {}
+
+pub data PieceRow is Row {
+  id: Int,
+  variety: Text,
+  kind: Kind,
+  form: Text,
+  class: Text,
+  explanation: Text,
+}
+
+Pieces is tables.Unowned {
+  name = "piece"
+  Public = PieceRow
+}
+
+pub fn pieces() -> sql.Rows<PieceRow> { Pieces.readable() }
+
+pub fn pieces_for(senior: Staff<Text>) -> sql.Writable<Pieces, sql.Everyone> {
+  Pieces.whole().for_staff(senior)
 }

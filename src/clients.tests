@@ -1,6 +1,6 @@
 // Helpers for the tests that call the real server.
-import json
-import server/scenarios { TestClient, as_user }
+import json { Json }
+import server/scenarios { Reply, TestClient, as_user }
 
 pub const admin_token: Str = "the admin's token for tests"
 
@@ -27,4 +27,21 @@ pub fn add_class(variety: Str, class: Str, after: [Str] = [], may_end_word: Bool
   for earlier in after {
     expect admin().put("/varieties/{variety}/links/{earlier}/{class}", "").status() == 204
   }
+}
+
+// The body that enters a piece. It's left loose, so that a test can send a wrong one.
+pub data Entry is Json { kind: Text, form: Text, class: Text, explanation: Text = "Explained" }
+
+pub fn root(form: Str, class: Str) -> Entry { Entry { kind: "root", form, class } }
+
+pub fn suffix(form: Str, class: Str) -> Entry { Entry { kind: "suffix", form, class } }
+
+pub fn enter(variety: Str, entry: Entry) -> Reply {
+  admin().post("/varieties/{variety}/pieces", json.encode(entry))
+}
+
+pub fn add_piece(variety: Str, entry: Entry) -> Int { enter(variety, entry).int_at("id") }
+
+pub fn replace_piece(variety: Str, id: Int, entry: Entry) -> Reply {
+  admin().put("/varieties/{variety}/pieces/{id}", json.encode(entry))
 }

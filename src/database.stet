@@ -46,5 +46,20 @@ pub Migrations is db.Schema {
           foreign key (variety, next_class) references class)
         """,
     ),
+    db.step(
+      "create_piece",
+      """
+        create table piece (
+          id bigserial primary key,
+          variety text not null,
+          kind text not null check (kind in ('root', 'suffix')),
+          form text not null check (form <> ''),
+          class text not null,
+          explanation text not null,
+          foreign key (variety, class) references class,
+          unique (variety, id),
+          constraint entered_once unique (form, variety, kind, class, explanation))
+        """,
+    ),
   ]
 }

@@ -6,7 +6,7 @@ pub type Kind = root | suffix
 pub Kind is Json
 pub Kind is Row
 
-pub data Piece {
+pub data Piece is Json {
   id: Int,
   kind: Kind,
   form: Text,

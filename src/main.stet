@@ -13,12 +13,14 @@ import ./access { Role }
 import ./accounts
 import ./classes
 import ./database
+import ./pieces
 import ./varieties
 
 fn add_routes(edit router: http.Router<Text>) {
   accounts.add_routes(edit router)
   varieties.add_routes(edit router)
   classes.add_routes(edit router)
+  pieces.add_routes(edit router)
   router.health("/healthz", () => true)
 }
 

@@ -1,9 +1,13 @@
 // These tests run the real server beside an empty database, on a simulated network and clock.
 import keys { FakeKeys }
+import tasks
 import server/db { Schema }
 import server/scenarios { anonymous }
 import server/test_db
-import ./clients { add_account, add_class, add_variety, admin, admin_token, with_token }
+import ./clients {
+  add_account, add_class, add_piece, enter, replace_piece, root, suffix, add_variety, admin,
+  admin_token, with_token,
+}
 
 with scenarios
 
@@ -89,5 +93,51 @@ test "a variety or a class can be removed only once nothing names it" {
       expect admin().delete("/varieties/cusco{path}").status() == 204
       expect admin().delete("/varieties/cusco{path}").status() == 404
     }
+  })
+}
+
+// ## Roots and suffixes
+
+test "a piece is entered, found, corrected and removed" {
+  with_server(() => {
+    for variety in ["cusco", "ancash"] {
+      add_variety(variety)
+      add_class(variety, "noun")
+    }
+
+    id = add_piece("cusco", root("T’anta", "noun"))
+    _ = add_piece("cusco", root("wasi", "noun"))
+    found = admin().get("/varieties/cusco/pieces?form=t'anta")
+    expect found.int_at("items.size") == 1 and found.text_at("items.0.form") == "t'anta"
+    expect admin().get("/varieties/ancash/pieces").int_at("items.size") == 0
+    expect admin().delete("/varieties/cusco/classes/noun").status() == 409
+
+    expect replace_piece("ancash", id, root("tanta", "noun")).status() == 404
+    expect replace_piece("cusco", id, root("tanta", "noun")).status() == 204
+    expect admin().get("/varieties/cusco/pieces").text_at("items.0.form") == "tanta"
+
+    expect admin().delete("/varieties/ancash/pieces/{id}").status() == 404
+    expect admin().delete("/varieties/cusco/pieces/{id}").status() == 204
+    expect admin().get("/varieties/cusco/pieces").int_at("items.size") == 1
+  })
+}
+
+test "a piece needs letters, and a class of its own variety" {
+  with_server(() => {
+    for variety in ["cusco", "ancash"] { add_variety(variety) }
+    add_class("cusco", "case")
+    expect enter("cusco", suffix("", "case")).text_at("field") == "form"
+    expect enter("cusco", suffix("-pi", "case")).text_at("field") == "form"
+    expect enter("ancash", suffix("pi", "case")).text_at("field") == "class"
+    expect enter("puno", suffix("pi", "case")).status() == 404
+  })
+}
+
+test "when two seniors enter a piece at once, it's kept once" {
+  with_server(() => {
+    add_variety("cusco")
+    add_class("cusco", "noun")
+    statuses = tasks.map_index(2, _ => enter("cusco", root("wasi", "noun")).status())
+    expect statuses.sorted() == [201, 409]
   })
 }
