@@ -45,3 +45,17 @@ pub fn add_piece(variety: Str, entry: Entry) -> Int { enter(variety, entry).int_
 pub fn replace_piece(variety: Str, id: Int, entry: Entry) -> Reply {
   admin().put("/varieties/{variety}/pieces/{id}", json.encode(entry))
 }
+
+pub fn ask(word: Str) -> Reply { admin().get("/readings?word={word.percent_encode()}") }
+
+// Returns each reading in the reply's order, as in "cusco wasi-pi".
+pub fn splits(reply: Reply) -> List<Text> {
+  var found = List<Text>()
+  for i in 0..reply.int_at("readings.size") {
+    count = reply.int_at("readings.{i}.pieces.size")
+    written = List.filled_by(count, j => reply.text_at("readings.{i}.pieces.{j}.written"))
+    found.push("{reply.text_at("readings.{i}.variety")} {written.join("-")}")
+  }
+
+  found
+}

@@ -24,6 +24,21 @@ fn is_letter(char: Char) -> Bool { unicode.is_letter(char) or char is '\'' | ':'
 
 fn is_accent(char: Char) -> Bool { char is '\u{300}'..='\u{36f}' }
 
+// Returns each run of consecutive letters in the word, once.
+pub fn runs(word: Str) -> List<Text> {
+  chars = word.char_list()
+  var found = Set<Text>()
+  for start in 0..chars.size {
+    var run = ""
+    for char in chars[start..] {
+      run.push_char(char)
+      found.add(run)
+    }
+  }
+
+  found.keys()
+}
+
 // Standardizes a field of a request, or fails with 400.
 pub fn read_field(field: Str, text: Str) -> Text {
   error.check_field(

@@ -22,3 +22,5 @@ test "anything but one run of letters is refused" {
 test "a word that's standard stays as it is" (text: Text) {
   if standardize(text) is some(standard) { expect standardize(standard) == standard }
 }
+
+expect runs("aña") == ["a", "añ", "aña", "ñ", "ña"]

@@ -15,12 +15,14 @@ import ./classes
 import ./database
 import ./pieces
 import ./varieties
+import ./words
 
 fn add_routes(edit router: http.Router<Text>) {
   accounts.add_routes(edit router)
   varieties.add_routes(edit router)
   classes.add_routes(edit router)
   pieces.add_routes(edit router)
+  words.add_routes(edit router)
   router.health("/healthz", () => true)
 }
 

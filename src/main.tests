@@ -5,8 +5,8 @@ import server/db { Schema }
 import server/scenarios { anonymous }
 import server/test_db
 import ./clients {
-  add_account, add_class, add_piece, enter, replace_piece, root, suffix, add_variety, admin,
-  admin_token, with_token,
+  Entry, add_account, ask, splits, add_class, add_piece, enter, replace_piece, root, suffix,
+  add_variety, admin, admin_token, with_token,
 }
 
 with scenarios
@@ -139,5 +139,68 @@ test "when two seniors enter a piece at once, it's kept once" {
     add_class("cusco", "noun")
     statuses = tasks.map_index(2, _ => enter("cusco", root("wasi", "noun")).status())
     expect statuses.sorted() == [201, 409]
+  })
+}
+
+// ## Readings
+
+fn add_nouns(variety: Str) {
+  add_variety(variety)
+  add_class(variety, "noun")
+  _ = add_piece(variety, Entry { ..root("wasi", "noun"), explanation: "house" })
+}
+
+test "a word is taken apart, and each piece is explained" {
+  with_server(() => {
+    add_nouns("cusco")
+    add_class("cusco", "case", after: ["noun"])
+    _ = add_piece("cusco", Entry { ..suffix("ña", "case"), explanation: "already" })
+
+    reply = ask(each("wasiña", "WASIN\u{303}A"))
+    expect reply.text_at("word") == "wasiña" and reply.text_at("status") == "known"
+    expect splits(reply) == ["cusco wasi-ña"]
+    expect reply.text_at("readings.0.pieces.0.explanation") == "house"
+    expect reply.text_at("readings.0.pieces.1.explanation") == "already"
+    expect reply.text_at("readings.0.pieces.1.kind") == "suffix"
+  })
+}
+
+test "a word that can't be completed is unknown, and one that isn't a word is refused" {
+  with_server(() => {
+    add_nouns("cusco")
+    for word in ["wasipi", "was", "qucha"] {
+      expect ask(word).text_at("status") == "unknown" and splits(ask(word)).is_empty()
+    }
+
+    for word in ["", "wasi wasi", "a".repeat(101)] { expect ask(word).status() == 400 }
+  })
+}
+
+test "a reading takes its pieces, links and ending from one variety" {
+  with_server(() => {
+    for variety in ["ancash", "cusco"] { add_nouns(variety) }
+    add_class("cusco", "case", after: ["noun"])
+    add_class("ancash", "case")
+    _ = add_piece("ancash", suffix("chaw", "case"))
+    _ = add_piece("cusco", suffix("pi", "case"))
+    expect splits(ask("wasi")) == ["ancash wasi", "cusco wasi"]
+    expect splits(ask("wasipi")) == ["cusco wasi-pi"]
+    expect splits(ask("wasichaw")).is_empty()  // One has the suffix, and the other has the link.
+
+    add_class("ancash", "case", after: ["noun"], may_end_word: false)
+    expect splits(ask("wasichaw")).is_empty()
+    add_class("ancash", "case")
+    expect splits(ask("wasichaw")) == ["ancash wasi-chaw"]
+  })
+}
+
+test "a word with too many readings is refused, and not called unknown" {
+  with_server(() => {
+    add_nouns("cusco")
+    add_class("cusco", "loop", after: ["noun", "loop"])
+    for form in ["a", "aa"] { _ = add_piece("cusco", suffix(form, "loop")) }
+    reply = ask("wasi" + "a".repeat(96))
+    expect reply.status() == 422 and reply.text_at("code") == "too_many_readings"
+    expect ask("wasi" + "a".repeat(95) + "x").text_at("status") == "unknown"
   })
 }

@@ -1,0 +1,40 @@
+// Reads from the database the rules that could bear on one word.
+import server/db { Tx }
+import ./access { Class, Link, PieceRow }
+import ./grammar { Grammar }
+import ./letters
+import ./pieces
+
+// Returns a grammar for each variety that has a piece in the word. It leaves out the other pieces,
+// so the cost doesn't grow with the dictionary.
+pub fn grammars_for(edit tx: Tx, word: Str) -> List<Grammar> {
+  rows = tx.all<PieceRow>("""
+    select * from {access.pieces()} where form = any({letters.runs(word)}) order by variety, id
+    """)
+
+  var grammars = List<Grammar>()
+  for variety, own_rows in rows.group_by(row => row.variety) {
+    grammars.push(grammar_of(edit tx, variety, own_rows))
+  }
+
+  grammars
+}
+
+fn grammar_of(edit tx: Tx, variety: Str, rows: [PieceRow]) -> Grammar {
+  classes = Set.of(rows.map(row => row.class)).keys()
+  links = tx.all<Link>("""
+    select * from {access.links()}
+    where variety = {variety} and class = any({classes}) and next_class = any({classes})
+    """)
+  endings = tx.all<Text>("""
+    select name from {access.classes()}
+    where variety = {variety} and name = any({classes}) and may_end_word
+    """)
+
+  Grammar {
+    variety,
+    pieces: pieces.from_rows(rows),
+    links: Set.of(links.map(link => (link.class, link.next_class))),
+    endings: Set.of(endings),
+  }
+}
