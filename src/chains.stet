@@ -3,7 +3,7 @@
 // Links may loop and pieces may sound alike, so there can be astronomically many ways to begin a
 // word that can't be completed. The search therefore first works back from the end of the word, to
 // find the spans that can lead there. It then follows only those, and never meets a dead end.
-import ./grammar { Grammar }
+import ./grammar { Grammar, Place }
 
 // Says that the word's bytes from `start` to `end` are the grammar's piece at the index `piece`.
 pub data Span { piece: Size, start: Size, end: Size }
@@ -31,7 +31,7 @@ pub fn find(grammar: Grammar, word: Str, max_spans: Int) -> List<Chain> {
 
     span_count -= chain.size
     for next in live[last.end] {
-      if fits(grammar, last, next) {
+      if fits(grammar, word, last, next) {
         growing.push(chain + [next])
         span_count += chain.size + 1
       }
@@ -46,8 +46,8 @@ fn live_spans(grammar: Grammar, word: Str) -> List<List<Span>> {
   var live = List.filled(word.size + 1, List<Span>())
   for start in reverse 0..word.size {
     live[start] = spans_at(grammar, word, start).filter(span => {
-      if span.end == word.size { return fits(grammar, span, none) }
-      live[span.end].any(next => fits(grammar, span, next))
+      if span.end == word.size { return fits(grammar, word, span, none) }
+      live[span.end].any(next => fits(grammar, word, span, next))
     })
   }
 
@@ -59,8 +59,10 @@ fn spans_at(grammar: Grammar, word: Str, start: Size) -> List<Span> {
   var spans = List<Span>()
   for index, piece in grammar.pieces {
     if (piece.kind is :root) != (start == 0) { continue }
-    if not piece.form.is_empty() and word.bytes[start..].starts_with(piece.form) {
-      spans.push(Span { piece: index, start, end: start + piece.form.size })
+    for spelling in piece.spellings() {
+      if not spelling.is_empty() and word.bytes[start..].starts_with(spelling) {
+        spans.push(Span { piece: index, start, end: start + spelling.size })
+      }
     }
   }
 
@@ -68,7 +70,16 @@ fn spans_at(grammar: Grammar, word: Str, start: Size) -> List<Span> {
 }
 
 // Says whether a span may come before `next`, which is none at the end of the word.
-fn fits(grammar: Grammar, span: Span, next: Span?) -> Bool {
-  next_class = next.map(follower => grammar.pieces[follower.piece].class)
-  grammar.allows(grammar.pieces[span.piece].class, next_class)
+fn fits(grammar: Grammar, word: Str, span: Span, next: Span?) -> Bool {
+  piece = grammar.pieces[span.piece]
+  place = place_of(grammar, word, span, next)
+  grammar.allows(piece.class, place.next_class)
+    and piece.is_written(word.bytes[span.start..span.end], place)
+}
+
+pub fn place_of(grammar: Grammar, word: Str, span: Span, next: Span?) -> Place {
+  Place {
+    preceding: word.bytes[..span.start],
+    next_class: next.map(follower => grammar.pieces[follower.piece].class),
+  }
 }

@@ -12,6 +12,41 @@ pub data Piece is Json {
   form: Text,
   class: Text,  // Links are between classes, so a new root needs none of its own.
   explanation: Text,
+  spelling_changes: List<SpellingChange> = [],
+}
+
+// Another way to write a piece, as -mi is written -n after a vowel.
+pub data SpellingChange is Json {
+  written: Text,
+  after: List<Text> = [],  // The word so far has to end with one of these, if there are any.
+  before_class: Text? = none,
+  is_optional: Bool = false,  // If it is, the piece's own form is right there too.
+  explanation: Text = "",
+}
+
+// What's around a piece: the letters before it, and the next piece's class, if there is one.
+pub data Place { preceding: [u8], next_class: Text? }
+
+pub fn SpellingChange.applies(self, place: Place) -> Bool {
+  (@after.is_empty() or @after.any(letters => place.preceding.ends_with(letters)))
+    and (@before_class is none or @before_class == place.next_class)
+}
+
+// Says whether a piece may be written with these letters at a place.
+pub fn Piece.is_written(self, written: [u8], place: Place) -> Bool {
+  if @spelling_changes.any(change => change.written.bytes == written and change.applies(place)) {
+    return true
+  }
+
+  @form.bytes == written
+    and not @spelling_changes.any(change => not change.is_optional and change.applies(place))
+}
+
+// Returns each way that a piece is ever written, once.
+pub fn Piece.spellings(self) -> List<Text> {
+  var spellings: List<Text> = [@form]
+  for change in @spelling_changes { spellings.push_unique(change.written) }
+  spellings
 }
 
 pub data Grammar {

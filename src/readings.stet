@@ -14,6 +14,7 @@ pub data Part is Json {
   form: Text,
   class: Text,
   explanation: Text,
+  spelling_change: Text?,  // Why it isn't written as its form is.
 }
 
 pub data Reading is Json { variety: Text, pieces: List<Part> }
@@ -31,17 +32,28 @@ pub fn find(grammars: [Grammar], word: Str, limit: Int = max_parts) -> List<Read
 }
 
 fn explain(grammar: Grammar, word: Str, chain: Chain) -> Reading {
-  Reading { variety: grammar.variety, pieces: chain.map(span => explain_span(grammar, word, span)) }
+  Reading {
+    variety: grammar.variety,
+    pieces: List.filled_by(
+      chain.size,
+      i => explain_span(grammar, word, chain[i], chain.get(i + 1)),
+    ),
+  }
 }
 
-fn explain_span(grammar: Grammar, word: Str, span: Span) -> Part {
+fn explain_span(grammar: Grammar, word: Str, span: Span, next: Span?) -> Part {
   piece = grammar.pieces[span.piece]
+  written = word[span.start..span.end]
+  place = chains.place_of(grammar, word, span, next)
+  change =
+    piece.spelling_changes.first_where(each => each.written == written and each.applies(place))
   Part {
-    written: word[span.start..span.end],
+    written,
     piece_id: piece.id,
     kind: piece.kind,
     form: piece.form,
     class: piece.class,
     explanation: piece.explanation,
+    spelling_change: if written == piece.form { none } else { change?.explanation },
   }
 }
