@@ -8,7 +8,7 @@ import sql { Row }
 import server/auth
 import server/http { Staff }
 import server/tables
-import ./grammar { Kind }
+import ./grammar { Kind, SpellingChange }
 
 // ## Callers
 // A handler that takes a SignedIn is for every interpreter, and one that takes a Staff is for
@@ -118,4 +118,18 @@ pub fn pieces() -> sql.Rows<PieceRow> { Pieces.readable() }
 
 pub fn pieces_for(senior: Staff<Text>) -> sql.Writable<Pieces, sql.Everyone> {
   Pieces.whole().for_staff(senior)
+}
+
+pub type SpellingChanges {}
+pub data ChangeRow is Row { variety: Text, piece_id: Int, position: Int, change: SpellingChange }
+
+SpellingChanges is tables.Unowned {
+  name = "spelling_change"
+  Public = ChangeRow
+}
+
+pub fn spelling_changes() -> sql.Rows<ChangeRow> { SpellingChanges.readable() }
+
+pub fn spelling_changes_for(senior: Staff<Text>) -> sql.Writable<SpellingChanges, sql.Everyone> {
+  SpellingChanges.whole().for_staff(senior)
 }

@@ -1,6 +1,7 @@
 // Helpers for the tests that call the real server.
 import json { Json }
 import server/scenarios { Reply, TestClient, as_user }
+import ./grammar { SpellingChange }
 
 pub const admin_token: Str = "the admin's token for tests"
 
@@ -30,7 +31,13 @@ pub fn add_class(variety: Str, class: Str, after: [Str] = [], may_end_word: Bool
 }
 
 // The body that enters a piece. It's left loose, so that a test can send a wrong one.
-pub data Entry is Json { kind: Text, form: Text, class: Text, explanation: Text = "Explained" }
+pub data Entry is Json {
+  kind: Text,
+  form: Text,
+  class: Text,
+  explanation: Text = "Explained",
+  spelling_changes: List<SpellingChange> = [],
+}
 
 pub fn root(form: Str, class: Str) -> Entry { Entry { kind: "root", form, class } }
 

@@ -61,5 +61,23 @@ pub Migrations is db.Schema {
           constraint entered_once unique (form, variety, kind, class, explanation))
         """,
     ),
+    db.step(
+      "create_spelling_change",
+      """
+        create table spelling_change (
+          variety text not null,
+          piece_id bigint not null,
+          position integer not null,
+          written text not null check (written <> ''),
+          after text[] not null,
+          before_class text,
+          is_optional boolean not null,
+          explanation text not null,
+          primary key (piece_id, position),
+          foreign key (variety, piece_id) references piece (variety, id) on delete cascade,
+          foreign key (variety, before_class) references class);
+        create index spelling_change_by_letters on spelling_change (written)
+        """,
+    ),
   ]
 }

@@ -16,7 +16,7 @@ pub data Piece is Json {
 }
 
 // Another way to write a piece, as -mi is written -n after a vowel.
-pub data SpellingChange is Json {
+pub data SpellingChange is Json, Row {
   written: Text,
   after: List<Text> = [],  // The word so far has to end with one of these, if there are any.
   before_class: Text? = none,

@@ -8,6 +8,7 @@ import ./clients {
   Entry, add_account, ask, splits, add_class, add_piece, enter, replace_piece, root, suffix,
   add_variety, admin, admin_token, with_token,
 }
+import ./grammar { SpellingChange }
 
 with scenarios
 
@@ -202,5 +203,63 @@ test "a word with too many readings is refused, and not called unknown" {
     reply = ask("wasi" + "a".repeat(96))
     expect reply.status() == 422 and reply.text_at("code") == "too_many_readings"
     expect ask("wasi" + "a".repeat(95) + "x").text_at("status") == "unknown"
+  })
+}
+
+// ## Spelling changes
+
+test "a piece is found by its changed spelling, which is explained" {
+  with_server(() => {
+    add_nouns("cusco")
+    add_class("cusco", "evidence", after: ["noun"])
+    shortened = SpellingChange {
+      written: "N",
+      after: ["A", "I"],
+      explanation: "Short after a vowel",
+    }
+
+    id = add_piece("cusco", Entry { ..suffix("mi", "evidence"), spelling_changes: [shortened] })
+
+    reply = ask("wasin")
+    expect splits(reply) == ["cusco wasi-n"] and splits(ask("wasimi")).is_empty()
+    expect reply.text_at("readings.0.pieces.1.form") == "mi"
+    expect reply.text_at("readings.0.pieces.1.spelling_change") == "Short after a vowel"
+    expect admin().get("/varieties/cusco/pieces").json_at("items.1.spelling_changes.0.after")
+      == `["a","i"]`
+
+    expect replace_piece("cusco", id, suffix("mi", "evidence")).status() == 204
+    expect splits(ask("wasin")).is_empty() and splits(ask("wasimi")) == ["cusco wasi-mi"]
+  })
+}
+
+test "a piece with a wrong spelling change isn't saved at all" {
+  with_server(() => {
+    add_nouns("cusco")
+    change = SpellingChange { written: "qocha", explanation: "With five vowels" }
+    for (wrong, field) in [
+      (SpellingChange { ..change, written: "" }, "written"),
+      (SpellingChange { ..change, after: ["a"] }, "after"),
+      (SpellingChange { ..change, before_class: "verb" }, "before_class"),
+    ] {
+      entry = Entry { ..root("qucha", "noun"), spelling_changes: [change, wrong] }
+      expect enter("cusco", entry).text_at("field") == "spelling_changes[1].{field}"
+      expect replace_piece("cusco", 1, entry).status() == 400
+    }
+
+    expect splits(ask("qocha")).is_empty() and splits(ask("wasi")) == ["cusco wasi"]
+    entry = Entry { ..root("qucha", "noun"), spelling_changes: [change] }
+    expect replace_piece("cusco", 99, entry).status() == 404
+  })
+}
+
+test "a class stays while a spelling change names it" {
+  with_server(() => {
+    add_nouns("cusco")
+    add_class("cusco", "case")
+    change = SpellingChange { written: "ñam", before_class: "case", explanation: "Before -pi" }
+    id = add_piece("cusco", Entry { ..root("ñan", "noun"), spelling_changes: [change] })
+    expect admin().delete("/varieties/cusco/classes/case").status() == 409
+    expect admin().delete("/varieties/cusco/pieces/{id}").status() == 204
+    expect admin().delete("/varieties/cusco/classes/case").status() == 204
   })
 }

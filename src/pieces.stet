@@ -7,9 +7,9 @@ import server/http { Created, SignedIn, Staff }
 import server/owned
 import server/row
 import server/verbs { Verbs }
-import ./access { PieceRow }
+import ./access { ChangeRow, PieceRow }
 import ./classes
-import ./grammar { Kind, Piece }
+import ./grammar { Kind, Piece, SpellingChange }
 import ./letters
 import ./names { Description, Name }
 import ./varieties
@@ -21,13 +21,21 @@ pub fn add_routes(edit router: http.Router<Text>) {
   router.change("DELETE /varieties/:variety/pieces/:id", remove_piece)
 }
 
-pub fn from_rows(rows: [PieceRow]) -> List<Piece> {
+// Returns the pieces that these rows stand for, each with what other tables say of it.
+pub fn from_rows(edit tx: Tx, rows: [PieceRow]) -> List<Piece> {
+  ids = rows.map(row => row.id)
+  changes = tx.all<ChangeRow>("""
+    select * from {access.spelling_changes()} where piece_id = any({ids}) order by position
+    """)
+    .group_by(row => row.piece_id)
+
   rows.map(row => Piece {
     id: row.id,
     kind: row.kind,
     form: row.form,
     class: row.class,
     explanation: row.explanation,
+    spelling_changes: (changes.get(row.id) else []).map(each => each.change),
   })
 }
 
@@ -47,10 +55,29 @@ fn list_pieces(
   }
 
   page = tx.page<PieceRow>(rows, "id", paging.page())
-  Page { items: from_rows(page.items), next: page.next }
+  Page { items: from_rows(edit tx, page.items), next: page.next }
 }
 
-data NewPiece is Json { kind: Kind, form: Text, class: Name, explanation: Description }
+// Every field is required, so that a correction can't drop a rule by leaving it out.
+data NewPiece is Json {
+  kind: Kind,
+  form: Text,
+  class: Name,
+  explanation: Description,
+  spelling_changes: NewChanges,
+}
+
+type NewChanges = List<NewChange> where it.size <= 20, "must have at most 20 items"
+type Endings = List<Text> where it.size <= 100, "must have at most 100 items"
+
+data NewChange is Json {
+  written: Text,
+  after: Endings = [],
+  before_class: Name? = none,
+  is_optional: Bool = false,
+  explanation: Description,
+}
+
 data Added is Json, Row { id: Int }
 
 // A unique key refuses a piece that's been entered already, with 409.
@@ -58,11 +85,14 @@ fn add_piece(senior: Staff<Text>, edit tx: Tx, variety: Name, new: NewPiece) -> 
   varieties.must_exist(edit tx, variety)
   require_class(edit tx, variety, "class", new.class)
   form = letters.read_field("form", new.form)
-  Created(row.required(tx.execute_one<Added>("""
+  added = row.required(tx.execute_one<Added>("""
     insert into {access.pieces_for(senior)} (variety, kind, form, class, explanation)
     values ({variety}, {new.kind}, {form}, {new.class}, {new.explanation})
     returning id
-    """)))
+    """))
+
+  add_changes(senior, edit tx, variety, added.id, new)
+  Created(added)
 }
 
 fn replace_piece(senior: Staff<Text>, edit tx: Tx, variety: Name, id: Int, new: NewPiece) {
@@ -74,6 +104,40 @@ fn replace_piece(senior: Staff<Text>, edit tx: Tx, variety: Name, id: Int, new: 
     set kind = {new.kind}, form = {form}, class = {new.class}, explanation = {new.explanation}
     where variety = {variety} and id = {id}
     """)
+
+  tx.execute("delete from {access.spelling_changes_for(senior)} where piece_id = {id}")
+  add_changes(senior, edit tx, variety, id, new)
+}
+
+fn add_changes(senior: Staff<Text>, edit tx: Tx, variety: Str, piece_id: Int, piece: NewPiece) {
+  for position, new in piece.spelling_changes {
+    field = "spelling_changes[{position}]"
+    if new.before_class is some(class) {
+      require_class(edit tx, variety, "{field}.before_class", class)
+    }
+
+    if piece.kind is :root and not new.after.is_empty() {
+      fail error.with_field(
+        error.bad_request("can't apply, since nothing comes before a root"),
+        "{field}.after",
+      )
+    }
+
+    change = SpellingChange {
+      written: letters.read_field("{field}.written", new.written),
+      after: new.after.map(ending => letters.read_field("{field}.after", ending)),
+      before_class: new.before_class,
+      is_optional: new.is_optional,
+      explanation: new.explanation,
+    }
+
+    tx.insert(access.spelling_changes_for(senior), ChangeRow {
+      variety,
+      piece_id,
+      position,
+      change,
+    })
+  }
 }
 
 fn remove_piece(senior: Staff<Text>, edit tx: Tx, variety: Name, id: Int) {

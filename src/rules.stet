@@ -8,8 +8,13 @@ import ./pieces
 // Returns a grammar for each variety that has a piece in the word. It leaves out the other pieces,
 // so the cost doesn't grow with the dictionary.
 pub fn grammars_for(edit tx: Tx, word: Str) -> List<Grammar> {
+  runs = letters.runs(word)
   rows = tx.all<PieceRow>("""
-    select * from {access.pieces()} where form = any({letters.runs(word)}) order by variety, id
+    select * from {access.pieces()} where form = any({runs})
+    union
+    select * from {access.pieces()}
+    where id in (select piece_id from {access.spelling_changes()} where written = any({runs}))
+    order by variety, id
     """)
 
   var grammars = List<Grammar>()
@@ -33,7 +38,7 @@ fn grammar_of(edit tx: Tx, variety: Str, rows: [PieceRow]) -> Grammar {
 
   Grammar {
     variety,
-    pieces: pieces.from_rows(rows),
+    pieces: pieces.from_rows(edit tx, rows),
     links: Set.of(links.map(link => (link.class, link.next_class))),
     endings: Set.of(endings),
   }
