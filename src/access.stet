@@ -8,7 +8,7 @@ import sql { Row }
 import server/auth
 import server/http { Staff }
 import server/tables
-import ./grammar { Kind, SpellingChange }
+import ./grammar { Kind, Meaning, SpellingChange }
 
 // ## Callers
 // A handler that takes a SignedIn is for every interpreter, and one that takes a Staff is for
@@ -132,4 +132,32 @@ pub fn spelling_changes() -> sql.Rows<ChangeRow> { SpellingChanges.readable() }
 
 pub fn spelling_changes_for(senior: Staff<Text>) -> sql.Writable<SpellingChanges, sql.Everyone> {
   SpellingChanges.whole().for_staff(senior)
+}
+
+pub type Distinctions {}
+pub data Distinction is Json, Row { name: Text, description: Text, is_important: Bool }
+
+Distinctions is tables.Unowned {
+  name = "distinction"
+  Public = Distinction
+}
+
+pub fn distinctions() -> sql.Rows<Distinction> { Distinctions.readable() }
+
+pub fn distinctions_for(senior: Staff<Text>) -> sql.Writable<Distinctions, sql.Everyone> {
+  Distinctions.whole().for_staff(senior)
+}
+
+pub type Meanings {}
+pub data MeaningRow is Row { piece_id: Int, meaning: Meaning }
+
+Meanings is tables.Unowned {
+  name = "meaning"
+  Public = MeaningRow
+}
+
+pub fn meanings() -> sql.Rows<MeaningRow> { Meanings.readable() }
+
+pub fn meanings_for(senior: Staff<Text>) -> sql.Writable<Meanings, sql.Everyone> {
+  Meanings.whole().for_staff(senior)
 }

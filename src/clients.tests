@@ -1,7 +1,7 @@
 // Helpers for the tests that call the real server.
 import json { Json }
 import server/scenarios { Reply, TestClient, as_user }
-import ./grammar { SpellingChange }
+import ./grammar { Meaning, SpellingChange }
 
 pub const admin_token: Str = "the admin's token for tests"
 
@@ -30,18 +30,28 @@ pub fn add_class(variety: Str, class: Str, after: [Str] = [], may_end_word: Bool
   }
 }
 
+pub fn set_distinction(name: Str, is_important: Bool) {
+  body = json.object().put("description", "About {name}").put("is_important", is_important).finish()
+  expect admin().put("/distinctions/{name}", body).status() == 204
+}
+
 // The body that enters a piece. It's left loose, so that a test can send a wrong one.
 pub data Entry is Json {
   kind: Text,
   form: Text,
   class: Text,
   explanation: Text = "Explained",
+  meanings: List<Meaning> = [],
   spelling_changes: List<SpellingChange> = [],
 }
 
 pub fn root(form: Str, class: Str) -> Entry { Entry { kind: "root", form, class } }
 
 pub fn suffix(form: Str, class: Str) -> Entry { Entry { kind: "suffix", form, class } }
+
+pub fn Entry.meaning(self, distinction: Str, value: Str) -> Entry {
+  Entry { ..self, meanings: @meanings + [Meaning { distinction, value }] }
+}
 
 pub fn enter(variety: Str, entry: Entry) -> Reply {
   admin().post("/varieties/{variety}/pieces", json.encode(entry))

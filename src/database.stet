@@ -79,5 +79,19 @@ pub Migrations is db.Schema {
         create index spelling_change_by_letters on spelling_change (written)
         """,
     ),
+    db.step(
+      "create_distinction",
+      """
+        create table distinction (
+          name text primary key,
+          description text not null,
+          is_important boolean not null);
+        create table meaning (
+          piece_id bigint not null references piece on delete cascade,
+          distinction text not null references distinction,
+          value text not null,
+          primary key (piece_id, distinction))
+        """,
+    ),
   ]
 }

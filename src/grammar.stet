@@ -12,8 +12,12 @@ pub data Piece is Json {
   form: Text,
   class: Text,  // Links are between classes, so a new root needs none of its own.
   explanation: Text,
+  meanings: List<Meaning> = [],
   spelling_changes: List<SpellingChange> = [],
 }
+
+// What a piece says on one point, such as that the "evidence" is "firsthand".
+pub data Meaning is Json, Row { distinction: Text, value: Text }
 
 // Another way to write a piece, as -mi is written -n after a vowel.
 pub data SpellingChange is Json, Row {

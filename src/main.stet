@@ -13,6 +13,7 @@ import ./access { Role }
 import ./accounts
 import ./classes
 import ./database
+import ./distinctions
 import ./pieces
 import ./varieties
 import ./words
@@ -21,6 +22,7 @@ fn add_routes(edit router: http.Router<Text>) {
   accounts.add_routes(edit router)
   varieties.add_routes(edit router)
   classes.add_routes(edit router)
+  distinctions.add_routes(edit router)
   pieces.add_routes(edit router)
   words.add_routes(edit router)
   router.health("/healthz", () => true)

@@ -5,8 +5,8 @@ import server/db { Schema }
 import server/scenarios { anonymous }
 import server/test_db
 import ./clients {
-  Entry, add_account, ask, splits, add_class, add_piece, enter, replace_piece, root, suffix,
-  add_variety, admin, admin_token, with_token,
+  Entry, set_distinction, add_account, ask, splits, add_class, add_piece, enter, replace_piece,
+  root, suffix, add_variety, admin, admin_token, with_token,
 }
 import ./grammar { SpellingChange }
 
@@ -261,5 +261,32 @@ test "a class stays while a spelling change names it" {
     expect admin().delete("/varieties/cusco/classes/case").status() == 409
     expect admin().delete("/varieties/cusco/pieces/{id}").status() == 204
     expect admin().delete("/varieties/cusco/classes/case").status() == 204
+  })
+}
+
+// ## Meanings
+
+test "a piece's meanings name known distinctions, and are shown with it" {
+  with_server(() => {
+    add_nouns("cusco")
+    add_class("cusco", "evidence", after: ["noun"])
+    reported = suffix("si", "evidence").meaning("evidence", "reported")
+    expect enter("cusco", reported).text_at("field") == "meanings[0].distinction"
+
+    set_distinction("evidence", is_important: true)
+    expect admin().get("/distinctions").json_at("items.0.is_important") == "true"
+    expect enter("cusco", reported.meaning("evidence", "guessed")).text_at("field")
+      == "meanings[1].distinction"
+    id = add_piece("cusco", reported)
+    expect ask("wasisi").json_at("readings.0.pieces.1.meanings")
+      == `[{"distinction":"evidence","value":"reported"}]`
+    expect admin().delete("/distinctions/evidence").status() == 409
+
+    forgetful =
+      `{"kind":"suffix","form":"si","class":"evidence","explanation":"x","spelling_changes":[]}`
+    expect admin().put("/varieties/cusco/pieces/{id}", forgetful).status() == 400
+    expect replace_piece("cusco", id, suffix("si", "evidence")).status() == 204
+    expect ask("wasisi").int_at("readings.0.pieces.1.meanings.size") == 0
+    expect admin().delete("/distinctions/evidence").status() == 204
   })
 }

@@ -7,9 +7,10 @@ import server/http { Created, SignedIn, Staff }
 import server/owned
 import server/row
 import server/verbs { Verbs }
-import ./access { ChangeRow, PieceRow }
+import ./access { ChangeRow, MeaningRow, PieceRow }
 import ./classes
-import ./grammar { Kind, Piece, SpellingChange }
+import ./distinctions
+import ./grammar { Kind, Meaning, Piece, SpellingChange }
 import ./letters
 import ./names { Description, Name }
 import ./varieties
@@ -24,6 +25,10 @@ pub fn add_routes(edit router: http.Router<Text>) {
 // Returns the pieces that these rows stand for, each with what other tables say of it.
 pub fn from_rows(edit tx: Tx, rows: [PieceRow]) -> List<Piece> {
   ids = rows.map(row => row.id)
+  meanings = tx.all<MeaningRow>("""
+    select * from {access.meanings()} where piece_id = any({ids}) order by distinction
+    """)
+    .group_by(row => row.piece_id)
   changes = tx.all<ChangeRow>("""
     select * from {access.spelling_changes()} where piece_id = any({ids}) order by position
     """)
@@ -35,6 +40,7 @@ pub fn from_rows(edit tx: Tx, rows: [PieceRow]) -> List<Piece> {
     form: row.form,
     class: row.class,
     explanation: row.explanation,
+    meanings: (meanings.get(row.id) else []).map(each => each.meaning),
     spelling_changes: (changes.get(row.id) else []).map(each => each.change),
   })
 }
@@ -64,8 +70,12 @@ data NewPiece is Json {
   form: Text,
   class: Name,
   explanation: Description,
+  meanings: NewMeanings,
   spelling_changes: NewChanges,
 }
+
+type NewMeanings = List<NewMeaning> where it.size <= 10, "must have at most 10 items"
+data NewMeaning is Json { distinction: Name, value: Name }
 
 type NewChanges = List<NewChange> where it.size <= 20, "must have at most 20 items"
 type Endings = List<Text> where it.size <= 100, "must have at most 100 items"
@@ -91,6 +101,7 @@ fn add_piece(senior: Staff<Text>, edit tx: Tx, variety: Name, new: NewPiece) -> 
     returning id
     """))
 
+  add_meanings(senior, edit tx, added.id, new.meanings)
   add_changes(senior, edit tx, variety, added.id, new)
   Created(added)
 }
@@ -105,8 +116,27 @@ fn replace_piece(senior: Staff<Text>, edit tx: Tx, variety: Name, id: Int, new: 
     where variety = {variety} and id = {id}
     """)
 
+  tx.execute("delete from {access.meanings_for(senior)} where piece_id = {id}")
+  add_meanings(senior, edit tx, id, new.meanings)
   tx.execute("delete from {access.spelling_changes_for(senior)} where piece_id = {id}")
   add_changes(senior, edit tx, variety, id, new)
+}
+
+fn add_meanings(senior: Staff<Text>, edit tx: Tx, piece_id: Int, meanings: [NewMeaning]) {
+  for i, new in meanings {
+    // A misspelled distinction would never be highlighted.
+    field = "meanings[{i}].distinction"
+    if not distinctions.exists(edit tx, new.distinction) {
+      fail error.with_field(error.bad_request("isn't one of the distinctions"), field)
+    }
+
+    if meanings[..i].any(earlier => earlier.distinction == new.distinction) {
+      fail error.with_field(error.bad_request("is given twice"), field)
+    }
+
+    meaning = Meaning { distinction: new.distinction, value: new.value }
+    tx.insert(access.meanings_for(senior), MeaningRow { piece_id, meaning })
+  }
 }
 
 fn add_changes(senior: Staff<Text>, edit tx: Tx, variety: Str, piece_id: Int, piece: NewPiece) {

@@ -1,7 +1,7 @@
 // A word's readings in every variety, with each piece explained.
 import json { Json }
 import ./chains { Chain, Span }
-import ./grammar { Grammar, Kind }
+import ./grammar { Grammar, Kind, Meaning }
 
 // The most pieces that a word's readings may have between them, as in 1,000 readings of 10 each.
 pub const max_parts = 10_000
@@ -14,6 +14,7 @@ pub data Part is Json {
   form: Text,
   class: Text,
   explanation: Text,
+  meanings: List<Meaning>,
   spelling_change: Text?,  // Why it isn't written as its form is.
 }
 
@@ -54,6 +55,7 @@ fn explain_span(grammar: Grammar, word: Str, span: Span, next: Span?) -> Part {
     form: piece.form,
     class: piece.class,
     explanation: piece.explanation,
+    meanings: piece.meanings,
     spelling_change: if written == piece.form { none } else { change?.explanation },
   }
 }
