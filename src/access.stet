@@ -8,6 +8,7 @@ import sql { Row }
 import server/auth
 import server/http { Staff }
 import server/tables
+import ./differences { Distinction }
 import ./grammar { Kind, Meaning, SpellingChange }
 
 // ## Callers
@@ -135,7 +136,6 @@ pub fn spelling_changes_for(senior: Staff<Text>) -> sql.Writable<SpellingChanges
 }
 
 pub type Distinctions {}
-pub data Distinction is Json, Row { name: Text, description: Text, is_important: Bool }
 
 Distinctions is tables.Unowned {
   name = "distinction"

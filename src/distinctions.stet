@@ -5,7 +5,8 @@ import server/db { Page, Tx }
 import server/http { SignedIn, Staff }
 import server/owned
 import server/verbs { Verbs }
-import ./access { Distinction }
+import ./access
+import ./differences { Distinction }
 import ./names { Description, Name }
 
 pub fn add_routes(edit router: http.Router<Text>) {

@@ -290,3 +290,46 @@ test "a piece's meanings name known distinctions, and are shown with it" {
     expect admin().delete("/distinctions/evidence").status() == 204
   })
 }
+
+// ## Differences
+
+// In Cusco, "wasin" is "their house", or "it's a house, as I know firsthand".
+fn add_wasin() {
+  add_nouns("cusco")
+  set_distinction("evidence", is_important: true)
+  add_class("cusco", "owner", after: ["noun"])
+  add_class("cusco", "evidence", after: ["noun"])
+  _ = add_piece("cusco", suffix("n", "owner"))
+  _ = add_piece("cusco", suffix("n", "evidence").meaning("evidence", "firsthand"))
+}
+
+test "a difference is highlighted for as long as it's marked important" {
+  with_server(() => {
+    add_wasin()
+    reply = ask("wasin")
+    expect reply.int_at("differences.size") == 1
+    expect reply.text_at("differences.0.description") == "About evidence"
+    expect reply.text_at("readings.0.pieces.1.class") == "evidence"
+    expect reply.json_at("differences.0.sides")
+      == `[{"values":["firsthand"],"readings":[0]},{"values":[],"readings":[1]}]`
+
+    set_distinction("evidence", is_important: false)
+    expect ask("wasin").int_at("differences.size") == 0 and splits(ask("wasin")).size == 2
+  })
+}
+
+test "readings in different varieties are compared too" {
+  with_server(() => {
+    set_distinction("evidence", is_important: true)
+    for (variety, value) in [("ancash", "reported"), ("cusco", "guessed")] {
+      add_nouns(variety)
+      add_class(variety, "evidence", after: ["noun"])
+      _ = add_piece(variety, suffix("sh", "evidence").meaning("evidence", value))
+    }
+
+    reply = ask("wasish")
+    expect splits(reply) == ["ancash wasi-sh", "cusco wasi-sh"]
+    expect reply.json_at("differences.0.sides")
+      == `[{"values":["reported"],"readings":[0]},{"values":["guessed"],"readings":[1]}]`
+  })
+}

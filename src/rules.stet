@@ -1,13 +1,23 @@
 // Reads from the database the rules that could bear on one word.
 import server/db { Tx }
 import ./access { Class, Link, PieceRow }
+import ./differences { Distinction }
 import ./grammar { Grammar }
 import ./letters
 import ./pieces
 
+pub data Rules { grammars: List<Grammar>, distinctions: List<Distinction> }
+
+pub fn for_word(edit tx: Tx, word: Str) -> Rules {
+  Rules {
+    grammars: grammars_for(edit tx, word),
+    distinctions: tx.all<Distinction>("select * from {access.distinctions()} order by name"),
+  }
+}
+
 // Returns a grammar for each variety that has a piece in the word. It leaves out the other pieces,
 // so the cost doesn't grow with the dictionary.
-pub fn grammars_for(edit tx: Tx, word: Str) -> List<Grammar> {
+fn grammars_for(edit tx: Tx, word: Str) -> List<Grammar> {
   runs = letters.runs(word)
   rows = tx.all<PieceRow>("""
     select * from {access.pieces()} where form = any({runs})
