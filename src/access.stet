@@ -41,6 +41,10 @@ pub fn sign_in(request: http.SignInRequest, admin_token: keys.Key) -> auth.SignI
   })
 }
 
+pub fn account_id(senior: Staff<Text>) -> Int {
+  senior.id.to_int() else panic("sign_in gives each caller their account's number")
+}
+
 // ## Tables
 // Apart from the accounts, every interpreter reads every row, and only seniors write.
 
@@ -160,4 +164,22 @@ pub fn meanings() -> sql.Rows<MeaningRow> { Meanings.readable() }
 
 pub fn meanings_for(senior: Staff<Text>) -> sql.Writable<Meanings, sql.Everyone> {
   Meanings.whole().for_staff(senior)
+}
+
+pub type Confirmations {}
+
+pub data Confirmation is Json, Row {
+  reading_id: Text,
+  word: Text,
+  confirmed_by: Int,
+  confirmed_at: Moment,
+}
+
+// It names an account, so the library won't let it be Unowned.
+Confirmations is tables.Shared { name = "confirmation" }
+
+pub fn confirmations() -> sql.Rows<Confirmations> { Confirmations.rows().read_only() }
+
+pub fn confirmations_for(senior: Staff<Text>) -> sql.Writable<Confirmations, sql.Everyone> {
+  Confirmations.whole().for_staff(senior)
 }

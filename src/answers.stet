@@ -13,12 +13,19 @@ pub data Answer is Json {
   readings: List<Reading>,
 }
 
-pub fn for_word(word: Str, grammars: [Grammar], distinctions: [Distinction]) -> Answer {
-  found = readings.find(grammars, word)
+// What the seniors have entered that bears on a word. `confirmed` has the ids of readings.
+pub data Rules { grammars: List<Grammar>, distinctions: List<Distinction>, confirmed: Set<Text> }
+
+pub fn for_word(word: Str, rules: Rules) -> Answer {
+  found = confirmed_first(readings.find(rules.grammars, word, rules.confirmed))
   Answer {
     word,
     status: if found.is_empty() { :unknown } else { :known },
-    differences: differences.find(found, distinctions),
+    differences: differences.find(found, rules.distinctions),
     readings: found,
   }
+}
+
+fn confirmed_first(found: [Reading]) -> List<Reading> {
+  found.filter(reading => reading.is_confirmed) + found.filter(reading => not reading.is_confirmed)
 }

@@ -76,3 +76,10 @@ pub fn splits(reply: Reply) -> List<Text> {
 
   found
 }
+
+pub fn confirm(client: TestClient, word: Str, reading_id: Str) -> Reply {
+  client.post(
+    "/confirmations",
+    json.object().put("word", word).put("reading_id", reading_id).finish(),
+  )
+}

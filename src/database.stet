@@ -93,5 +93,16 @@ pub Migrations is db.Schema {
           primary key (piece_id, distinction))
         """,
     ),
+    db.step(
+      "create_confirmation",
+      """
+        create table confirmation (
+          reading_id text primary key,
+          word text not null,
+          confirmed_by bigint not null references account,
+          confirmed_at timestamptz not null default now());
+        create index confirmation_by_word on confirmation (word, reading_id)
+        """,
+    ),
   ]
 }

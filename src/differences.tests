@@ -14,7 +14,7 @@ fn saying(meanings: [(Str, Str)]) -> Reading {
     spelling_change: none,
   })
 
-  Reading { variety: "cusco", pieces }
+  Reading { id: "", variety: "cusco", is_confirmed: false, pieces }
 }
 
 const marked: List<Distinction> = [

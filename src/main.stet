@@ -12,6 +12,7 @@ import server/http
 import ./access { Role }
 import ./accounts
 import ./classes
+import ./confirmations
 import ./database
 import ./distinctions
 import ./pieces
@@ -25,6 +26,7 @@ fn add_routes(edit router: http.Router<Text>) {
   distinctions.add_routes(edit router)
   pieces.add_routes(edit router)
   words.add_routes(edit router)
+  confirmations.add_routes(edit router)
   router.health("/healthz", () => true)
 }
 

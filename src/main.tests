@@ -2,11 +2,11 @@
 import keys { FakeKeys }
 import tasks
 import server/db { Schema }
-import server/scenarios { anonymous }
+import server/scenarios { anonymous, kill, start }
 import server/test_db
 import ./clients {
-  Entry, set_distinction, add_account, ask, splits, add_class, add_piece, enter, replace_piece,
-  root, suffix, add_variety, admin, admin_token, with_token,
+  Entry, add_account, add_class, add_piece, add_variety, admin, admin_token, ask, confirm, enter,
+  replace_piece, root, set_distinction, splits, suffix, with_token,
 }
 import ./grammar { SpellingChange }
 
@@ -331,5 +331,63 @@ test "readings in different varieties are compared too" {
     expect splits(reply) == ["ancash wasi-sh", "cusco wasi-sh"]
     expect reply.json_at("differences.0.sides")
       == `[{"values":["reported"],"readings":[0]},{"values":["guessed"],"readings":[1]}]`
+  })
+}
+
+// ## Confirmations
+
+test "a confirmed reading comes first, with its rival still beside it" {
+  with_server(() => {
+    add_wasin()
+    rosa = add_account("rosa", "senior")
+    owned = ask("wasin").text_at("readings.1.id")
+    expect confirm(rosa, "Wasin", owned).status() == 204
+    kill()
+    start([])
+
+    reply = ask("wasin")
+    expect reply.text_at("readings.0.id") == owned
+    expect reply.json_at("readings.0.is_confirmed") == "true"
+    expect reply.json_at("readings.1.is_confirmed") == "false"
+    expect reply.json_at("differences.0.sides")
+      == `[{"values":[],"readings":[0]},{"values":["firsthand"],"readings":[1]}]`
+    expect rosa.get("/confirmations").int_at("items.0.confirmed_by") == 2
+
+    expect rosa.delete("/confirmations/{owned}").status() == 204
+    expect rosa.delete("/confirmations/{owned}").status() == 404
+    expect ask("wasin").text_at("readings.1.id") == owned
+  })
+}
+
+test "only a reading that the rules give can be confirmed, and it lasts only while they give it" {
+  with_server(() => {
+    add_wasin()
+    firsthand = ask("wasin").text_at("readings.0.id")
+    expect confirm(admin(), "wasi", firsthand).text_at("code") == "no_such_reading"
+    expect confirm(admin(), "wasin", "made-up").text_at("code") == "no_such_reading"
+    expect confirm(admin(), "wasin", firsthand).status() == 204
+
+    reworded = Entry { ..suffix("n", "evidence"), explanation: "Reworded" }
+    _ = replace_piece("cusco", 3, reworded.meaning("evidence", "firsthand"))
+    expect ask("wasin").json_at("readings.0.is_confirmed") == "true"
+
+    _ = replace_piece("cusco", 3, reworded.meaning("evidence", "reported"))
+    expect not ask("wasin").contains(`"is_confirmed":true`)
+    expect confirm(admin(), "wasin", firsthand).text_at("code") == "no_such_reading"
+
+    for class in ["owner", "evidence"] { _ = admin().delete("/varieties/cusco/links/noun/{class}") }
+    expect ask("wasin").text_at("status") == "unknown"
+  })
+}
+
+test "when seniors confirm at once, each reading is confirmed once" {
+  with_server(() => {
+    add_wasin()
+    seniors = [add_account("rosa", "senior"), add_account("inti", "senior")]
+    ids = List.filled_by(2, i => ask("wasin").text_at("readings.{i}.id"))
+    statuses = tasks.map_index(4, i => confirm(seniors[i % 2], "wasin", ids[i / 2]).status())
+    expect statuses == [204, 204, 204, 204]
+    expect admin().get("/confirmations").int_at("items.size") == 2
+    expect ask("wasin").int_at("differences.size") == 1
   })
 }

@@ -1,5 +1,7 @@
 // A word's readings in every variety, with each piece explained.
+import codec
 import json { Json }
+import sha256
 import ./chains { Chain, Span }
 import ./grammar { Grammar, Kind, Meaning }
 
@@ -18,28 +20,42 @@ pub data Part is Json {
   spelling_change: Text?,  // Why it isn't written as its form is.
 }
 
-pub data Reading is Json { variety: Text, pieces: List<Part> }
+pub data Reading is Json { id: Text, variety: Text, is_confirmed: Bool, pieces: List<Part> }
 
 // Returns all of the word's readings, or fails if they have more than `limit` pieces between them.
-pub fn find(grammars: [Grammar], word: Str, limit: Int = max_parts) -> List<Reading> {
+pub fn find(
+  grammars: [Grammar],
+  word: Str,
+  confirmed: Set<Text>,
+  limit: Int = max_parts,
+) -> List<Reading> {
   var readings = List<Reading>(), room = limit
   for grammar in grammars {
     found = chains.find(grammar, word, room)
     room -= found.sum(chain => chain.size)
-    readings.append(found.map(chain => explain(grammar, word, chain)))
+    readings.append(found.map(chain => explain(grammar, word, chain, confirmed)))
   }
 
   readings
 }
 
-fn explain(grammar: Grammar, word: Str, chain: Chain) -> Reading {
-  Reading {
-    variety: grammar.variety,
-    pieces: List.filled_by(
-      chain.size,
-      i => explain_span(grammar, word, chain[i], chain.get(i + 1)),
-    ),
+fn explain(grammar: Grammar, word: Str, chain: Chain, confirmed: Set<Text>) -> Reading {
+  pieces = List.filled_by(chain.size, i => explain_span(grammar, word, chain[i], chain.get(i + 1)))
+  id = id_of(pieces)
+  Reading { id, variety: grammar.variety, is_confirmed: confirmed.has(id), pieces }
+}
+
+// The id covers what a senior vouches for: the pieces, their letters and their meanings. So a
+// confirmation outlasts a reworded explanation, but doesn't pass to a meaning that nobody
+// confirmed. Confirmations are saved under it, so any change to this function would lose them all.
+fn id_of(pieces: [Part]) -> Text {
+  var vouched = ""
+  for piece in pieces {
+    meanings = piece.meanings.map(meaning => "{meaning.distinction}={meaning.value}").sorted()
+    vouched.add("{piece.piece_id} {piece.written} {piece.form} {meanings.join(",")}\n")
   }
+
+  codec.hex(sha256.sha256(vouched))
 }
 
 fn explain_span(grammar: Grammar, word: Str, span: Span, next: Span?) -> Part {

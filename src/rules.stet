@@ -1,17 +1,19 @@
 // Reads from the database the rules that could bear on one word.
 import server/db { Tx }
 import ./access { Class, Link, PieceRow }
+import ./answers { Rules }
 import ./differences { Distinction }
 import ./grammar { Grammar }
 import ./letters
 import ./pieces
 
-pub data Rules { grammars: List<Grammar>, distinctions: List<Distinction> }
-
 pub fn for_word(edit tx: Tx, word: Str) -> Rules {
   Rules {
     grammars: grammars_for(edit tx, word),
     distinctions: tx.all<Distinction>("select * from {access.distinctions()} order by name"),
+    confirmed: Set.of(
+      tx.all<Text>("select reading_id from {access.confirmations()} where word = {word}")
+    ),
   }
 }
 

@@ -3,7 +3,7 @@ import error
 import server/db
 import server/http { SignedIn }
 import server/verbs { Verbs }
-import ./answers { Answer }
+import ./answers { Answer, Rules }
 import ./letters
 import ./rules
 
@@ -16,11 +16,15 @@ fn read_word(_: SignedIn<Text>, request: http.Request, asked: Asked) -> Answer {
 
   // One snapshot, so that a senior's edit is seen whole or not at all.
   known = db.snapshot(tx => rules.for_word(edit tx, word))
-  request.compute(() => answers.for_word(word, known.grammars, known.distinctions) catch _ {
-    fail too_many_readings()
-  })
+  request.compute(() => answer(word, known))
 }
 
-fn too_many_readings() -> error.Error {
-  error.new(422, "the word has too many readings to show together", code: "too_many_readings")
+pub fn answer(word: Str, known: Rules) -> Answer {
+  answers.for_word(word, known) catch _ {
+    fail error.new(
+      422,
+      "the word has too many readings to show together",
+      code: "too_many_readings",
+    )
+  }
 }
