@@ -1,8 +1,10 @@
 // These tests run the real server beside an empty database, on a simulated network and clock.
+import json
 import keys { FakeKeys }
 import tasks
+import server/access_test { Customer }
 import server/db { Schema }
-import server/scenarios { anonymous, kill, start }
+import server/scenarios { anonymous, kill, set_peer, start }
 import server/test_db
 import ./clients {
   Entry, add_account, add_class, add_piece, add_variety, admin, admin_token, ask, confirm, enter,
@@ -390,4 +392,82 @@ test "when seniors confirm at once, each reading is confirmed once" {
     expect admin().get("/confirmations").int_at("items.size") == 2
     expect ask("wasin").int_at("differences.size") == 1
   })
+}
+
+// ## Races, failures and roles
+
+test "a word that's read during a correction sees all of it or none" {
+  with_server(() => {
+    add_wasin()
+    before = ask("wasin").body
+    change = SpellingChange { written: "n", after: ["i"], explanation: "Short after a vowel" }
+    corrected = Entry { ..suffix("mi", "evidence"), spelling_changes: [change] }.meaning(
+      "evidence",
+      "guessed",
+    )
+
+    bodies = simulate(only: [], () => tasks.map_index(4, i => {
+      if i == 1 { replace_piece("cusco", 3, corrected).body } else { ask("wasin").body }
+    }))
+
+    after = ask("wasin").body
+    expect after != before
+    for i in [0, 2, 3] { expect bodies[i] == before or bodies[i] == after }
+  })
+}
+
+test "a piece that's sent again after a lost reply is kept once" {
+  with_server(() => {
+    add_nouns("cusco")
+    rosa = add_account("rosa", "senior").with_header("idempotency-key", "k")
+    body = json.encode(root("qucha", "noun"))
+    _ = simulate(only: [:lost_reply], () => rosa.post("/varieties/cusco/pieces", body))
+    expect rosa.post("/varieties/cusco/pieces", body).status() == 201
+    expect splits(ask("qucha")) == ["cusco qucha"]
+  })
+}
+
+test "a word isn't called unknown when the database is down" {
+  with_server(() => {
+    add_nouns("cusco")
+    set_peer("sql", :down)
+    expect ask("wasi").status() == 503
+  })
+}
+
+fn with_rules(scene: fn()) {
+  with_server(() => {
+    add_wasin()
+    _ = confirm(admin(), "wasin", ask("wasin").text_at("readings.0.id"))
+    scene()
+  })
+}
+
+fn set_up_interpreter(name: Str) -> Customer {
+  interpreter = add_account(name, "interpreter")
+  for list in ["classes", "links", "pieces"] { _ = interpreter.get("/varieties/cusco/{list}") }
+  expect interpreter.get("/readings?word=wasin").status() == 200
+
+  // The test can't make these requests up by itself.
+  set_distinction("unused", is_important: false)
+  expect admin().delete("/distinctions/unused").status() == 204
+  set_distinction("number", is_important: false)
+  change = SpellingChange { written: "s", after: ["a", "i"], explanation: "Short after a vowel" }
+  entry = Entry { ..suffix("si", "evidence"), explanation: name, spelling_changes: [change] }
+    .meaning("evidence", "reported")
+    .meaning("number", "one")
+  expect replace_piece("cusco", add_piece("cusco", entry), entry).status() == 204
+
+  Customer {
+    people: [interpreter],
+    staff: [admin()],
+    staff_only: ["/accounts/*", "/confirmations/*"],
+    refused: [(interpreter, "POST PUT PATCH DELETE /*")],
+  }
+}
+
+// This finds each route by itself, including any that's added later.
+test "an interpreter can change nothing" {
+  set_time_limit(5m)
+  access_test.run(with_rules, set_up_interpreter, [:shared("/*")])
 }
