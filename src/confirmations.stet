@@ -12,8 +12,10 @@ import ./words
 
 pub fn add_routes(edit router: http.Router<Text>) {
   router.read("GET /confirmations", list_confirmations)
-  router.change("POST /confirmations", confirm)
   router.change("DELETE /confirmations/:reading_id", withdraw)
+
+  // It takes the word apart inside its transaction, which for the largest answer takes about 0.1 s.
+  router.with(http.Options { cpu: 2s }, group => group.change("POST /confirmations", confirm))
 }
 
 fn list_confirmations(senior: Staff<Text>, paging: owned.Wanted<200>) -> Page<Confirmation> {

@@ -1,0 +1,89 @@
+#!/usr/bin/env python3
+"""Sends the largest words, pieces and answers that the limits allow through the built program."""
+import itertools
+import time
+from concurrent.futures import ThreadPoolExecutor
+
+from service import ask, call, running
+
+WIDE = "\U00010428"  # A letter that takes four bytes.
+DISTINCTIONS = [f"{i}".ljust(60, "d") for i in range(10)]
+
+
+def add_variety(variety):
+    """Any of its pieces may follow any other, and end a word."""
+    call("PUT", f"/varieties/{variety}", {"description": WIDE * 300}, 204)
+    call("PUT", f"/varieties/{variety}/classes/any", {"may_end_word": True}, 204)
+    call("PUT", f"/varieties/{variety}/links/any/any", None, 204)
+
+
+def add_piece(variety, kind, form, explanation="x", meanings=(), changes=()):
+    piece = {"kind": kind, "form": form, "class": "any", "explanation": explanation,
+             "meanings": list(meanings), "spelling_changes": list(changes)}
+    return call("POST", f"/varieties/{variety}/pieces", piece, 201)["id"], piece
+
+
+def timed(label, work):
+    start = time.monotonic()
+    result = work()
+    print(f"{label}: {time.monotonic() - start:.2f} s")
+    return result
+
+
+def largest_answer():
+    """100 readings of 100 pieces, each with every field full."""
+    add_variety("wide")
+    endings = ["z" * 18] * 99 + [WIDE]  # This nearly fills a body of 64 KiB.
+    changes = [{"written": WIDE, "after": endings, "explanation": WIDE * 200}] * 19
+    changes.insert(0, {"written": WIDE, "explanation": WIDE * 300})
+
+    def meanings(value):
+        return [{"distinction": name, "value": f"{value}".ljust(60, "v")} for name in DISTINCTIONS]
+
+    suffix_id, suffix = add_piece("wide", "suffix", WIDE * 100, WIDE * 300, meanings(0), changes)
+    call("PUT", f"/varieties/wide/pieces/{suffix_id}", suffix, 204)
+    for i in range(100):
+        add_piece("wide", "root", "k", f"{i}".ljust(300, WIDE), meanings(i))
+
+    word = "k" + WIDE * 99
+    answer = timed("largest answer", lambda: ask(word))
+    assert [len(reading["pieces"]) for reading in answer["readings"]] == [100] * 100
+    assert [len(difference["sides"]) for difference in answer["differences"]] == [100] * 10
+
+    last = answer["readings"][-1]["id"]
+    timed("confirming in it", lambda: call("POST", "/confirmations", {"word": word, "reading_id": last}, 204))
+    assert ask(word)["readings"][0]["id"] == last
+    assert len(call("GET", "/varieties/wide/pieces")["items"]) == 101
+
+    add_piece("wide", "root", "k", "one too many")
+    assert ask(word, 422)["code"] == "too_many_readings"
+
+
+def densest_word():
+    """Every run of the word is a suffix, in ten ways."""
+    add_variety("dense")
+    add_piece("dense", "root", "t")
+    for size, sense in itertools.product(range(1, 100), range(10)):
+        add_piece("dense", "suffix", "a" * size, f"sense {sense}")
+
+    timed("countless readings", lambda: ask("t" + "a" * 99, 422))
+    timed("confirming in them", lambda: call("POST", "/confirmations", {"word": "t" + "a" * 99, "reading_id": "x"}, 422))
+    assert timed("countless dead ends", lambda: ask("t" + "a" * 98 + "x"))["status"] == "unknown"
+
+
+def large_dictionary():
+    add_variety("large")
+    syllables = [consonant + vowel for consonant in ["ch", "ll", "m", "ñ", "p'"] for vowel in "aiu"]
+    roots = ["".join(parts) for parts in itertools.product(syllables, repeat=3)]
+    with ThreadPoolExecutor(4) as seniors:
+        timed(f"entering {len(roots)} roots", lambda: list(seniors.map(lambda form: add_piece("large", "root", form), roots)))
+    add_piece("large", "suffix", "pi")
+    assert len(timed("one word among them", lambda: ask(roots[-1] + "pi"))["readings"]) == 1
+
+
+with running():
+    for name in DISTINCTIONS:
+        call("PUT", f"/distinctions/{name}", {"description": WIDE * 300, "is_important": True}, 204)
+    largest_answer()
+    densest_word()
+    large_dictionary()

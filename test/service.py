@@ -1,0 +1,52 @@
+"""Starts the built program for the scripts beside this file, and calls it."""
+import contextlib
+import json
+import os
+import subprocess
+import time
+import urllib.error
+import urllib.parse
+import urllib.request
+
+ADMIN_TOKEN = "the-admin-token-for-scripts"
+
+
+@contextlib.contextmanager
+def running():
+    server = subprocess.Popen([os.environ["PROGRAM"]], env={**os.environ, "ADMIN_TOKEN": ADMIN_TOKEN})
+    try:
+        deadline = time.monotonic() + 60
+        while not is_up():
+            assert server.poll() is None and time.monotonic() < deadline, "it didn't start"
+            time.sleep(0.1)
+        yield
+    finally:
+        server.terminate()
+        server.wait()
+
+
+def is_up():
+    try:
+        return urllib.request.urlopen(os.environ["URL"] + "/healthz").status == 200
+    except OSError:
+        return False
+
+
+def call(method, path, body=None, expect=200):
+    request = urllib.request.Request(
+        os.environ["URL"] + path,
+        data=None if body is None else json.dumps(body, ensure_ascii=False).encode(),
+        headers={"authorization": "Bearer " + ADMIN_TOKEN, "content-type": "application/json"},
+        method=method,
+    )
+    try:
+        reply = urllib.request.urlopen(request)
+    except urllib.error.HTTPError as refusal:
+        reply = refusal
+    text = reply.read()
+    assert reply.status == expect, (method, path, reply.status, text[:300])
+    return json.loads(text) if text else None
+
+
+def ask(word, expect=200):
+    return call("GET", "/readings?word=" + urllib.parse.quote(word), expect=expect)
