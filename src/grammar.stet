@@ -38,6 +38,8 @@ pub fn SpellingChange.applies(self, place: Place) -> Bool {
 
 // Says whether a piece may be written with these letters at a place.
 pub fn Piece.is_written(self, written: [u8], place: Place) -> Bool {
+  claim result == is_spelled(self, written, place.preceding, place.next_class)
+
   if @spelling_changes.any(change => change.written.bytes == written and change.applies(place)) {
     return true
   }
@@ -48,6 +50,8 @@ pub fn Piece.is_written(self, written: [u8], place: Place) -> Bool {
 
 // Returns each way that a piece is ever written, once.
 pub fn Piece.spellings(self) -> List<Text> {
+  claim result.has(@form), every change in @spelling_changes { result.has(change.written) }
+
   var spellings: List<Text> = [@form]
   for change in @spelling_changes { spellings.push_unique(change.written) }
   spellings
@@ -63,4 +67,26 @@ pub data Grammar {
 // `next` is the class of the following piece, or none at the end of the word.
 pub fn Grammar.allows(self, class: Text, next: Text?) -> Bool {
   if next is some(follower) { @links.has((class, follower)) } else { @endings.has(class) }
+}
+
+// ## What right spelling is
+// For claims. The code above doesn't use these, so a slip there can't change them too.
+
+pub spec fn is_spelled(piece: Piece, written: [u8], preceding: [u8], next_class: Text?) -> Bool {
+  by_change = any change in piece.spelling_changes {
+    is_called_for(change, preceding, next_class) and written == change.written.bytes
+  }
+
+  keeps_form = every change in piece.spelling_changes {
+    if is_called_for(change, preceding, next_class) { change.is_optional }
+  }
+
+  by_change or (keeps_form and written == piece.form.bytes)
+}
+
+spec fn is_called_for(change: SpellingChange, preceding: [u8], next_class: Text?) -> Bool {
+  if change.before_class is some(class) and next_class != class { return false }
+  change.after.size == 0 or any letters in change.after {
+    letters.size <= preceding.size and preceding[preceding.size - letters.size..] == letters.bytes
+  }
 }
