@@ -2,7 +2,7 @@
 import json { Json }
 import ./differences { Difference, Distinction }
 import ./grammar { Grammar }
-import ./readings { Reading }
+import ./readings { Reading, has_all, is_allowed, spells }
 
 pub type Status = known | unknown
 
@@ -17,6 +17,26 @@ pub data Answer is Json {
 pub data Rules { grammars: List<Grammar>, distinctions: List<Distinction>, confirmed: Set<Text> }
 
 pub fn for_word(word: Str, rules: Rules) -> Answer {
+  // Every reading spells the word, and is one that a single variety's rules give it.
+  claim if succeeds {
+    result.word == word and every reading in result.readings { spells(reading, word) }
+  }
+
+  claim if succeeds {
+    every reading in result.readings { is_allowed(reading, rules.grammars, word) }
+  }
+
+  // No reading is left out, and the word is unknown just when there's none.
+  claim if succeeds { has_all(result.readings, rules.grammars, word) }
+  claim if succeeds { (result.status is :unknown) == result.readings.is_empty() }
+
+  // The confirmed readings are marked, and none comes after one that isn't.
+  claim if succeeds {
+    every reading in result.readings { reading.is_confirmed == rules.confirmed.has(reading.id) }
+  }
+
+  claim if succeeds { has_confirmed_first(result.readings) }
+
   found = confirmed_first(readings.find(rules.grammars, word, rules.confirmed))
   Answer {
     word,
@@ -26,6 +46,18 @@ pub fn for_word(word: Str, rules: Rules) -> Answer {
   }
 }
 
+spec fn has_confirmed_first(shown: [Reading]) -> Bool {
+  every later, reading in shown {
+    if reading.is_confirmed {
+      every i in 0..later { shown[i].is_confirmed }
+    }
+  }
+}
+
 fn confirmed_first(found: [Reading]) -> List<Reading> {
+  claim has_confirmed_first(result)
+  claim every reading in found { result.has(reading) },
+    every reading in result { found.has(reading) }
+
   found.filter(reading => reading.is_confirmed) + found.filter(reading => not reading.is_confirmed)
 }

@@ -1,8 +1,10 @@
 // A word's readings in every variety, with each piece explained.
+part proofs/readings
+
 import codec
 import json { Json }
 import sha256
-import ./chains { Chain, Span }
+import ./chains { Chain, Span, is_chain }
 import ./grammar { Grammar, Kind, Meaning }
 
 // The most pieces that a word's readings may have between them, as in 1,000 readings of 10 each.
@@ -22,6 +24,64 @@ pub data Part is Json {
 
 pub data Reading is Json { id: Text, variety: Text, is_confirmed: Bool, pieces: List<Part> }
 
+// ## What a right reading is
+
+pub spec fn spells(reading: Reading, word: [u8]) -> Bool { letters_of(reading.pieces) == word }
+
+spec fn letters_of(pieces: [Part]) -> [u8] { pieces.flat_map(piece => piece.written.bytes) }
+
+// The reading is one that a single variety's rules give the word.
+pub spec fn is_allowed(reading: Reading, grammars: [Grammar], word: [u8]) -> Bool {
+  any grammar in grammars {
+    any chain: Chain {
+      is_chain(grammar, word, chain) and shows(reading, grammar, word, chain)
+    }
+  }
+}
+
+// Whatever reading the rules give the word is among these.
+pub spec fn has_all(readings: [Reading], grammars: [Grammar], word: [u8]) -> Bool {
+  every grammar in grammars {
+    every chain: Chain {
+      if is_chain(grammar, word, chain) {
+        any reading in readings { shows(reading, grammar, word, chain) }
+      }
+    }
+  }
+}
+
+// The reading has the chain's pieces, each as the seniors entered it.
+pub spec fn shows(reading: Reading, grammar: Grammar, word: [u8], chain: [Span]) -> Bool {
+  reading.variety == grammar.variety
+    and reading.pieces.size == chain.size
+    and every i, span in chain { shows_span(reading.pieces[i], grammar, word, span) }
+}
+
+spec fn shows_span(shown: Part, grammar: Grammar, word: [u8], span: Span) -> Bool {
+  piece = grammar.pieces.get(span.piece) else return false
+  span.start <= span.end <= word.size
+    and shown.written.bytes == word[span.start..span.end]
+    and shown.piece_id == piece.id
+    and shown.kind == piece.kind
+    and shown.form == piece.form
+    and shown.class == piece.class
+    and shown.explanation == piece.explanation
+    and shown.meanings == piece.meanings
+}
+
+pub spec fn is_right(
+  reading: Reading,
+  grammars: [Grammar],
+  word: [u8],
+  confirmed: Set<Text>,
+) -> Bool {
+  spells(reading, word)
+    and is_allowed(reading, grammars, word)
+    and reading.is_confirmed == confirmed.has(reading.id)
+}
+
+// ## Finding them
+
 // Returns all of the word's readings, or fails if they have more than `limit` pieces between them.
 pub fn find(
   grammars: [Grammar],
@@ -29,17 +89,42 @@ pub fn find(
   confirmed: Set<Text>,
   limit: Int = max_parts,
 ) -> List<Reading> {
+  claim if succeeds {
+    every reading in result { is_right(reading, grammars, word, confirmed) }
+  }
+
+  claim if succeeds { has_all(result, grammars, word) }
+
   var readings = List<Reading>(), room = limit
-  for grammar in grammars {
+  for i, grammar in grammars {
+    invariant every reading in readings { is_right(reading, grammars, word, confirmed) }
+    invariant has_all(readings, grammars[..i], word)
+
     found = chains.find(grammar, word, room)
     room -= found.sum(chain => chain.size)
-    readings.append(found.map(chain => explain(grammar, word, chain, confirmed)))
+    spec before = readings
+    for j, chain in found {
+      invariant every reading in readings { is_right(reading, grammars, word, confirmed) }
+      invariant every reading in before { readings.has(reading) }
+      invariant every seen in found[..j] {
+        any reading in readings { shows(reading, grammar, word, seen) }
+      }
+
+      reading = explain(grammar, word, chain, confirmed)
+      prove is_allowed(reading, grammars, word)
+      readings.push(reading)
+    }
   }
 
   readings
 }
 
 fn explain(grammar: Grammar, word: Str, chain: Chain, confirmed: Set<Text>) -> Reading {
+  proved require is_chain(grammar, word, chain)
+  claim shows(result, grammar, word, chain)
+  claim spells(result, word) by { rebuilds(result, grammar, word, chain, chain.size) }
+  claim result.is_confirmed == confirmed.has(result.id)
+
   pieces = List.filled_by(chain.size, i => explain_span(grammar, word, chain[i], chain.get(i + 1)))
   id = id_of(pieces)
   Reading { id, variety: grammar.variety, is_confirmed: confirmed.has(id), pieces }
@@ -59,6 +144,8 @@ fn id_of(pieces: [Part]) -> Text {
 }
 
 fn explain_span(grammar: Grammar, word: Str, span: Span, next: Span?) -> Part {
+  claim shows_span(result, grammar, word, span)
+
   piece = grammar.pieces[span.piece]
   written = word[span.start..span.end]
   place = chains.place_of(grammar, word, span, next)
