@@ -1,6 +1,6 @@
 // What a colleague is told about a word.
 import json { Json }
-import ./differences { Difference, Distinction }
+import ./differences { Difference, Distinction, is_real, misses_none }
 import ./grammar { Grammar }
 import ./readings { Reading, has_all, is_allowed, spells }
 
@@ -29,6 +29,17 @@ pub fn for_word(word: Str, rules: Rules) -> Answer {
   // No reading is left out, and the word is unknown just when there's none.
   claim if succeeds { has_all(result.readings, rules.grammars, word) }
   claim if succeeds { (result.status is :unknown) == result.readings.is_empty() }
+
+  // Every important disagreement is highlighted, and nothing else is.
+  claim if succeeds {
+    misses_none(result.differences, result.readings, rules.distinctions)
+  }
+
+  claim if succeeds {
+    every difference in result.differences {
+      is_real(difference, result.readings, rules.distinctions)
+    }
+  }
 
   // The confirmed readings are marked, and none comes after one that isn't.
   claim if succeeds {

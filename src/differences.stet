@@ -11,12 +11,78 @@ pub data Side is Json { values: List<Text>, readings: List<Size> }
 
 pub data Difference is Json { distinction: Text, description: Text, sides: List<Side> }
 
+// ## What a right highlight is
+
+// What the reading's pieces say on a distinction, in their order.
+spec fn says(reading: Reading, distinction: Text) -> [Text] {
+  reading.pieces.flat_map(
+    piece => piece.meanings
+      .filter(meaning => meaning.distinction == distinction)
+      .map(meaning => meaning.value)
+  )
+}
+
+// Whenever two readings disagree on something important, that's among the differences.
+pub spec fn misses_none(
+  found: [Difference],
+  readings: [Reading],
+  distinctions: [Distinction],
+) -> Bool {
+  every distinction in distinctions {
+    if distinction.is_important and disagree(readings, distinction.name) {
+      any difference in found { difference.distinction == distinction.name }
+    }
+  }
+}
+
+spec fn disagree(readings: [Reading], distinction: Text) -> Bool {
+  any one in readings {
+    any other in readings { says(one, distinction) != says(other, distinction) }
+  }
+}
+
+// The difference is marked important, the readings do disagree, and each is on the right side.
+pub spec fn is_real(
+  difference: Difference,
+  readings: [Reading],
+  distinctions: [Distinction],
+) -> Bool {
+  (any marked in distinctions {
+    marked.is_important and marked.name == difference.distinction
+  })
+    and disagree(readings, difference.distinction)
+    and is_grouped(difference.sides, readings.map(reading => says(reading, difference.distinction)))
+}
+
+// Each position is on a side that has its values, and on no other, and no two sides are alike.
+spec fn is_grouped(sides: [Side], said: [[Text]]) -> Bool {
+  (every position in 0..said.size {
+    any side in sides { side.readings.has(position) }
+  })
+    and (every side in sides {
+      side.readings.size > 0 and every position in side.readings {
+        position < said.size and said[position] == side.values
+      }
+    })
+    and every i in 0..sides.size {
+      every j in 0..i { sides[i].values != sides[j].values }
+    }
+}
+
+// ## Finding them
+
 // Returns a difference for each important distinction that the readings don't all agree on.
 pub fn find(readings: [Reading], distinctions: [Distinction]) -> List<Difference> {
+  claim misses_none(result, readings, distinctions)
+  claim every difference in result { is_real(difference, readings, distinctions) }
+
   var differences = List<Difference>()
-  for distinction in distinctions {
+  for i, distinction in distinctions {
+    invariant misses_none(differences, readings, distinctions[..i])
+    invariant every difference in differences { is_real(difference, readings, distinctions) }
+
     if not distinction.is_important { continue }
-    sides = sides_of(readings.map(reading => values_of(reading, distinction.name)))
+    sides = sides_on(readings, distinction.name)
     if sides.size > 1 {
       differences.push(Difference {
         distinction: distinction.name,
@@ -29,8 +95,29 @@ pub fn find(readings: [Reading], distinctions: [Distinction]) -> List<Difference
   differences
 }
 
+fn sides_on(readings: [Reading], distinction: Text) -> List<Side> {
+  claim is_grouped(result, readings.map(reading => says(reading, distinction)))
+  claim (result.size > 1) == disagree(readings, distinction)
+
+  said = readings.map(reading => values_of(reading, distinction))
+  prove said == readings.map(reading => says(reading, distinction))
+  sides = sides_of(said)
+  prove if sides.size > 1 { disagree(readings, distinction) } by {
+    prove says(readings[sides[0].readings[0]], distinction)
+      != says(readings[sides[1].readings[0]], distinction)
+  }
+
+  prove if sides.size <= 1 {
+    every i in 0..readings.size { says(readings[i], distinction) == sides[0].values }
+  }
+
+  sides
+}
+
 // Order and repeats count, since making someone make another do it isn't making them do it.
-fn values_of(reading: Reading, distinction: Str) -> List<Text> {
+fn values_of(reading: Reading, distinction: Text) -> List<Text> {
+  claim result == says(reading, distinction)
+
   reading.pieces.flat_map(piece => {
     piece.meanings
       .filter(meaning => meaning.distinction == distinction)
@@ -40,8 +127,12 @@ fn values_of(reading: Reading, distinction: Str) -> List<Text> {
 
 // `said` has each reading's values.
 fn sides_of(said: [List<Text>]) -> List<Side> {
+  claim is_grouped(result, said)
+
   var sides = List<Side>()
   for position, values in said {
+    invariant is_grouped(sides, said[..position])
+
     if sides.find_where(side => side.values == values) is some(at) {
       sides[at].readings.push(position)
     } else {
