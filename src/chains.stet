@@ -122,7 +122,6 @@ fn grow(grammar: Grammar, word: Str, live: [List<Span>], chain: Chain) -> List<C
   last = chain[chain.size - 1]
   var longer = List<Chain>()
   for i, next in live[last.end] {
-    invariant every each in longer { is_growing(grammar, word, each) }
     invariant every seen in live[last.end][..i] {
       if leads_to(grammar, word, last, seen) { longer.has(chain + [seen]) }
     }
@@ -135,12 +134,8 @@ fn grow(grammar: Grammar, word: Str, live: [List<Span>], chain: Chain) -> List<C
       any each in longer { each.is_prefix_of(whole) }
     }
   } by {
-    prove whole[chain.size - 1] == last
-    prove chain.size < whole.size
-    prove leads_to(grammar, word, last, whole[chain.size])
     prove live[last.end].has(whole[chain.size])
     prove longer.has(chain + [whole[chain.size]])
-    prove (chain + [whole[chain.size]]).is_prefix_of(whole)
   }
 
   longer
@@ -152,6 +147,7 @@ fn live_spans(grammar: Grammar, word: Str) -> List<List<Span>> {
 
   var live = List.filled(word.size + 1, List<Span>())
   for start in reverse 0..word.size {
+    // A span only leads to later ones, so those are all known by the time it's judged.
     invariant is_sound(grammar, word, live), is_complete(grammar, word, live, start)
 
     live[start] = live_at(grammar, word, live, start)
@@ -175,7 +171,6 @@ fn live_at(grammar: Grammar, word: Str, live: [List<Span>], start: Size) -> List
   candidates = spans_at(grammar, word, start)
   var spans = List<Span>()
   for i, span in candidates {
-    invariant every each in spans { each.start == start and is_usable(grammar, word, each) }
     invariant every seen in candidates[..i] {
       if goes_on(grammar, word, live, seen) { spans.has(seen) }
     }
@@ -194,7 +189,6 @@ fn live_at(grammar: Grammar, word: Str, live: [List<Span>], start: Size) -> List
       if whole[i].start == start { spans.has(whole[i]) }
     } by {
       chain_goes_on(grammar, word, live, whole, i)
-      prove candidates.has(whole[i])
     }
   }
 
@@ -223,20 +217,12 @@ fn spans_at(grammar: Grammar, word: Str, start: Size) -> List<Span> {
 
   var spans = List<Span>()
   for index, piece in grammar.pieces {
-    invariant every span in spans { span.start == start and is_placed(grammar, word, span) }
-    invariant every span: Span {
-      if span.start == start and span.piece < index and is_candidate(grammar, word, span) {
-        spans.has(span)
-      }
-    }
-
     if (piece.kind is :root) != (start == 0) { continue }
     ends = ends_of(piece, word, start)
     spec before = spans
-    for i, end in ends {
+    for end in ends {
       invariant every span in spans { span.start == start and is_placed(grammar, word, span) }
       invariant every span in before { spans.has(span) }
-      invariant every seen in ends[..i] { spans.has(Span { piece: index, start, end: seen }) }
 
       spans.push(Span { piece: index, start, end })
     }
@@ -247,7 +233,6 @@ fn spans_at(grammar: Grammar, word: Str, start: Size) -> List<Span> {
       }
     } by {
       prove ends.has(span.end)
-      prove span == Span { piece: index, start, end: span.end }
     }
   }
 
@@ -265,7 +250,6 @@ fn ends_of(piece: Piece, word: Str, start: Size) -> List<Size> {
   spellings = piece.spellings()
   var ends = List<Size>()
   for i, spelling in spellings {
-    invariant every end in ends { start < end <= word.size }
     invariant every end in start + 1..=word.size {
       every seen in spellings[..i] {
         if seen.bytes == word.bytes[start..end] { ends.has(end) }

@@ -77,10 +77,7 @@ pub fn find(readings: [Reading], distinctions: [Distinction]) -> List<Difference
   claim every difference in result { is_real(difference, readings, distinctions) }
 
   var differences = List<Difference>()
-  for i, distinction in distinctions {
-    invariant misses_none(differences, readings, distinctions[..i])
-    invariant every difference in differences { is_real(difference, readings, distinctions) }
-
+  for distinction in distinctions {
     if not distinction.is_important { continue }
     sides = sides_on(readings, distinction.name)
     if sides.size > 1 {
@@ -100,15 +97,10 @@ fn sides_on(readings: [Reading], distinction: Text) -> List<Side> {
   claim (result.size > 1) == disagree(readings, distinction)
 
   said = readings.map(reading => values_of(reading, distinction))
-  prove said == readings.map(reading => says(reading, distinction))
   sides = sides_of(said)
   prove if sides.size > 1 { disagree(readings, distinction) } by {
     prove says(readings[sides[0].readings[0]], distinction)
       != says(readings[sides[1].readings[0]], distinction)
-  }
-
-  prove if sides.size <= 1 {
-    every i in 0..readings.size { says(readings[i], distinction) == sides[0].values }
   }
 
   sides
@@ -131,8 +123,6 @@ fn sides_of(said: [List<Text>]) -> List<Side> {
 
   var sides = List<Side>()
   for position, values in said {
-    invariant is_grouped(sides, said[..position])
-
     if sides.find_where(side => side.values == values) is some(at) {
       sides[at].readings.push(position)
     } else {

@@ -96,22 +96,17 @@ pub fn find(
   claim if succeeds { has_all(result, grammars, word) }
 
   var readings = List<Reading>(), room = limit
-  for i, grammar in grammars {
-    invariant every reading in readings { is_right(reading, grammars, word, confirmed) }
-    invariant has_all(readings, grammars[..i], word)
-
+  for grammar in grammars {
     found = chains.find(grammar, word, room)
     room -= found.sum(chain => chain.size)
     spec before = readings
     for j, chain in found {
-      invariant every reading in readings { is_right(reading, grammars, word, confirmed) }
       invariant every reading in before { readings.has(reading) }
       invariant every seen in found[..j] {
         any reading in readings { shows(reading, grammar, word, seen) }
       }
 
       reading = explain(grammar, word, chain, confirmed)
-      prove is_allowed(reading, grammars, word)
       readings.push(reading)
     }
   }

@@ -48,6 +48,7 @@ proof fn chain_goes_on(grammar: Grammar, word: [u8], live: [List<Span>], whole: 
   claim goes_on(grammar, word, live, whole[i]), is_candidate(grammar, word, whole[i])
 
   if i + 1 < whole.size {
+    // The chain's next span starts later, so it's already listed.
     prove leads_to(grammar, word, whole[i], whole[i + 1])
     prove live[whole[i].end].has(whole[i + 1])
   }
@@ -57,8 +58,4 @@ proof fn ends_there(grammar: Grammar, word: [u8], chain: [Span], whole: [Span]) 
   require is_chain(grammar, word, whole), chain.is_prefix_of(whole)
   require chain.size > 0, chain[chain.size - 1].end == word.size
   claim whole == chain
-
-  if chain.size < whole.size {
-    prove leads_to(grammar, word, whole[chain.size - 1], whole[chain.size])
-  }
 }

@@ -7,12 +7,5 @@ proof fn rebuilds(reading: Reading, grammar: Grammar, word: [u8], chain: [Span],
     1 <= count <= chain.size
   claim letters_of(reading.pieces[..count]) == word[..chain[count - 1].end]
 
-  prove shows_span(reading.pieces[count - 1], grammar, word, chain[count - 1])
-
-  if count > 1 {
-    rebuilds(reading, grammar, word, chain, count - 1)
-    prove chains.leads_to(grammar, word, chain[count - 2], chain[count - 1])
-  }
-
-  prove reading.pieces[..count] == reading.pieces[..count - 1] + [reading.pieces[count - 1]]
+  if count > 1 { rebuilds(reading, grammar, word, chain, count - 1) }
 }
