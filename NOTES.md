@@ -17,3 +17,27 @@
 5. A word that can't be completed is reported as unknown, and never guessed at.
 6. Confirmed readings come first, and never push another out.
 7. Only seniors change the rules or confirm a reading.
+
+## Other rules
+- Capitals, composed or separate accents, and the apostrophes ' ’ ʼ count as the same letters. The
+  answer's `word` is in that standard form, and it's what the pieces spell. No other spelling is
+  guessed at: *qocha* isn't *qucha* unless a senior enters that change.
+- A word or a form has 1 to 100 letters, which may include ' and the : of a long vowel. Anything
+  else, even a space, gets 400. So every suffix has a letter, and a meaning that has none goes on
+  another piece.
+- Readings agree on a distinction only if their pieces give the same values in the same order. Saying
+  nothing differs from saying something.
+- Readings that aren't confirmed are grouped by variety. Their order says nothing of how likely they are.
+- A word may have several confirmed readings, and any senior may withdraw one. Confirming a reading
+  that the rules don't give gets 409.
+- A confirmation holds for that word and those pieces, with their forms and meanings. Rewording an
+  explanation keeps it. While a form or a meaning is different, or the rules no longer give the
+  reading, it has no effect, but stays in the list.
+- `PUT` replaces a piece whole, and the last one wins. A second piece with the same kind, form, class
+  and explanation in a variety gets 409.
+- A variety, class or distinction can't be removed while a rule names it (409).
+- Names and meanings' values have up to 60 of a-z, 0-9 and -, and a path with any other gets 404.
+  Descriptions and explanations have up to 300 characters. A piece has up to 10 meanings, one for each
+  distinction, and 20 spelling changes, each with up to 100 items in `after`. A body has up to 64 KiB.
+- The admin is also a senior, and has no token but `ADMIN_TOKEN`. A new token ends an account's last one.
+- A word that's only asked about isn't saved or logged.

@@ -1,4 +1,103 @@
 # Quechua Suffix Chains
 
 An HTTP service on Postgres that takes long Quechua words apart, and shows court interpreters where
-two readings would change the testimony.
+two readings would change the testimony. Seniors enter each regional variety's roots, suffixes,
+spelling changes and links. A colleague submits a word, and gets every reading that those allow.
+
+## Running it
+
+Build it with `stet build`. It needs Postgres 14 or later, and creates its own tables.
+
+    export ADMIN_TOKEN=$(openssl rand -hex 16)
+    kit/bin/with-database tmp/main &
+
+That serves http://127.0.0.1:8080 from a development database. Set `DATABASE_URL` to use your own,
+`HOST` and `PORT` to listen elsewhere, and `HOSTS` to the names that it's called by.
+
+Once it's listening, add a senior, enter the sample rules, and ask about a word:
+
+    url=http://127.0.0.1:8080
+    curl $url/accounts --json '{"name": "Rosa", "role": "senior"}' -H "Authorization: Bearer $ADMIN_TOKEN"
+    token=$(curl -s -X POST $url/accounts/2/token -H "Authorization: Bearer $ADMIN_TOKEN" | jq -r .token)
+    examples/nouns.sh $url $token
+    curl -G $url/readings --data-urlencode word=wasinkunapis -H "Authorization: Bearer $token"
+
+That word is *wasi-n-kuna-pis*, "her houses too", or *wasi-n-kuna-pi-s*, "in her houses, I'm told".
+The answer, shortened:
+
+```
+{"word": "wasinkunapis", "status": "known",
+ "differences": [
+   {"distinction": "evidence", "description": "Whether the witness saw it or was told it",
+    "sides": [{"values": ["reported"], "readings": [0, 2]}, {"values": [], "readings": [1]}]}],
+ "readings": [
+   {"id": "…", "variety": "ayacucho", "is_confirmed": false, "pieces": [
+     {"written": "wasi", "piece_id": 8, "kind": "root", "form": "wasi", "class": "noun",
+      "explanation": "house", "meanings": []},
+     …
+     {"written": "s", "piece_id": 14, "kind": "suffix", "form": "si", "class": "evidential",
+      "explanation": "the speaker was told it",
+      "meanings": [{"distinction": "evidence", "value": "reported"}],
+      "spelling_change": "Shortened after a vowel"}]},
+   …]}
+```
+
+A side lists positions in `readings`, from 0. A word that can't be completed has the status
+`unknown` and no readings. One whose readings have over 10,000 pieces between them gets 422
+`too_many_readings`.
+
+## How rules are entered
+
+- A **piece** is a root or a suffix of one variety. A word is one root, and then any suffixes.
+- Each piece is in one **class**. A **link** lets one class follow another, and a class says whether
+  it may end a word. For a suffix with rules of its own, make a class for it alone.
+- A **spelling change** gives a piece other letters, `after` any of some letters, before a piece of
+  its `before_class`, or where both hold. With neither it applies everywhere. Where it applies, the
+  piece's own form is wrong, unless the change `is_optional`.
+- A **distinction** is a point of meaning that all varieties share, such as `evidence`. A piece's
+  **meanings** give its value for some of them. Those that are marked important get highlighted.
+
+| Route | Body | Who writes |
+|-|-|-|
+| `GET /readings?word=` | | |
+| `PUT`, `DELETE /varieties/:variety` | `description` | Seniors |
+| `PUT`, `DELETE /varieties/:variety/classes/:class` | `may_end_word` | Seniors |
+| `PUT`, `DELETE /varieties/:variety/links/:class/:next_class` | | Seniors |
+| `POST /varieties/:variety/pieces`, and `PUT`, `DELETE …/:id` | `kind`, `form`, `class`, `explanation`, `meanings`, `spelling_changes` | Seniors |
+| `PUT`, `DELETE /distinctions/:name` | `description`, `is_important` | Seniors |
+| `POST /confirmations`, `DELETE /confirmations/:reading_id` | `word`, `reading_id` | Seniors |
+| `POST /accounts` | `name`, `role` (`interpreter` or `senior`) | The admin |
+| `POST`, `DELETE /accounts/:id/token` | | The admin |
+
+A meaning has a `distinction` and a `value`. A spelling change has `written` and `explanation`, and
+may have `after`, `before_class` and `is_optional`. examples/nouns.sh shows both.
+
+Every route but `/healthz` needs a token. `GET` on a collection lists it, 200 at a time: pass a
+reply's `next` as `?after=`. Pieces also take `?form=`. Only seniors list confirmations, and only
+the admin lists accounts.
+
+## What's proved, and what's tested
+
+These are proved of every answer, for any word and any rules that it's worked out from
+(`for_word` in src/answers.stet):
+
+- Each reading's pieces spell the word, letter for letter.
+- Each reading is a root and suffixes of a single variety, shown with the explanations and meanings
+  that were entered, and obeys that variety's links, endings and spelling changes.
+- No such reading is left out, so those that differ are always together. The word is unknown exactly
+  when there's none.
+- An important distinction is highlighted exactly when two readings disagree on it, and each reading
+  is on the side that has its values.
+- A reading is marked as confirmed exactly when its id was, and those come before the rest.
+
+These are only tested:
+
+- Saving the rules and fetching those that bear on a word, which test/model.py compares with an
+  independent model, and writing the answer as JSON.
+- That a word gets an answer, and is refused only past 10,000 pieces, and that no reading is listed
+  twice. test/largest.py runs the largest inputs, which take about half a second.
+- Putting a word's case, accents and apostrophes in standard form, before it's taken apart.
+- Which spelling change is named beside a piece, and what a reading's id depends on.
+- Who may do what, and what happens in a race, after a lost reply or while the database is down.
+
+The database's foreign keys refuse any rule that names another variety's class.
