@@ -4,6 +4,7 @@ import server/db
 import server/http { SignedIn }
 import server/verbs { Verbs }
 import ./answers { Answer, Rules }
+import ./chains { TooManyReadings }
 import ./letters
 import ./rules
 
@@ -20,7 +21,7 @@ fn read_word(_: SignedIn<Text>, request: http.Request, asked: Asked) -> Answer {
 }
 
 pub fn answer(word: Str, known: Rules) -> Answer {
-  answers.for_word(word, known) catch _ {
+  answers.for_word(word, known) catch TooManyReadings(_) {
     fail error.new(
       422,
       "the word has too many readings to show together",
