@@ -25,6 +25,8 @@
 - A word or a form has 1 to 100 letters, which may include ' and the : of a long vowel. Anything
   else, even a space, gets 400. So every suffix has a letter, and a meaning that has none goes on
   another piece.
+- A piece that isn't written as its form is names the first of its spelling changes that applies there
+  and gives those letters. One that's written as its form names none.
 - Readings agree on a distinction only if their pieces give the same values in the same order. Saying
   nothing differs from saying something.
 - Readings that aren't confirmed are grouped by variety. Their order says nothing of how likely they are.

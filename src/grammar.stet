@@ -84,6 +84,23 @@ pub spec fn is_spelled(piece: Piece, written: [u8], preceding: [u8], next_class:
   by_change or (keeps_form and written == piece.form.bytes)
 }
 
+// A piece that's written as its form has no note. Any other has the explanation of one of its own
+// changes, which gives those letters and is called for at that place.
+pub spec fn is_right_note(
+  note: Text?,
+  piece: Piece,
+  written: [u8],
+  preceding: [u8],
+  next_class: Text?,
+) -> Bool {
+  if written == piece.form.bytes { return note is none }
+  any change in piece.spelling_changes {
+    is_called_for(change, preceding, next_class)
+      and written == change.written.bytes
+      and note == change.explanation
+  }
+}
+
 spec fn is_called_for(change: SpellingChange, preceding: [u8], next_class: Text?) -> Bool {
   if change.before_class is some(class) and next_class != class { return false }
   change.after.size == 0 or any letters in change.after {

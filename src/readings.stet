@@ -4,8 +4,8 @@ part proofs/readings
 import codec
 import json { Json }
 import sha256
-import ./chains { Chain, Span, is_chain }
-import ./grammar { Grammar, Kind, Meaning }
+import ./chains { Chain, Span, ends_word, is_chain, leads_to }
+import ./grammar { Grammar, Kind, Meaning, is_right_note }
 
 // The most pieces that a word's readings may have between them, as in 1,000 readings of 10 each.
 pub const max_parts = 10_000
@@ -50,15 +50,19 @@ pub spec fn has_all(readings: [Reading], grammars: [Grammar], word: [u8]) -> Boo
   }
 }
 
-// The reading has the chain's pieces, each as the seniors entered it.
+// The reading has the chain's pieces, each as the seniors entered it, and with the right note on
+// its spelling.
 pub spec fn shows(reading: Reading, grammar: Grammar, word: [u8], chain: [Span]) -> Bool {
   reading.variety == grammar.variety
     and reading.pieces.size == chain.size
-    and every i, span in chain { shows_span(reading.pieces[i], grammar, word, span) }
+    and every i, span in chain {
+      shows_span(reading.pieces[i], grammar, word, span, chain.get(i + 1))
+    }
 }
 
-spec fn shows_span(shown: Part, grammar: Grammar, word: [u8], span: Span) -> Bool {
+spec fn shows_span(shown: Part, grammar: Grammar, word: [u8], span: Span, next: Span?) -> Bool {
   piece = grammar.pieces.get(span.piece) else return false
+  next_class = if next is some(follower) { grammar.pieces.get(follower.piece)?.class } else { none }
   span.start <= span.end <= word.size
     and shown.written.bytes == word[span.start..span.end]
     and shown.piece_id == piece.id
@@ -67,6 +71,7 @@ spec fn shows_span(shown: Part, grammar: Grammar, word: [u8], span: Span) -> Boo
     and shown.class == piece.class
     and shown.explanation == piece.explanation
     and shown.meanings == piece.meanings
+    and is_right_note(shown.spelling_change, piece, shown.written, word[..span.start], next_class)
 }
 
 pub spec fn is_right(
@@ -139,7 +144,13 @@ fn id_of(pieces: [Part]) -> Text {
 }
 
 fn explain_span(grammar: Grammar, word: Str, span: Span, next: Span?) -> Part {
-  claim shows_span(result, grammar, word, span)
+  proved require if next is some(follower) {
+    leads_to(grammar, word, span, follower)
+  } else {
+    ends_word(grammar, word, span)
+  }
+
+  claim shows_span(result, grammar, word, span, next)
 
   piece = grammar.pieces[span.piece]
   written = word[span.start..span.end]

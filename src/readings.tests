@@ -1,5 +1,5 @@
 import ./chains { TooManyReadings }
-import ./grammar { Meaning, Piece }
+import ./grammar { Meaning, Piece, SpellingChange }
 
 fn one_root(variety: Str) -> Grammar {
   Grammar {
@@ -24,4 +24,54 @@ test "a reading's id stays the same from one release to the next" {
   ]
   expect find([grammar], "wasi", Set())[0].id
     == "ccd3d16f12ae1cb23bce7f415bac5debbd35da60ce7a9393fd89fcb41d71520e"
+}
+
+// Several of the suffix's changes give the same letters, each for its own reason.
+fn with_rival_changes() -> Grammar {
+  changes = [
+    SpellingChange { written: "m", after: ["u"], explanation: "Other letters" },
+    SpellingChange { written: "n", after: ["a"], before_class: "last", explanation: "Both" },
+    SpellingChange { written: "n", before_class: "last", explanation: "Before the class" },
+    SpellingChange { written: "n", after: ["a", "u"], explanation: "After a vowel" },
+    SpellingChange { written: "mi", after: ["ya"], explanation: "An exception" },
+  ]
+
+  roots = ["sara", "runtu", "atuq", "paya"].map(form => Piece {
+    id: 1,
+    kind: :root,
+    form,
+    class: "noun",
+    explanation: "",
+  })
+
+  Grammar {
+    variety: "cusco",
+    pieces: roots + [
+      Piece {
+        id: 2,
+        kind: :suffix,
+        form: "mi",
+        class: "evidence",
+        explanation: "",
+        spelling_changes: changes,
+      },
+      Piece { id: 3, kind: :suffix, form: "qa", class: "last", explanation: "" },
+    ],
+    links: Set.of([("noun", "evidence"), ("evidence", "last")]),
+    endings: Set.of(["evidence", "last"]),
+  }
+}
+
+fn change_named_in(word: Str) -> Text? {
+  find([with_rival_changes()], word, Set())[0].pieces[1].spelling_change
+}
+
+test change_named_in {
+  "saran"   => "After a vowel"
+  "runtun"  => "After a vowel"
+  "runtum"  => "Other letters"
+  "atuqnqa" => "Before the class"
+  "saranqa" => "Both"  // Three apply, and it's the first.
+  "atuqmi"  => none
+  "payami"  => none
 }
