@@ -2,7 +2,7 @@
 import json { Json }
 import ./differences { Difference, Distinction, is_real, misses_none }
 import ./grammar { Grammar }
-import ./readings { Reading, has_all, is_allowed, spells }
+import ./readings { Reading, are_given_once, has_all, has_no_repeats, is_allowed, spells, split_of }
 
 pub type Status = known | unknown
 
@@ -29,6 +29,9 @@ pub fn for_word(word: Str, rules: Rules) -> Answer {
   // No reading is left out, and the word is unknown just when there's none.
   claim if succeeds { has_all(result.readings, rules.grammars, word) }
   claim if succeeds { (result.status is :unknown) == result.readings.is_empty() }
+
+  // No reading is listed twice.
+  claim if succeeds and are_given_once(rules.grammars) { has_no_repeats(result.readings) }
 
   // Every important disagreement is highlighted, and nothing else is.
   claim if succeeds {
@@ -67,6 +70,11 @@ spec fn has_confirmed_first(shown: [Reading]) -> Bool {
 
 fn confirmed_first(found: [Reading]) -> List<Reading> {
   claim has_confirmed_first(result)
+  claim is_permutation(result, found)
+  claim if has_no_repeats(found) { has_no_repeats(result) } by {
+    permutation_distinct(result, found, reading => split_of(reading))
+  }
+
   claim every reading in found { result.has(reading) },
     every reading in result { found.has(reading) }
 

@@ -66,6 +66,8 @@ pub fn find(grammar: Grammar, word: Str, max_spans: Int) -> List<Chain> {
     }
   }
 
+  claim if succeeds { result.all_distinct(chain => chain) }
+
   live = live_spans(grammar, word)
   var done = List<Chain>(), growing: List<Chain> = live[0].map(span => [span])
   var span_count = growing.size
@@ -81,6 +83,7 @@ pub fn find(grammar: Grammar, word: Str, max_spans: Int) -> List<Chain> {
   while growing.pop() is some(chain) {
     invariant every each in done { is_chain(grammar, word, each) }
     invariant every each in growing { is_growing(grammar, word, each) }
+    invariant are_apart(done, growing)
     invariant every whole: Chain {
       if is_chain(grammar, word, whole) {
         done.has(whole) or any each in growing { each.is_prefix_of(whole) }
@@ -113,6 +116,8 @@ fn grow(grammar: Grammar, word: Str, live: [List<Span>], chain: Chain) -> List<C
   proved require is_sound(grammar, word, live), is_complete(grammar, word, live, 0)
   proved require is_growing(grammar, word, chain), chain[chain.size - 1].end < word.size
   claim every each in result { is_growing(grammar, word, each) }
+  claim result.all_distinct(each => each)
+  claim every each in result { each.size == chain.size + 1 and chain.is_prefix_of(each) }
   claim every whole: Chain {
     if is_chain(grammar, word, whole) and chain.is_prefix_of(whole) {
       any each in result { each.is_prefix_of(whole) }
@@ -125,6 +130,12 @@ fn grow(grammar: Grammar, word: Str, live: [List<Span>], chain: Chain) -> List<C
     invariant every seen in live[last.end][..i] {
       if leads_to(grammar, word, last, seen) { longer.has(chain + [seen]) }
     }
+
+    invariant every each in longer {
+      each.size == chain.size + 1 and live[last.end][..i].has(each[chain.size])
+    }
+
+    invariant longer.all_distinct(each => each)
 
     if fits(grammar, word, last, next) { longer.push(chain + [next]) }
   }
@@ -160,6 +171,7 @@ fn live_at(grammar: Grammar, word: Str, live: [List<Span>], start: Size) -> List
   proved require start < word.size
   proved require is_sound(grammar, word, live), is_complete(grammar, word, live, start + 1)
   claim every span in result { span.start == start and is_usable(grammar, word, span) }
+  claim result.all_distinct(span => span)
   claim every whole: Chain {
     if is_chain(grammar, word, whole) {
       every span in whole {
@@ -174,6 +186,9 @@ fn live_at(grammar: Grammar, word: Str, live: [List<Span>], start: Size) -> List
     invariant every seen in candidates[..i] {
       if goes_on(grammar, word, live, seen) { spans.has(seen) }
     }
+
+    invariant every kept in spans { candidates[..i].has(kept) }
+    invariant spans.all_distinct(kept => kept)
 
     if can_go_on(grammar, word, live, span) { spans.push(span) }
   }
@@ -211,16 +226,24 @@ fn can_go_on(grammar: Grammar, word: Str, live: [List<Span>], span: Span) -> Boo
 fn spans_at(grammar: Grammar, word: Str, start: Size) -> List<Span> {
   proved require start < word.size
   claim every span in result { span.start == start and is_placed(grammar, word, span) }
+  claim result.all_distinct(span => span)
   claim every span: Span {
     if span.start == start and is_candidate(grammar, word, span) { result.has(span) }
   }
 
   var spans = List<Span>()
   for index, piece in grammar.pieces {
+    invariant spans.all_distinct(span => span), every span in spans { span.piece < index }
+
     if (piece.kind is :root) != (start == 0) { continue }
     ends = ends_of(piece, word, start)
     spec before = spans
-    for end in ends {
+    for i, end in ends {
+      invariant spans.all_distinct(span => span)
+      invariant every span in spans {
+        span.piece < index or (span.piece == index and ends[..i].has(span.end))
+      }
+
       invariant every span in spans { span.start == start and is_placed(grammar, word, span) }
       invariant every span in before { spans.has(span) }
 
@@ -243,6 +266,7 @@ fn spans_at(grammar: Grammar, word: Str, start: Size) -> List<Span> {
 fn ends_of(piece: Piece, word: Str, start: Size) -> List<Size> {
   proved require start < word.size
   claim every end in result { start < end <= word.size }
+  claim result.all_distinct(end => end)
   claim every end in start + 1..=word.size {
     if has_spelling(piece, word.bytes[start..end]) { result.has(end) }
   }
@@ -254,6 +278,12 @@ fn ends_of(piece: Piece, word: Str, start: Size) -> List<Size> {
       every seen in spellings[..i] {
         if seen.bytes == word.bytes[start..end] { ends.has(end) }
       }
+    }
+
+    invariant ends.all_distinct(end => end)
+    invariant every end in ends {
+      start < end <= word.size
+        and any seen in spellings[..i] { seen.bytes == word.bytes[start..end] }
     }
 
     if not spelling.is_empty() and word.bytes[start..].starts_with(spelling) {

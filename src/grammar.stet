@@ -51,6 +51,7 @@ pub fn Piece.is_written(self, written: [u8], place: Place) -> Bool {
 // Returns each way that a piece is ever written, once.
 pub fn Piece.spellings(self) -> List<Text> {
   claim result.has(@form), every change in @spelling_changes { result.has(change.written) }
+  claim result.all_distinct(spelling => spelling)
 
   var spellings: List<Text> = [@form]
   for change in @spelling_changes { spellings.push_unique(change.written) }

@@ -50,6 +50,21 @@ pub spec fn has_all(readings: [Reading], grammars: [Grammar], word: [u8]) -> Boo
   }
 }
 
+// No two of these have the same variety and the same pieces, written the same way.
+pub spec fn has_no_repeats(readings: [Reading]) -> Bool {
+  readings.all_distinct(reading => split_of(reading))
+}
+
+pub spec fn split_of(reading: Reading) -> (Text, [(Int, Text)]) {
+  (reading.variety, reading.pieces.map(piece => (piece.piece_id, piece.written)))
+}
+
+// No variety is given twice, and no piece is given twice in a variety.
+pub spec fn are_given_once(grammars: [Grammar]) -> Bool {
+  grammars.all_distinct(grammar => grammar.variety)
+    and every grammar in grammars { grammar.pieces.all_distinct(piece => piece.id) }
+}
+
 // The reading has the chain's pieces, each as the seniors entered it, and with the right note on
 // its spelling.
 pub spec fn shows(reading: Reading, grammar: Grammar, word: [u8], chain: [Span]) -> Bool {
@@ -99,9 +114,16 @@ pub fn find(
   }
 
   claim if succeeds { has_all(result, grammars, word) }
+  claim if succeeds and are_given_once(grammars) { has_no_repeats(result) }
 
   var readings = List<Reading>(), room = limit
-  for grammar in grammars {
+  for i, grammar in grammars {
+    invariant every reading in readings {
+      any earlier in grammars[..i] { earlier.variety == reading.variety }
+    }
+
+    invariant if are_given_once(grammars) { has_no_repeats(readings) }
+
     found = chains.find(grammar, word, room)
     room -= found.sum(chain => chain.size)
     spec before = readings
@@ -111,7 +133,25 @@ pub fn find(
         any reading in readings { shows(reading, grammar, word, seen) }
       }
 
+      invariant every reading in readings {
+        before.has(reading) or any seen in found[..j] { shows(reading, grammar, word, seen) }
+      }
+
+      invariant if are_given_once(grammars) { has_no_repeats(readings) }
+
       reading = explain(grammar, word, chain, confirmed)
+      prove if are_given_once(grammars) {
+        every other in readings { split_of(other) != split_of(reading) }
+      } by {
+        prove every other in readings {
+          every seen in found[..j] {
+            if shows(other, grammar, word, seen) { split_of(other) != split_of(reading) }
+          }
+        } by {
+          splits_differ(grammar, word, other, seen, reading, chain)
+        }
+      }
+
       readings.push(reading)
     }
   }

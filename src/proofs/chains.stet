@@ -19,10 +19,11 @@ spec fn is_growing(grammar: Grammar, word: [u8], chain: [Span]) -> Bool {
   is_beginning(grammar, word, chain) and is_usable(grammar, word, chain[chain.size - 1])
 }
 
-// Each span is listed under its own start, and one that reaches the word's end may end it.
+// Each span is listed once, under its own start, and one that reaches the word's end may end it.
 spec fn is_sound(grammar: Grammar, word: [u8], live: [List<Span>]) -> Bool {
   live.size == word.size + 1 and every start, spans in live {
-    every span in spans { span.start == start and is_usable(grammar, word, span) }
+    spans.all_distinct(span => span)
+      and every span in spans { span.start == start and is_usable(grammar, word, span) }
   }
 }
 
@@ -40,6 +41,17 @@ spec fn is_complete(grammar: Grammar, word: [u8], live: [List<Span>], from: Int)
 spec fn goes_on(grammar: Grammar, word: [u8], live: [List<Span>], span: Span) -> Bool {
   ends_word(grammar, word, span)
     or (span.end < live.size and any next in live[span.end] { leads_to(grammar, word, span, next) })
+}
+
+// No two of these chains can grow into the same one.
+spec fn are_apart(done: [Chain], growing: [Chain]) -> Bool {
+  done.all_distinct(chain => chain)
+    and (every whole in done {
+      every chain in growing { not chain.is_prefix_of(whole) }
+    })
+    and every i, chain in growing {
+      every j, other in growing { i == j or not chain.is_prefix_of(other) }
+    }
 }
 
 proof fn chain_goes_on(grammar: Grammar, word: [u8], live: [List<Span>], whole: Chain, i: Int) {
