@@ -2,7 +2,10 @@
 import json { Json }
 import ./differences { Difference, Distinction, is_real, misses_none }
 import ./grammar { Grammar }
-import ./readings { Reading, are_given_once, has_all, has_no_repeats, is_allowed, spells, split_of }
+import ./readings {
+  Reading, are_given_once, has_all, has_no_repeats, has_too_many, pieces_in, is_allowed, spells,
+  split_of,
+}
 
 pub type Status = known | unknown
 
@@ -17,6 +20,10 @@ pub data Answer is Json {
 pub data Rules { grammars: List<Grammar>, distinctions: List<Distinction>, confirmed: Set<Text> }
 
 pub fn for_word(word: Str, rules: Rules) -> Answer {
+  // A word is refused just when its readings have over 10,000 pieces between them.
+  claim if fails { has_too_many(rules.grammars, word, 10_000) }
+  claim if succeeds { pieces_in(result.readings) <= 10_000 }
+
   // Every reading spells the word, and is one that a single variety's rules give it.
   claim if succeeds {
     result.word == word and every reading in result.readings { spells(reading, word) }
@@ -70,7 +77,7 @@ spec fn has_confirmed_first(shown: [Reading]) -> Bool {
 
 fn confirmed_first(found: [Reading]) -> List<Reading> {
   claim has_confirmed_first(result)
-  claim is_permutation(result, found)
+  claim is_permutation(result, found), pieces_in(result) == pieces_in(found)
   claim if has_no_repeats(found) { has_no_repeats(result) } by {
     permutation_distinct(result, found, reading => split_of(reading))
   }

@@ -52,6 +52,23 @@ pub spec fn ends_word(grammar: Grammar, word: [u8], span: Span) -> Bool {
     and is_spelled(piece, word[span.start..span.end], word[..span.start], none)
 }
 
+// These are chains of the word, and none is given twice.
+pub spec fn are_different_chains(grammar: Grammar, word: [u8], chains: [[Span]]) -> Bool {
+  chains.all_distinct(chain => chain) and every chain in chains { is_chain(grammar, word, chain) }
+}
+
+pub spec fn spans_in(chains: [[Span]]) -> Int { chains.sum(chain => chain.size) }
+
+// Some of a word's chains. It's a spec's record, so that there's no limit on how many.
+pub spec data Sample { chains: [[Span]] }
+
+// The word has different chains with more than `limit` spans between them.
+pub spec fn has_more_than(grammar: Grammar, word: [u8], limit: Int) -> Bool {
+  any sample: Sample {
+    are_different_chains(grammar, word, sample.chains) and spans_in(sample.chains) > limit
+  }
+}
+
 // ## The search
 
 // Returns all of the word's chains, or fails if they have more than `max_spans` between them.
@@ -67,6 +84,11 @@ pub fn find(grammar: Grammar, word: Str, max_spans: Int) -> List<Chain> {
   }
 
   claim if succeeds { result.all_distinct(chain => chain) }
+  claim if succeeds {
+    spans_in(result) <= max(max_spans, 0)
+  } else {
+    has_more_than(grammar, word, max_spans)
+  }
 
   live = live_spans(grammar, word)
   var done = List<Chain>(), growing: List<Chain> = live[0].map(span => [span])
@@ -84,6 +106,9 @@ pub fn find(grammar: Grammar, word: Str, max_spans: Int) -> List<Chain> {
     invariant every each in done { is_chain(grammar, word, each) }
     invariant every each in growing { is_growing(grammar, word, each) }
     invariant are_apart(done, growing)
+    invariant every each in growing { goes_on(grammar, word, live, each[each.size - 1]) }
+    invariant span_count == spans_in(done) + spans_in(growing)
+    invariant spans_in(done) <= max(max_spans, 0)
     invariant every whole: Chain {
       if is_chain(grammar, word, whole) {
         done.has(whole) or any each in growing { each.is_prefix_of(whole) }
@@ -91,7 +116,10 @@ pub fn find(grammar: Grammar, word: Str, max_spans: Int) -> List<Chain> {
     }
 
     // Every chain that's growing will be completed, so the count can only rise.
-    if span_count > max_spans { fail TooManyReadings {} }
+    if span_count > max_spans {
+      proof count_is_reached(grammar, word, live, done, growing + [chain], max_spans)
+      fail TooManyReadings {}
+    }
 
     if chain[chain.size - 1].end == word.size {
       prove every whole: Chain {
@@ -103,6 +131,7 @@ pub fn find(grammar: Grammar, word: Str, max_spans: Int) -> List<Chain> {
       done.push(chain)
     } else {
       longer = grow(grammar, word, live, chain)
+      proof sum_bounds(longer, each => each.size, chain.size + 1, chain.size + 1)
       span_count += longer.size * (chain.size + 1) - chain.size
       growing.append(longer)
     }
@@ -117,6 +146,7 @@ fn grow(grammar: Grammar, word: Str, live: [List<Span>], chain: Chain) -> List<C
   proved require is_growing(grammar, word, chain), chain[chain.size - 1].end < word.size
   claim every each in result { is_growing(grammar, word, each) }
   claim result.all_distinct(each => each)
+  claim every each in result { live[chain[chain.size - 1].end].has(each[each.size - 1]) }
   claim every each in result { each.size == chain.size + 1 and chain.is_prefix_of(each) }
   claim every whole: Chain {
     if is_chain(grammar, word, whole) and chain.is_prefix_of(whole) {
@@ -155,11 +185,14 @@ fn grow(grammar: Grammar, word: Str, live: [List<Span>], chain: Chain) -> List<C
 // Returns, for each position in the word, the spans that start there and can lead to its end.
 fn live_spans(grammar: Grammar, word: Str) -> List<List<Span>> {
   claim is_sound(grammar, word, result), is_complete(grammar, word, result, 0)
+  claim has_no_dead_end(grammar, word, result)
 
   var live = List.filled(word.size + 1, List<Span>())
   for start in reverse 0..word.size {
     // A span only leads to later ones, so those are all known by the time it's judged.
     invariant is_sound(grammar, word, live), is_complete(grammar, word, live, start)
+    invariant has_no_dead_end(grammar, word, live),
+      every earlier in 0..start { live[earlier].is_empty() }
 
     live[start] = live_at(grammar, word, live, start)
   }
@@ -172,6 +205,7 @@ fn live_at(grammar: Grammar, word: Str, live: [List<Span>], start: Size) -> List
   proved require is_sound(grammar, word, live), is_complete(grammar, word, live, start + 1)
   claim every span in result { span.start == start and is_usable(grammar, word, span) }
   claim result.all_distinct(span => span)
+  claim every span in result { goes_on(grammar, word, live, span) }
   claim every whole: Chain {
     if is_chain(grammar, word, whole) {
       every span in whole {

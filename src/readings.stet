@@ -4,7 +4,9 @@ part proofs/readings
 import codec
 import json { Json }
 import sha256
-import ./chains { Chain, Span, ends_word, is_chain, leads_to }
+import ./chains {
+  Chain, Sample, Span, are_different_chains, has_more_than, spans_in, ends_word, is_chain, leads_to,
+}
 import ./grammar { Grammar, Kind, Meaning, is_right_note }
 
 // The most pieces that a word's readings may have between them, as in 1,000 readings of 10 each.
@@ -59,6 +61,24 @@ pub spec fn split_of(reading: Reading) -> (Text, [(Int, Text)]) {
   (reading.variety, reading.pieces.map(piece => (piece.piece_id, piece.written)))
 }
 
+pub spec fn pieces_in(readings: [Reading]) -> Int { readings.sum(reading => reading.pieces.size) }
+
+// A list of chains for each grammar. It may stop short of the last ones.
+spec data Samples { by_grammar: [[[Span]]] }
+
+// The rules give the word different readings that have more than `limit` pieces between them.
+pub spec fn has_too_many(grammars: [Grammar], word: [u8], limit: Int) -> Bool {
+  any samples: Samples {
+    are_sampled(grammars, word, samples.by_grammar)
+      and samples.by_grammar.sum(sampled => spans_in(sampled)) > limit
+  }
+}
+
+spec fn are_sampled(grammars: [Grammar], word: [u8], by_grammar: [[[Span]]]) -> Bool {
+  by_grammar.size <= grammars.size
+    and every i, sampled in by_grammar { are_different_chains(grammars[i], word, sampled) }
+}
+
 // No variety is given twice, and no piece is given twice in a variety.
 pub spec fn are_given_once(grammars: [Grammar]) -> Bool {
   grammars.all_distinct(grammar => grammar.variety)
@@ -107,7 +127,7 @@ pub fn find(
   grammars: [Grammar],
   word: Str,
   confirmed: Set<Text>,
-  limit: Int = max_parts,
+  limit: Size = max_parts,
 ) -> List<Reading> {
   claim if succeeds {
     every reading in result { is_right(reading, grammars, word, confirmed) }
@@ -115,48 +135,46 @@ pub fn find(
 
   claim if succeeds { has_all(result, grammars, word) }
   claim if succeeds and are_given_once(grammars) { has_no_repeats(result) }
+  claim if succeeds { pieces_in(result) <= limit } else { has_too_many(grammars, word, limit) }
 
-  var readings = List<Reading>(), room = limit
+  var readings = List<Reading>(), room = Int(limit)
+  spec var counted: [[[Span]]] = []
   for i, grammar in grammars {
     invariant every reading in readings {
       any earlier in grammars[..i] { earlier.variety == reading.variety }
     }
 
     invariant if are_given_once(grammars) { has_no_repeats(readings) }
+    invariant has_all(readings, grammars[..i], word)
+    invariant every reading in readings { is_right(reading, grammars, word, confirmed) }
+    invariant counted.size == i and are_sampled(grammars, word, counted)
+    invariant 0 <= room == limit - pieces_in(readings)
+    invariant pieces_in(readings) == counted.sum(each => spans_in(each))
 
+    proof no_room_is_too_many(grammars, word, counted, limit, room)
     found = chains.find(grammar, word, room)
+    spec counted = counted + [found]
     room -= found.sum(chain => chain.size)
-    spec before = readings
-    for j, chain in found {
-      invariant every reading in before { readings.has(reading) }
-      invariant every seen in found[..j] {
-        any reading in readings { shows(reading, grammar, word, seen) }
-      }
-
-      invariant every reading in readings {
-        before.has(reading) or any seen in found[..j] { shows(reading, grammar, word, seen) }
-      }
-
-      invariant if are_given_once(grammars) { has_no_repeats(readings) }
-
-      reading = explain(grammar, word, chain, confirmed)
-      prove if are_given_once(grammars) {
-        every other in readings { split_of(other) != split_of(reading) }
-      } by {
-        prove every other in readings {
-          every seen in found[..j] {
-            if shows(other, grammar, word, seen) { split_of(other) != split_of(reading) }
-          }
-        } by {
-          splits_differ(grammar, word, other, seen, reading, chain)
-        }
-      }
-
-      readings.push(reading)
-    }
+    readings.append(explain_all(grammar, word, found, confirmed))
   }
 
   readings
+}
+
+fn explain_all(grammar: Grammar, word: Str, found: [Chain], confirmed: Set<Text>) -> List<Reading> {
+  proved require are_different_chains(grammar, word, found)
+  claim result.size == found.size and every i, reading in result {
+    shows(reading, grammar, word, found[i])
+      and spells(reading, word)
+      and reading.is_confirmed == confirmed.has(reading.id)
+  }
+
+  claim pieces_in(result) == spans_in(found)
+  claim if grammar.pieces.all_distinct(piece => piece.id) { has_no_repeats(result) } by {
+    none_look_alike(grammar, word, result, found)
+  }
+
+  found.map(chain => explain(grammar, word, chain, confirmed))
 }
 
 fn explain(grammar: Grammar, word: Str, chain: Chain, confirmed: Set<Text>) -> Reading {

@@ -44,7 +44,7 @@ spec fn goes_on(grammar: Grammar, word: [u8], live: [List<Span>], span: Span) ->
 }
 
 // No two of these chains can grow into the same one.
-spec fn are_apart(done: [Chain], growing: [Chain]) -> Bool {
+spec fn are_apart(done: [[Span]], growing: [[Span]]) -> Bool {
   done.all_distinct(chain => chain)
     and (every whole in done {
       every chain in growing { not chain.is_prefix_of(whole) }
@@ -70,4 +70,69 @@ proof fn ends_there(grammar: Grammar, word: [u8], chain: [Span], whole: [Span]) 
   require is_chain(grammar, word, whole), chain.is_prefix_of(whole)
   require chain.size > 0, chain[chain.size - 1].end == word.size
   claim whole == chain
+}
+
+// ## A word is refused only past the limit
+// Each growing chain can be completed, and no two in the same way. So the spans that the search has
+// counted are all in real chains.
+
+spec fn has_no_dead_end(grammar: Grammar, word: [u8], live: [List<Span>]) -> Bool {
+  every spans in live {
+    every span in spans { goes_on(grammar, word, live, span) }
+  }
+}
+
+spec fn can_be_completed(grammar: Grammar, word: [u8], live: [List<Span>], chain: [Span]) -> Bool {
+  is_growing(grammar, word, chain) and goes_on(grammar, word, live, chain[chain.size - 1])
+}
+
+// Follows the first live span that fits, again and again.
+spec fn completed(grammar: Grammar, word: [u8], live: [List<Span>], chain: [Span]) -> [Span] {
+  decreases max(word.size - (chain.last()?.end else 0), 0)
+  claim chain.is_prefix_of(result)
+
+  last = chain.last() else return chain
+  if last.end >= live.size { return chain }
+  next = live[last.end].first_where(span => leads_to(grammar, word, last, span)) else return chain
+  completed(grammar, word, live, chain + [next])
+}
+
+proof fn completes(grammar: Grammar, word: [u8], live: [List<Span>], chain: [Span]) {
+  require is_sound(grammar, word, live), has_no_dead_end(grammar, word, live)
+  require can_be_completed(grammar, word, live, chain)
+  decreases word.size - chain[chain.size - 1].end
+  claim is_chain(grammar, word, completed(grammar, word, live, chain))
+
+  last = chain[chain.size - 1]
+  if live[last.end].first_where(span => leads_to(grammar, word, last, span)) is some(next) {
+    completes(grammar, word, live, chain + [next])
+  }
+}
+
+proof fn count_is_reached(
+  grammar: Grammar,
+  word: [u8],
+  live: [List<Span>],
+  done: [[Span]],
+  growing: [[Span]],
+  limit: Int,
+) {
+  require is_sound(grammar, word, live), has_no_dead_end(grammar, word, live)
+  require every chain in done { is_chain(grammar, word, chain) }
+  require every chain in growing { can_be_completed(grammar, word, live, chain) }
+  require are_apart(done, growing), spans_in(done) + spans_in(growing) > limit
+  claim has_more_than(grammar, word, limit)
+
+  grown = growing.map(chain => completed(grammar, word, live, chain))
+  prove every i in 0..growing.size { is_chain(grammar, word, grown[i]) } by {
+    completes(grammar, word, live, growing[i])
+  }
+
+  prove every i in 0..growing.size { growing[i].is_prefix_of(grown[i]) }
+  prove grown.all_distinct(chain => chain)
+  prove every whole in done { not grown.has(whole) }
+  prove spans_in(grown) >= spans_in(growing)
+  sample = Sample { chains: done + grown }
+  prove are_different_chains(grammar, word, sample.chains)
+  prove spans_in(sample.chains) > limit
 }
