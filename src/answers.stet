@@ -24,6 +24,10 @@ pub fn for_word(word: Str, rules: Rules) -> Answer {
   claim if fails { has_too_many(rules.grammars, word, 10_000) }
   claim if succeeds { pieces_in(result.readings) <= 10_000 }
 
+  // Nor can a word go unanswered through a crash, or a search that never ends.
+  claim never panics
+  claim terminates
+
   // Every reading spells the word, and is one that a single variety's rules give it.
   claim if succeeds {
     result.word == word and every reading in result.readings { spells(reading, word) }

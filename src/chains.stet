@@ -115,6 +115,8 @@ pub fn find(grammar: Grammar, word: Str, max_spans: Int) -> List<Chain> {
       }
     }
 
+    decreases (max(max_spans + 1 - span_count, 0), growing.size)
+
     // Every chain that's growing will be completed, so the count can only rise.
     if span_count > max_spans {
       proof count_is_reached(grammar, word, live, done, growing + [chain], max_spans)
