@@ -1,6 +1,6 @@
 // What a colleague is told about a word.
 import json { Json }
-import ./differences { Difference, Distinction, is_real, misses_none }
+import ./differences { Difference, Distinction, is_real, misses_none, repeats_none }
 import ./grammar { Grammar }
 import ./readings {
   Reading, are_given_once, has_all, has_no_repeats, has_too_many, pieces_in, is_allowed, spells,
@@ -44,7 +44,7 @@ pub fn for_word(word: Str, rules: Rules) -> Answer {
   // No reading is listed twice.
   claim if succeeds and are_given_once(rules.grammars) { has_no_repeats(result.readings) }
 
-  // Every important disagreement is highlighted, and nothing else is.
+  // Every important disagreement is highlighted once, and nothing else is.
   claim if succeeds {
     misses_none(result.differences, result.readings, rules.distinctions)
   }
@@ -54,6 +54,8 @@ pub fn for_word(word: Str, rules: Rules) -> Answer {
       is_real(difference, result.readings, rules.distinctions)
     }
   }
+
+  claim if succeeds { repeats_none(result.differences, rules.distinctions) }
 
   // The confirmed readings are marked, and none comes after one that isn't.
   claim if succeeds {

@@ -41,39 +41,51 @@ spec fn disagree(readings: [Reading], distinction: Text) -> Bool {
   }
 }
 
-// The difference is marked important, the readings do disagree, and each is on the right side.
+// The difference is marked important and has its own description, the readings do disagree, and
+// each is on the right side.
 pub spec fn is_real(
   difference: Difference,
   readings: [Reading],
   distinctions: [Distinction],
 ) -> Bool {
   (any marked in distinctions {
-    marked.is_important and marked.name == difference.distinction
+    marked.is_important
+      and marked.name == difference.distinction
+      and marked.description == difference.description
   })
     and disagree(readings, difference.distinction)
     and is_grouped(difference.sides, readings.map(reading => says(reading, difference.distinction)))
 }
 
-// Each position is on a side that has its values, and on no other, and no two sides are alike.
+// Each position is on a side that has its values, just once, and no two sides are alike.
 spec fn is_grouped(sides: [Side], said: [[Text]]) -> Bool {
   (every position in 0..said.size {
     any side in sides { side.readings.has(position) }
   })
     and (every side in sides {
-      side.readings.size > 0 and every position in side.readings {
-        position < said.size and said[position] == side.values
-      }
+      side.readings.size > 0
+        and side.readings.all_distinct(position => position)
+        and every position in side.readings {
+          position < said.size and said[position] == side.values
+        }
     })
     and every i in 0..sides.size {
       every j in 0..i { sides[i].values != sides[j].values }
     }
 }
 
+// No distinction is highlighted twice, unless it was given twice.
+pub spec fn repeats_none(found: [Difference], distinctions: [Distinction]) -> Bool {
+  if distinctions.all_distinct(distinction => distinction.name) {
+    found.all_distinct(difference => difference.distinction)
+  }
+}
+
 // ## Finding them
 
 // Returns a difference for each important distinction that the readings don't all agree on.
 pub fn find(readings: [Reading], distinctions: [Distinction]) -> List<Difference> {
-  claim misses_none(result, readings, distinctions)
+  claim misses_none(result, readings, distinctions), repeats_none(result, distinctions)
   claim every difference in result { is_real(difference, readings, distinctions) }
 
   var differences = List<Difference>()
