@@ -26,17 +26,48 @@ fn is_accent(char: Char) -> Bool { char is '\u{300}'..='\u{36f}' }
 
 // Returns each run of consecutive letters in the word, once.
 pub fn runs(word: Str) -> List<Text> {
-  chars = word.char_list()
+  claim has_every_run(result, word)
+
   var found = Set<Text>()
-  for start in 0..chars.size {
-    var run = ""
-    for char in chars[start..] {
-      run.push_char(char)
-      found.add(run)
+  for start in 0..word.size {
+    invariant every run: Text {
+      every at in 0..start {
+        if is_run_at(word, run, at) { found.has(run) }
+      }
+    }
+
+    spec before = found
+    for end in start + 1..word.size + 1 {
+      invariant every run in before { found.has(run) }
+      invariant every run: Text {
+        if is_run_at(word, run, start) and start + run.size < end { found.has(run) }
+      }
+
+      prove every run: Text {
+        if is_run_at(word, run, start) and start + run.size == end {
+          word.slice(start, end) == some(run)
+        }
+      } by {
+        utf8_match(word, run, start)
+      }
+
+      if word.slice(start, end) is some(run) { found.add(run) }
     }
   }
 
   found.keys()
+}
+
+pub spec fn has_every_run(found: [Text], word: [u8]) -> Bool {
+  every run: Text {
+    every at in 0..word.size {
+      if is_run_at(word, run, at) { found.has(run) }
+    }
+  }
+}
+
+pub spec fn is_run_at(word: [u8], run: [u8], at: Int) -> Bool {
+  run.size > 0 and appears_at(word, run, at)
 }
 
 // Standardizes a field of a request, or fails with 400.

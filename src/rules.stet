@@ -1,11 +1,15 @@
 // Reads from the database the rules that could bear on one word.
+part proofs/rules
+
 import server/db { Tx }
 import ./access { Class, Link, PieceRow }
 import ./answers { Rules }
+import ./chains { Chain, Span, is_chain, leads_to, is_placed }
 import ./differences { Distinction }
-import ./grammar { Grammar }
+import ./grammar { Grammar, Piece, is_spelled }
 import ./letters
 import ./pieces
+import ./readings { Reading, has_all, shows }
 
 pub fn for_word(edit tx: Tx, word: Str) -> Rules {
   Rules {
@@ -53,5 +57,50 @@ fn grammar_of(edit tx: Tx, variety: Str, rows: [PieceRow]) -> Grammar {
     pieces: pieces.from_rows(edit tx, rows),
     links: Set.of(links.map(link => (link.class, link.next_class))),
     endings: Set.of(endings),
+  }
+}
+
+// ## Why that's enough
+// A proof can't see what a statement returns. `has_what_bears` says what the ones above are meant
+// to return, and test/model.py checks the answers that come of it.
+
+// `fetched` has each of the variety's pieces that has a spelling among `runs`, with the links
+// between their classes, and those of the classes that may end a word.
+pub spec fn has_what_bears(fetched: Grammar, whole: Grammar, runs: [Text]) -> Bool {
+  fetched.variety == whole.variety
+    and (every piece in whole.pieces {
+      if is_among(piece, runs) { fetched.pieces.has(piece) }
+    })
+    and every piece in fetched.pieces {
+      (if whole.endings.has(piece.class) { fetched.endings.has(piece.class) })
+        and every next in fetched.pieces {
+          if whole.links.has((piece.class, next.class)) {
+            fetched.links.has((piece.class, next.class))
+          }
+        }
+    }
+}
+
+spec fn is_among(piece: Piece, runs: [Text]) -> Bool {
+  runs.has(piece.form) or any change in piece.spelling_changes { runs.has(change.written) }
+}
+
+// An answer that has every reading from the fetched rules has every reading from all of them.
+pub proof fn loses_no_reading(shown: [Reading], fetched: Grammar, whole: Grammar, word: Str) {
+  claim if letters.runs(word) returns runs {
+    if has_what_bears(fetched, whole, runs) and has_all(shown, [fetched], word) {
+      has_all(shown, [whole], word)
+    }
+  }
+
+  runs = letters.runs(word)
+  if has_what_bears(fetched, whole, runs) and has_all(shown, [fetched], word) {
+    prove every chain: Chain {
+      if is_chain(whole, word, chain) {
+        any reading in shown { shows(reading, whole, word, chain) }
+      }
+    } by {
+      chain_is_shown(shown, fetched, whole, word, runs, chain)
+    }
   }
 }
