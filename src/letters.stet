@@ -8,7 +8,9 @@ pub const max_letters = 100
 // Returns the text in lower case, with accents composed and a straight apostrophe. Returns none
 // unless it's one run of letters, since dropping a stray character would change the word.
 pub fn standardize(text: Str) -> Text? {
-  standard = unicode.nfc(unicode.lower_simple(text)).replace("’", "'").replace("ʼ", "'")
+  // Accents come off first, since lowering a composed İ would drop its dot.
+  lower = unicode.lower_simple(unicode.nfd(text))
+  standard = unicode.nfc(lower).replace("’", "'").replace("ʼ", "'")
   chars = standard.char_list()
   first = try chars.first()
 

@@ -24,3 +24,31 @@ test "a word that's standard stays as it is" (text: Text) {
 }
 
 expect runs("aña") == ["a", "añ", "aña", "ñ", "ña"]
+
+test "every letter that has an accent is the same whether or not that's typed separately" {
+  // These have all of the Latin, Greek and Cyrillic letters with accents.
+  for code in 0xc0..0x2200 {
+    composed = "{Char.of(u32(code)) else continue}"
+    separate = unicode.nfd(composed)
+    if separate != composed { expect standardize(composed) == standardize(separate) }
+  }
+}
+
+table Keystroke  | typed: Str | letter: Str {
+  a              | "a"        | "a"
+  capital_a      | "A"        | "a"
+  n              | "n"        | "n"
+  composed       | "Ñ"        | "ñ"
+  separate       | "n\u{303}" | "ñ"
+  never_composed | "Q\u{308}" | "q\u{308}"
+  straight       | "'"        | "'"
+  curly          | "’"        | "'"
+  modifier       | "ʼ"        | "'"
+  colon          | ":"        | ":"
+}
+
+type Typing = List<Keystroke> where 1 <= it.size <= 50
+
+test "a word keeps each of its letters, in order" (keys: Typing) {
+  expect standardize(keys.map(key => key.typed).join("")) == keys.map(key => key.letter).join("")
+}
