@@ -34,7 +34,8 @@
   that the rules don't give gets 409.
 - A confirmation holds for that word and those pieces, with their forms and meanings. Rewording an
   explanation keeps it. While a form or a meaning is different, or the rules no longer give the
-  reading, it has no effect, but stays in the list.
+  reading, it has no effect, but stays in the list. It takes effect again if that's undone, though
+  a piece that's removed and entered anew is another piece.
 - `PUT` replaces a piece whole, and the last one wins. A second piece with the same kind, form, class
   and explanation in a variety gets 409.
 - A variety, class or distinction can't be removed while a rule names it (409).

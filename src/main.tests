@@ -382,6 +382,110 @@ test "only a reading that the rules give can be confirmed, and it lasts only whi
   })
 }
 
+// Lists each confirmation as "word id account".
+fn confirmations() -> List<Text> {
+  reply = admin().get("/confirmations")
+  List.filled_by(reply.int_at("items.size"), i => {
+    account = reply.int_at("items.{i}.confirmed_by")
+    "{reply.text_at("items.{i}.word")} {reply.text_at("items.{i}.reading_id")} {account}"
+  })
+}
+
+// Says whether each of the word's readings is confirmed, in the order that they're shown.
+fn marks(word: Str) -> List<Bool> {
+  reply = ask(word)
+  List.filled_by(
+    reply.int_at("readings.size"),
+    i => reply.json_at("readings.{i}.is_confirmed") == "true",
+  )
+}
+
+// Each of these leaves "wasin" with both of its readings, and alters the one in which -n is the
+// owner.
+fn altered_owners() -> List<Entry> {
+  change = SpellingChange { written: "n", explanation: "Shortened" }
+  [
+    Entry { ..suffix("nin", "owner"), spelling_changes: [change] },
+    suffix("n", "owner").meaning("evidence", "guessed"),
+  ]
+}
+
+test "a confirmation has no effect while a form or a meaning is different, but stays in the list" {
+  with_server(() => {
+    add_wasin()
+    owned = ask("wasin").text_at("readings.1.id")
+    expect confirm(add_account("rosa", "senior"), "wasin", owned).status() == 204
+    confirmed = ask("wasin").body
+
+    for altered in altered_owners() {
+      expect replace_piece("cusco", 2, altered).status() == 204
+      expect marks("wasin") == [false, false]
+      expect ask("wasin").text_at("readings.1.pieces.1.class") == "owner"
+      expect confirm(admin(), "wasin", owned).text_at("code") == "no_such_reading"
+      expect confirmations() == ["wasin {owned} 2"]
+
+      expect replace_piece("cusco", 2, suffix("n", "owner")).status() == 204
+      expect marks("wasin") == [true, false] and ask("wasin").body == confirmed
+    }
+  })
+}
+
+test "any senior may withdraw a confirmation that has no effect, and it doesn't come back" {
+  with_server(() => {
+    add_wasin()
+    (rosa, inti) = (add_account("rosa", "senior"), add_account("inti", "senior"))
+    (firsthand, owned) =
+      (ask("wasin").text_at("readings.0.id"), ask("wasin").text_at("readings.1.id"))
+    for id in [firsthand, owned] { expect confirm(rosa, "wasin", id).status() == 204 }
+    expect replace_piece("cusco", 2, altered_owners()[0]).status() == 204
+
+    expect add_account("ana", "interpreter").delete("/confirmations/{owned}").status() == 403
+    expect confirmations().size == 2
+    expect inti.delete("/confirmations/{owned}").status() == 204
+    expect confirmations() == ["wasin {firsthand} 2"]
+
+    expect replace_piece("cusco", 2, suffix("n", "owner")).status() == 204
+    expect marks("wasin") == [true, false] and ask("wasin").text_at("readings.1.id") == owned
+  })
+}
+
+test "a confirmation comes back with a link, but doesn't pass to a piece that's entered anew" {
+  with_server(() => {
+    add_wasin()
+    owned = ask("wasin").text_at("readings.1.id")
+    expect confirm(admin(), "wasin", owned).status() == 204
+
+    expect admin().delete("/varieties/cusco/links/noun/owner").status() == 204
+    expect marks("wasin") == [false]
+    add_class("cusco", "owner", after: ["noun"])
+    expect marks("wasin") == [true, false]
+
+    expect admin().delete("/varieties/cusco/pieces/2").status() == 204
+    _ = add_piece("cusco", suffix("n", "owner"))
+    expect marks("wasin") == [false, false]
+    expect confirmations() == ["wasin {owned} 1"]
+  })
+}
+
+test "a confirmation that races a correction never passes to the corrected reading" {
+  with_server(() => {
+    add_wasin()
+    owned = ask("wasin").text_at("readings.1.id")
+    statuses = simulate(only: [], () => tasks.map_index(2, i => {
+      reply = if i == 0 {
+        confirm(admin(), "wasin", owned)
+      } else {
+        replace_piece("cusco", 2, altered_owners()[1])
+      }
+
+      reply.status()
+    }))
+
+    expect statuses == [if confirmations().is_empty() { 409 } else { 204 }, 204]
+    expect marks("wasin") == [false, false]
+  })
+}
+
 test "when seniors confirm at once, each reading is confirmed once" {
   with_server(() => {
     add_wasin()
