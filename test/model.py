@@ -104,11 +104,12 @@ def compare(varieties):
     return [len(expected.get(word, [])) for word in words]
 
 
-with running():
-    for name in ["evidence", "number"]:
-        call("PUT", f"/distinctions/{name}", {"description": name, "is_important": name == "evidence"}, 204)
-    counts = [count for i in range(20) for count in compare([f"north-{i}", f"south-{i}"])]
+if __name__ == "__main__":
+    with running():
+        for name in ["evidence", "number"]:
+            call("PUT", f"/distinctions/{name}", {"description": name, "is_important": name == "evidence"}, 204)
+        counts = [count for i in range(20) for count in compare([f"north-{i}", f"south-{i}"])]
 
-unknown, ambiguous = counts.count(0), sum(count > 1 for count in counts)
-print(f"{len(counts)} words agree: {unknown} unknown, and {ambiguous} with several readings")
-assert unknown > 100 and ambiguous > 100
+    unknown, ambiguous = counts.count(0), sum(count > 1 for count in counts)
+    print(f"{len(counts)} words agree: {unknown} unknown, and {ambiguous} with several readings")
+    assert unknown > 100 and ambiguous > 100

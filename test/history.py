@@ -1,0 +1,258 @@
+#!/usr/bin/env python3
+"""Changes the rules a step at a time, and compares whole answers with a model's after each step.
+
+model.py tries every short word on rules that stay as they were entered. Here spellings are long,
+letters are typed in several ways, and the same words are asked again as the rules change. The model
+always looks at all of the rules, so it notices one that the program didn't fetch, or kept too long.
+"""
+import collections
+import itertools
+import random
+import sys
+import unicodedata
+
+from model import spellings
+from service import ask, call, running
+
+# There are few, so that pieces overlap. Between them they have letters of one to four bytes.
+SYLLABLES = ["a", "n", "ña", "ch'i", "q\u0308u:", "ḥ\U00010428"]
+CLASSES = ["x", "y", "z"]
+DISTINCTIONS = ["evidence", "number", "tense"]
+SEED = int(sys.argv[1]) if len(sys.argv) > 1 else 2027
+rng = random.Random(SEED)
+serial = itertools.count()
+seen = collections.Counter()
+
+
+# ## Random rules
+
+def some_letters():
+    count = rng.choice([1, 1, 1, 1, 2, 2, 4, 12, 24])
+    return "".join(rng.choices(SYLLABLES, k=count))
+
+
+def typed(letters):
+    """Returns the same letters as another keyboard might give them."""
+    letters = rng.choice([letters, letters.upper()]).replace("'", rng.choice("'’ʼ"))
+    return unicodedata.normalize(rng.choice(["NFC", "NFD"]), letters)
+
+
+def random_meanings():
+    return [{"distinction": name, "value": rng.choice("pq")} for name in DISTINCTIONS if rng.random() < 0.3]
+
+
+def random_changes(kind):
+    choices = [some_letters(), some_letters()]  # So that changes often give the same letters.
+    return [{"written": rng.choice(choices),
+             "after": rng.sample(SYLLABLES + [some_letters()], rng.choice([0, 1, 3])) if kind == "suffix" else [],
+             "before_class": rng.choice([None, None] + CLASSES),
+             "is_optional": rng.random() < 0.5,
+             "explanation": f"Change {next(serial)}"} for _ in range(rng.choice([0, 0, 1, 2, 4]))]
+
+
+def random_piece(kind):
+    return {"kind": kind, "form": some_letters(), "class": rng.choice(CLASSES),
+            "explanation": f"Piece {next(serial)}", "meanings": random_meanings(),
+            "spelling_changes": random_changes(kind)}
+
+
+def as_typed(piece):
+    changes = [{**change, "written": typed(change["written"]), "after": [typed(end) for end in change["after"]]}
+               for change in piece["spelling_changes"]]
+    meanings = rng.sample(piece["meanings"], len(piece["meanings"]))
+    return {**piece, "form": typed(piece["form"]), "spelling_changes": changes, "meanings": meanings}
+
+
+# ## The model
+
+def change_named(piece, written, so_far, next_class):
+    if written == piece["form"]:
+        return None
+    return next(change["explanation"] for change in piece["spelling_changes"]
+                if change["written"] == written and change["before_class"] in (None, next_class)
+                and so_far.endswith(tuple(change["after"] or [""])))
+
+
+class Variety:
+    """One variety's rules. Each method that changes them makes the same change in the program."""
+
+    def __init__(self, name):
+        self.name, self.path = name, f"/varieties/{name}"
+        self.pieces, self.links, self.endings = {}, set(), set()
+        call("PUT", self.path, {"description": "Random"}, 204)
+        for name in CLASSES:
+            self.set_ending(name, rng.random() < 0.7)
+        for link in rng.sample(list(itertools.product(CLASSES, repeat=2)), 6):
+            self.toggle_link(link)
+
+    def set_ending(self, name, may_end_word):
+        call("PUT", f"{self.path}/classes/{name}", {"may_end_word": may_end_word}, 204)
+        self.endings = self.endings | {name} if may_end_word else self.endings - {name}
+
+    def toggle_link(self, link):
+        call("DELETE" if link in self.links else "PUT", f"{self.path}/links/{link[0]}/{link[1]}", None, 204)
+        self.links ^= {link}
+
+    def add(self, piece):
+        self.pieces[call("POST", f"{self.path}/pieces", as_typed(piece), 201)["id"]] = piece
+
+    def replace(self, piece_id, piece):
+        call("PUT", f"{self.path}/pieces/{piece_id}", as_typed(piece), 204)
+        self.pieces[piece_id] = piece
+
+    def remove(self, piece_id):
+        call("DELETE", f"{self.path}/pieces/{piece_id}", None, 204)
+        del self.pieces[piece_id]
+
+    def ways_on(self, so_far, wanted_class):
+        """Yields each piece that may be written next, and the class that it's written to come before."""
+        for piece_id, piece in self.pieces.items():
+            if (piece["kind"], piece["class"]) != (("suffix", wanted_class) if so_far else ("root", piece["class"])):
+                continue
+            for next_class in CLASSES + [None]:
+                if (piece["class"], next_class) in self.links if next_class else piece["class"] in self.endings:
+                    for written in sorted(spellings(piece, so_far, next_class)):
+                        yield next_class, {
+                            "written": written, "piece_id": piece_id,
+                            "spelling_change": change_named(piece, written, so_far, next_class),
+                            **{field: piece[field] for field in ["kind", "form", "class", "explanation", "meanings"]}}
+
+    def build(self, word, so_far="", wanted_class=None):
+        """Yields each list of pieces that builds the word."""
+        for next_class, part in self.ways_on(so_far, wanted_class):
+            longer = so_far + part["written"]
+            if next_class is None and longer == word:
+                yield [part]
+            elif next_class and word.startswith(longer):
+                yield from ([part] + rest for rest in self.build(word, longer, next_class))
+
+    def random_word(self):
+        """Follows the rules for a few pieces. It may stop short of a whole word."""
+        word, next_class = "", None
+        for _ in range(5):
+            ways = [way for way in self.ways_on(word, next_class) if len(word + way[1]["written"]) <= 100]
+            if not ways:
+                break
+            next_class, part = rng.choice(ways)
+            word += part["written"]
+            if next_class is None:
+                break
+        return word or some_letters()
+
+
+def expected_differences(readings, distinctions):
+    differences = []
+    for name, marked in sorted(distinctions.items()):
+        sides = {}
+        for position, reading in enumerate(readings):
+            values = tuple(meaning["value"] for part in reading["pieces"] for meaning in part["meanings"]
+                           if meaning["distinction"] == name)
+            sides.setdefault(values, []).append(position)
+        if marked["is_important"] and len(sides) > 1:
+            differences.append({"distinction": name, "description": marked["description"], "sides": [
+                {"values": list(values), "readings": positions} for values, positions in sides.items()]})
+    return differences
+
+
+def by_split(reading):
+    variety, parts = reading
+    return variety, [(part["piece_id"], part["written"]) for part in parts]
+
+
+class History:
+    def __init__(self, number):
+        self.varieties = [Variety(f"north-{number}"), Variety(f"south-{number}")]
+        self.distinctions = {}
+        self.corrected = []  # What each corrected piece was before.
+        self.words = collections.deque(maxlen=5)
+        for name in DISTINCTIONS:
+            self.mark(name)
+        for kind in ["root"] * 4 + ["suffix"] * 8:
+            self.add_piece(kind)
+
+    # ## Steps
+
+    def mark(self, name=None):
+        name = name or rng.choice(DISTINCTIONS)
+        self.distinctions[name] = {"description": f"Distinction {next(serial)}", "is_important": rng.random() < 0.7}
+        call("PUT", f"/distinctions/{name}", self.distinctions[name], 204)
+
+    def some_piece(self):
+        return rng.choice([(variety, piece_id) for variety in self.varieties for piece_id in variety.pieces])
+
+    def add_piece(self, kind=None):
+        """Varieties often share a piece, and a variety often has two that sound alike."""
+        piece = random_piece(kind or rng.choice(["root", "suffix"]))
+        for variety in rng.choices(self.varieties, k=rng.randint(1, 3)):
+            variety.add({**piece, "explanation": f"Piece {next(serial)}", "meanings": random_meanings()})
+
+    def remove_piece(self):
+        variety, piece_id = self.some_piece()
+        variety.remove(piece_id)
+
+    def correct_piece(self):
+        variety, piece_id = self.some_piece()
+        old = variety.pieces[piece_id]
+        new = random_piece(old["kind"])
+        still_written = {"written": old["form"], "after": [], "before_class": None, "is_optional": False,
+                         "explanation": "As it was"}
+        self.corrected.append((variety, piece_id, old))
+        variety.replace(piece_id, rng.choice(
+            [{**old, field: new[field]} for field in ["form", "class", "explanation", "meanings", "spelling_changes"]]
+            + [{**old, "form": new["form"], "spelling_changes": [still_written]},
+               random_piece(rng.choice(["root", "suffix"]))]))
+
+    def undo_correction(self):
+        if self.corrected:
+            variety, piece_id, old = self.corrected.pop()
+            if piece_id in variety.pieces:
+                variety.replace(piece_id, old)
+
+    def toggle_link(self):
+        rng.choice(self.varieties).toggle_link((rng.choice(CLASSES), rng.choice(CLASSES)))
+
+    def set_ending(self):
+        rng.choice(self.varieties).set_ending(rng.choice(CLASSES), rng.random() < 0.7)
+
+    # ## Checks
+
+    def check(self, word):
+        expected = [(variety.name, parts) for variety in self.varieties for parts in variety.build(word)]
+        if sum(len(parts) for _, parts in expected) > 10_000:
+            assert ask(typed(word), 422)["code"] == "too_many_readings"
+            return
+
+        answer = ask(typed(word))
+        readings = answer["readings"]
+        shown = [(reading["variety"], [{"spelling_change": None, **part} for part in reading["pieces"]])
+                 for reading in readings]
+        assert sorted(shown, key=by_split) == sorted(expected, key=by_split), (word, shown, expected)
+        assert (answer["word"], answer["status"]) == (word, "known" if expected else "unknown"), answer
+        assert answer["differences"] == expected_differences(readings, self.distinctions), answer
+
+        parts = [part for _, parts in expected for part in parts]
+        seen["unknown"] += not expected
+        seen["with a difference"] += bool(answer["differences"])
+        seen["with a form of over 40 letters"] += any(len(part["written"]) > 40 and not part["spelling_change"] for part in parts)
+        seen["with a changed spelling of over 40 letters"] += any(len(part["written"]) > 40 and part["spelling_change"] for part in parts)
+
+    def run(self, count):
+        steps = [self.mark, self.add_piece, self.remove_piece, self.toggle_link, self.set_ending]
+        steps += [self.correct_piece] * 4 + [self.undo_correction] * 3
+        for _ in range(count):
+            rng.choice(steps)()
+            self.words.append(rng.choice(self.varieties).random_word())
+            for word in self.words:
+                self.check(word)
+
+        for variety in self.varieties:
+            for piece_id in list(variety.pieces):
+                variety.remove(piece_id)
+
+
+with running():
+    for number in range(12):
+        History(number).run(60)
+
+print(f"seed {SEED}, answers:", dict(seen))
+assert min(seen.values()) >= 20, "the random rules seldom reach one of those cases"
