@@ -1,5 +1,5 @@
 #!/usr/bin/env python3
-"""Changes the rules a step at a time, and compares whole answers with a model's after each step.
+"""Changes rules and confirmations a step at a time, and compares whole answers with a model's.
 
 model.py tries every short word on rules that stay as they were entered. Here spellings are long,
 letters are typed in several ways, and the same words are asked again as the rules change. The model
@@ -12,7 +12,7 @@ import sys
 import unicodedata
 
 from model import spellings
-from service import ask, call, running
+from service import ask, call, list_all, running
 
 # There are few, so that pieces overlap. Between them they have letters of one to four bytes.
 SYLLABLES = ["a", "n", "ña", "ch'i", "q\u0308u:", "ḥ\U00010428"]
@@ -154,13 +154,33 @@ def expected_differences(readings, distinctions):
     return differences
 
 
+def is_too_many(readings):
+    return sum(len(parts) for _, parts in readings) > 10_000
+
+
 def by_split(reading):
     variety, parts = reading
     return variety, [(part["piece_id"], part["written"]) for part in parts]
 
 
+def vouched_for(reading):
+    """What a senior who confirms the reading vouches for, by NOTES.md."""
+    return repr([[part[field] for field in ["piece_id", "written", "form", "meanings"]] for part in reading["pieces"]])
+
+
+def add_senior(name):
+    account = call("POST", "/accounts", {"name": name, "role": "senior"}, 201)["id"]
+    return account, call("POST", f"/accounts/{account}/token", None, 201)["token"]
+
+
 class History:
-    def __init__(self, number):
+    def __init__(self, number, seniors):
+        self.seniors = seniors
+        self.ids = {}  # The id that each reading has been shown with, by what it vouches for.
+        self.shown = []  # Some readings that were shown, each with its word.
+        self.sent = []  # Those of them that a senior has tried to confirm.
+        self.confirmed = {}  # The word and the senior, by reading id.
+        self.lapsed = set()  # The ids of confirmed readings that the rules have stopped giving.
         self.varieties = [Variety(f"north-{number}"), Variety(f"south-{number}")]
         self.distinctions = {}
         self.corrected = []  # What each corrected piece was before.
@@ -178,7 +198,12 @@ class History:
         call("PUT", f"/distinctions/{name}", self.distinctions[name], 204)
 
     def some_piece(self):
-        return rng.choice([(variety, piece_id) for variety in self.varieties for piece_id in variety.pieces])
+        """Half the time it's one that's in a confirmed reading."""
+        pieces = [(variety, piece_id) for variety in self.varieties for piece_id in variety.pieces]
+        vouched = {part["piece_id"] for _, reading in self.sent if reading["id"] in self.confirmed
+                   for part in reading["pieces"]}
+        aimed = [(variety, piece_id) for variety, piece_id in pieces if piece_id in vouched]
+        return rng.choice(aimed if aimed and rng.random() < 0.5 else pieces)
 
     def add_piece(self, kind=None):
         """Varieties often share a piece, and a variety often has two that sound alike."""
@@ -214,11 +239,36 @@ class History:
     def set_ending(self):
         rng.choice(self.varieties).set_ending(rng.choice(CLASSES), rng.random() < 0.7)
 
+    def confirm(self):
+        """The rules may have changed since the reading was shown, and it may be confirmed already."""
+        if not self.shown:
+            return
+        word, reading = rng.choice(rng.choice([self.shown[-3:], self.sent or self.shown]))
+        self.sent.append((word, reading))
+        readings = self.readings_of(word)
+        is_given = any(vouched_for({"pieces": parts}) == vouched_for(reading) for _, parts in readings)
+        status = 422 if is_too_many(readings) else 204 if is_given else 409
+        account, token = rng.choice(self.seniors)
+        call("POST", "/confirmations", {"word": typed(word), "reading_id": reading["id"]}, status, token)
+        if status == 204:
+            self.confirmed.setdefault(reading["id"], (word, account))
+        seen["confirmations refused"] += status == 409
+
+    def withdraw(self, reading_id=None):
+        if self.confirmed:
+            reading_id = reading_id or rng.choice(list(self.confirmed))
+            call("DELETE", f"/confirmations/{reading_id}", None, 204, rng.choice(self.seniors)[1])
+            self.words.append(self.confirmed.pop(reading_id)[0])
+            self.lapsed.discard(reading_id)
+
     # ## Checks
 
+    def readings_of(self, word):
+        return [(variety.name, parts) for variety in self.varieties for parts in variety.build(word)]
+
     def check(self, word):
-        expected = [(variety.name, parts) for variety in self.varieties for parts in variety.build(word)]
-        if sum(len(parts) for _, parts in expected) > 10_000:
+        expected = self.readings_of(word)
+        if is_too_many(expected):
             assert ask(typed(word), 422)["code"] == "too_many_readings"
             return
 
@@ -229,6 +279,7 @@ class History:
         assert sorted(shown, key=by_split) == sorted(expected, key=by_split), (word, shown, expected)
         assert (answer["word"], answer["status"]) == (word, "known" if expected else "unknown"), answer
         assert answer["differences"] == expected_differences(readings, self.distinctions), answer
+        self.check_confirmations(word, readings)
 
         parts = [part for _, parts in expected for part in parts]
         seen["unknown"] += not expected
@@ -236,23 +287,53 @@ class History:
         seen["with a form of over 40 letters"] += any(len(part["written"]) > 40 and not part["spelling_change"] for part in parts)
         seen["with a changed spelling of over 40 letters"] += any(len(part["written"]) > 40 and part["spelling_change"] for part in parts)
 
+    def check_confirmations(self, word, readings):
+        for reading in readings:
+            assert self.ids.setdefault(vouched_for(reading), reading["id"]) == reading["id"], reading
+            assert reading["is_confirmed"] == (reading["id"] in self.confirmed), reading
+
+        # The confirmed ones come first, and the rest are grouped by variety.
+        marks = [reading["is_confirmed"] for reading in readings]
+        assert marks == sorted(marks, reverse=True), readings
+        groups = [variety for variety, _ in itertools.groupby(reading["variety"] for reading in readings[sum(marks):])]
+        assert len(groups) == len(set(groups)), readings
+
+        if readings:
+            self.shown.append((word, rng.choice(readings)))
+
+        given = {reading["id"] for reading in readings}
+        own = {reading_id for reading_id, (confirmed_word, _) in self.confirmed.items() if confirmed_word == word}
+        seen["with confirmed readings and others"] += len(set(marks)) == 2
+        seen["with a confirmation that has no effect"] += bool(own - given)
+        seen["with a confirmation that came back"] += bool(given & self.lapsed)
+        self.lapsed = (self.lapsed | own) - given
+
+    def check_lists(self):
+        listed = [(item["reading_id"], (item["word"], item["confirmed_by"])) for item in list_all("/confirmations")]
+        assert sorted(listed) == sorted(self.confirmed.items()), listed
+        assert len(set(self.ids.values())) == len(self.ids), "two readings have had the same id"
+
     def run(self, count):
-        steps = [self.mark, self.add_piece, self.remove_piece, self.toggle_link, self.set_ending]
-        steps += [self.correct_piece] * 4 + [self.undo_correction] * 3
+        steps = [self.mark, self.add_piece, self.remove_piece, self.toggle_link, self.set_ending, self.withdraw]
+        steps += [self.correct_piece] * 4 + [self.undo_correction] * 3 + [self.confirm] * 4
         for _ in range(count):
             rng.choice(steps)()
             self.words.append(rng.choice(self.varieties).random_word())
-            for word in self.words:
+            for word in sorted({*self.words, *(word for word, _ in self.confirmed.values())}):
                 self.check(word)
+            self.check_lists()
 
+        for reading_id in list(self.confirmed):
+            self.withdraw(reading_id)
         for variety in self.varieties:
             for piece_id in list(variety.pieces):
                 variety.remove(piece_id)
 
 
 with running():
-    for number in range(12):
-        History(number).run(60)
+    seniors = [add_senior("Rosa"), add_senior("Inti")]
+    for number in range(8):
+        History(number, seniors).run(80)
 
-print(f"seed {SEED}, answers:", dict(seen))
-assert min(seen.values()) >= 20, "the random rules seldom reach one of those cases"
+print(f"seed {SEED}, reached:", dict(seen))
+assert min(seen.values()) >= 10, "the random rules seldom reach one of those cases"

@@ -32,11 +32,11 @@ def is_up():
         return False
 
 
-def call(method, path, body=None, expect=200):
+def call(method, path, body=None, expect=200, token=ADMIN_TOKEN):
     request = urllib.request.Request(
         os.environ["URL"] + path,
         data=None if body is None else json.dumps(body, ensure_ascii=False).encode(),
-        headers={"authorization": "Bearer " + ADMIN_TOKEN, "content-type": "application/json"},
+        headers={"authorization": "Bearer " + token, "content-type": "application/json"},
         method=method,
     )
     try:
@@ -50,3 +50,13 @@ def call(method, path, body=None, expect=200):
 
 def ask(word, expect=200):
     return call("GET", "/readings?word=" + urllib.parse.quote(word), expect=expect)
+
+
+def list_all(path):
+    """Follows a collection's pages to its end."""
+    page = call("GET", path)
+    items = page["items"]
+    while "next" in page:
+        page = call("GET", path + "?after=" + urllib.parse.quote(page["next"]))
+        items += page["items"]
+    return items
