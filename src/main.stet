@@ -20,6 +20,9 @@ import ./varieties
 import ./words
 
 fn add_routes(edit router: http.Router<Text>) {
+  // Any route that can save something is for seniors alone, including one that's added later.
+  claim before http.Router.adds(_, route, _) { route.entry is :staff or not route.writes }
+
   accounts.add_routes(edit router)
   varieties.add_routes(edit router)
   classes.add_routes(edit router)

@@ -4,7 +4,7 @@ import keys { FakeKeys }
 import tasks
 import server/access_test { Customer }
 import server/db { Schema }
-import server/scenarios { anonymous, kill, set_peer, start }
+import server/scenarios { anonymous, checkpoint, kill, run_command, send_sigterm, set_peer, start }
 import server/test_db
 import ./clients {
   Entry, add_account, add_class, add_piece, add_variety, admin, admin_token, ask, confirm, enter,
@@ -46,6 +46,33 @@ test "only the admin manages accounts, and the admin's token is only the setting
     expect rosa.delete("/accounts/2/token").status() == 403
     expect admin().post("/accounts/1/token", "").status() == 409
     expect admin().delete("/accounts/1/token").status() == 409
+  })
+}
+
+test "a token is shown once, and is never saved or logged" {
+  with_server(() => {
+    since = checkpoint()
+    _ = admin().post("/accounts", `{"name":"Rosa Mamani","role":"senior"}`)
+    token = admin().post("/accounts/2/token", "").text_at("token")
+    expect with_token("rosa", token).put("/varieties/cusco", `{"description":"Cusco"}`).status()
+      == 204
+    expect admin().get("/accounts").json_at("items.1")
+      == `{"id":2,"name":"Rosa Mamani","role":"senior"}`
+    expect admin().delete("/accounts/2/token").status() == 204
+    expect with_token("rosa", token).get("/varieties").status() == 401
+
+    send_sigterm()
+    expect since.places_reached("Rosa Mamani") == [:peer("sql")]
+    expect since.places_reached(token).is_empty() and since.places_reached(admin_token).is_empty()
+  })
+}
+
+test "the server doesn't start with an admin's token that could be guessed"
+    with Keys, KeyChecks =
+      FakeKeys.with_keys([("DATABASE_URL", "".bytes), ("ADMIN_TOKEN", "fifteen-letters".bytes)]) {
+  test_db.run(main, database.Migrations.steps, autostart: false, () => {
+    ended = run_command("")
+    expect ended.exit_code == 2 and ended.stderr.contains("ADMIN_TOKEN")
   })
 }
 
@@ -205,6 +232,26 @@ test "a word with too many readings is refused, and not called unknown" {
     reply = ask("wasi" + "a".repeat(96))
     expect reply.status() == 422 and reply.text_at("code") == "too_many_readings"
     expect ask("wasi" + "a".repeat(95) + "x").text_at("status") == "unknown"
+  })
+}
+
+test "a word that's only asked about isn't saved or logged, however that ends" {
+  with_server(() => {
+    add_nouns("cusco")
+    add_class("cusco", "loop", after: ["noun", "loop"])
+    for form in ["a", "aa"] { _ = add_piece("cusco", suffix(form, "loop")) }
+    (since, rows) = (checkpoint(), test_db.read_rows())
+
+    expect ask("wasiaa").text_at("status") == "known"
+      and ask("wasiaax").text_at("status") == "unknown"
+    expect ask("wasiaa?").status() == 400 and ask("wasi" + "a".repeat(96)).status() == 422
+    expect anonymous().get("/readings?word=wasiaa").status() == 401
+    expect test_db.read_rows() == rows
+    set_peer("sql", :down)
+    expect ask("wasiaa").status() == 503
+
+    send_sigterm()
+    expect since.places_reached("wasiaa") == [:peer("sql")]  // It's only looked up there.
   })
 }
 
