@@ -1,6 +1,8 @@
 // These tests run the real server beside an empty database, on a simulated network and clock.
+import error
 import json
 import keys { FakeKeys }
+import sql
 import tasks
 import server/access_test { Customer }
 import server/db { Schema }
@@ -10,7 +12,7 @@ import ./clients {
   Entry, add_account, add_class, add_piece, add_variety, admin, admin_token, ask, confirm, enter,
   replace_piece, root, set_distinction, splits, suffix, with_token,
 }
-import ./grammar { SpellingChange }
+import ./grammar { Meaning, SpellingChange }
 
 with scenarios
 
@@ -338,6 +340,74 @@ test "a piece's meanings name known distinctions, and are shown with it" {
     expect ask("wasisi").int_at("readings.0.pieces.1.meanings.size") == 0
     expect admin().delete("/distinctions/evidence").status() == 204
   })
+}
+
+// ## Limits and constraints
+
+// Each of these has one field at its limit, or that much past it.
+fn at_limits(excess: Int) -> List<(Text, Entry)> {
+  plain = suffix("pi", "noun")
+  change = SpellingChange { written: "p", explanation: "Shortened" }
+  meanings = List.filled_by(10 + excess, i => Meaning { distinction: "point-{i}", value: "yes" })
+  [
+    ("form", Entry { ..plain, form: "ñ".repeat(100 + excess) }),
+    ("explanation", Entry { ..plain, explanation: "ñ".repeat(300 + excess) }),
+    ("meanings", Entry { ..plain, meanings }),
+    ("meanings[0].value", plain.meaning("point-0", "v".repeat(60 + excess))),
+    ("spelling_changes", Entry { ..plain, spelling_changes: List.filled(20 + excess, change) }),
+    (
+      "spelling_changes[0].after",
+      Entry {
+        ..plain,
+        spelling_changes: [
+          SpellingChange { ..change, after: List.filled_by(100 + excess, _ => copy "a") },
+        ],
+      },
+    ),
+  ]
+}
+
+test "each field of a piece is taken at its limit, and refused past it" {
+  with_server(() => {
+    add_nouns("cusco")
+    for i in 0..11 { set_distinction("point-{i}", is_important: false) }
+    for (_, entry) in at_limits(0) { expect replace_piece("cusco", 1, entry).status() == 204 }
+    for (field, entry) in at_limits(1) {
+      reply = replace_piece("cusco", 1, entry)
+      expect reply.status() == 400 and reply.text_at("field") == field
+    }
+
+    body = json.encode(root("wasi", "noun"))
+    expect admin().put("/varieties/cusco/pieces/1", body.pad_end(65_536)).status() == 204
+    expect admin().put("/varieties/cusco/pieces/1", body.pad_end(65_537)).status() == 413
+  })
+}
+
+// The routes check these first, so this goes around them.
+test "the database refuses a rule that names another variety's class" {
+  with_server(() => {
+    add_nouns("cusco")
+    add_class("cusco", "case")
+    add_variety("ancash")
+    add_class("ancash", "plural")
+    with db.Pool = db.new_pool(), db.Db = test_db.of_scene() {
+      for (class, is_own) in [("plural", false), ("case", true)] {
+        expect is_saved("insert into link values ('cusco', 'noun', {class})") == is_own
+        expect is_saved("insert into link values ('cusco', {class}, 'noun')") == is_own
+        expect is_saved("update piece set class = {class}") == is_own
+        expect is_saved(
+          "insert into spelling_change values ('cusco', 1, 0, 'was', array[]::text[], {class}, false, 'Short')"
+        ) == is_own
+      }
+
+      expect not is_saved("update spelling_change set variety = 'ancash', before_class = 'plural'")
+    }
+  })
+}
+
+fn is_saved(statement: sql.Statement) -> Bool {
+  db.transaction(tx => tx.execute(statement)) catch error.Error { status: 409, .. } { return false }
+  true
 }
 
 // ## Differences
