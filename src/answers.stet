@@ -84,9 +84,7 @@ spec fn has_confirmed_first(shown: [Reading]) -> Bool {
 fn confirmed_first(found: [Reading]) -> List<Reading> {
   claim has_confirmed_first(result)
   claim is_permutation(result, found), pieces_in(result) == pieces_in(found)
-  claim if has_no_repeats(found) { has_no_repeats(result) } by {
-    permutation_distinct(result, found, reading => split_of(reading))
-  }
+  claim if has_no_repeats(found) { has_no_repeats(result) }
 
   claim every reading in found { result.has(reading) },
     every reading in result { found.has(reading) }

@@ -167,8 +167,6 @@ fn grow(grammar: Grammar, word: Str, live: [List<Span>], chain: Chain) -> List<C
       each.size == chain.size + 1 and live[last.end][..i].has(each[chain.size])
     }
 
-    invariant longer.all_distinct(each => each)
-
     if fits(grammar, word, last, next) { longer.push(chain + [next]) }
   }
 
@@ -178,7 +176,6 @@ fn grow(grammar: Grammar, word: Str, live: [List<Span>], chain: Chain) -> List<C
     }
   } by {
     prove live[last.end].has(whole[chain.size])
-    prove longer.has(chain + [whole[chain.size]])
   }
 
   longer
@@ -224,7 +221,6 @@ fn live_at(grammar: Grammar, word: Str, live: [List<Span>], start: Size) -> List
     }
 
     invariant every kept in spans { candidates[..i].has(kept) }
-    invariant spans.all_distinct(kept => kept)
 
     if can_go_on(grammar, word, live, span) { spans.push(span) }
   }
@@ -269,19 +265,12 @@ fn spans_at(grammar: Grammar, word: Str, start: Size) -> List<Span> {
 
   var spans = List<Span>()
   for index, piece in grammar.pieces {
-    invariant spans.all_distinct(span => span), every span in spans { span.piece < index }
-
     if (piece.kind is :root) != (start == 0) { continue }
     ends = ends_of(piece, word, start)
-    spec before = spans
     for i, end in ends {
-      invariant spans.all_distinct(span => span)
       invariant every span in spans {
         span.piece < index or (span.piece == index and ends[..i].has(span.end))
       }
-
-      invariant every span in spans { span.start == start and is_placed(grammar, word, span) }
-      invariant every span in before { spans.has(span) }
 
       spans.push(Span { piece: index, start, end })
     }
@@ -316,7 +305,6 @@ fn ends_of(piece: Piece, word: Str, start: Size) -> List<Size> {
       }
     }
 
-    invariant ends.all_distinct(end => end)
     invariant every end in ends {
       start < end <= word.size
         and any seen in spellings[..i] { seen.bytes == word.bytes[start..end] }

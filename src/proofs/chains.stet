@@ -128,9 +128,11 @@ proof fn count_is_reached(
     completes(grammar, word, live, growing[i])
   }
 
+  // Each keeps its beginning, so it differs from the others and from those that are done.
   prove every i in 0..growing.size { growing[i].is_prefix_of(grown[i]) }
   prove grown.all_distinct(chain => chain)
-  prove every whole in done { not grown.has(whole) }
+
+  // Completing a chain only adds spans.
   prove spans_in(grown) >= spans_in(growing)
   sample = Sample { chains: done + grown }
   prove are_different_chains(grammar, word, sample.chains)

@@ -43,19 +43,7 @@ proof fn splits_differ(
   if shows(one, grammar, word, its)
       and shows(other, grammar, word, others)
       and split_of(one) == split_of(other) {
-    prove its.size == others.size
-    prove every i in 0..its.size {
-      one.pieces[i].piece_id == other.pieces[i].piece_id
-        and one.pieces[i].written == other.pieces[i].written
-    } by {
-      prove split_of(one).1[i] == split_of(other).1[i]
-    }
-
-    prove every i in 0..its.size {
-      its[i].piece == others[i].piece
-        and its[i].end - its[i].start == others[i].end - others[i].start
-    }
-
+    // Both start at 0, and each pair of spans has the same piece and the same length.
     prove every i in 0..its.size { its[i] == others[i] }
   }
 }

@@ -21,7 +21,6 @@ proof fn chain_is_shown(
   claim any reading in shown { shows(reading, whole, word, chain) }
 
   prove every i in 0..chain.size { is_among(whole.pieces[chain[i].piece], runs) } by {
-    prove if i + 1 < chain.size { leads_to(whole, word, chain[i], chain[i + 1]) }
     is_fetched(
       whole.pieces[chain[i].piece],
       word,
@@ -41,8 +40,6 @@ proof fn chain_is_shown(
 
   prove every i in 0..chain.size { is_placed(fetched, word, same[i]) }
   prove every i in 1..chain.size { leads_to(fetched, word, same[i - 1], same[i]) }
-  prove is_chain(fetched, word, same)
-  prove any reading in shown { shows(reading, fetched, word, same) }
   prove every reading in shown {
     if shows(reading, fetched, word, same) { shows(reading, whole, word, chain) }
   }
