@@ -78,26 +78,46 @@ the admin lists accounts.
 
 ## What's proved, and what's tested
 
-These are proved of every answer, for any word and any rules that it's worked out from
-(`for_word` in src/answers.stet):
+These are proved for any word and any rules that its answer is worked out from (`for_word` in
+src/answers.stet):
 
+- The word gets an answer unless its readings have over 10,000 pieces between them, and then it's
+  refused. Working that out always ends and never crashes, given enough memory and time.
 - Each reading's pieces spell the word, letter for letter.
 - Each reading is a root and suffixes of a single variety, shown with the explanations and meanings
   that were entered, and obeys that variety's links, endings and spelling changes.
+- A piece that isn't written as its form is names one of its own spelling changes, which applies at
+  that place and gives those letters. Any other piece names none.
 - No such reading is left out, so those that differ are always together. The word is unknown exactly
   when there's none.
-- An important distinction is highlighted exactly when two readings disagree on it, and each reading
-  is on the side that has its values.
+- An important distinction is highlighted, with its description, exactly when two readings disagree
+  on it. Each reading is on the side that has its values, and on no other.
+- No reading is listed twice and no distinction is highlighted twice, provided that no variety, piece
+  or distinction was fetched twice.
 - A reading is marked as confirmed exactly when its id was, and those come before the rest.
+
+Two more are proved of the code around it:
+
+- It's enough to fetch the pieces that have a spelling somewhere in the word, with their classes'
+  links and endings. The rest of a variety's rules can't give the word another reading
+  (`loses_no_reading` in src/rules.stet). That the SQL does fetch those is only tested.
+- Every route that can save something requires the staff role (src/main.stet). That seniors have it
+  and interpreters don't is only tested.
 
 These are only tested:
 
-- Saving the rules and fetching those that bear on a word, which test/model.py compares with an
-  independent model, and writing the answer as JSON.
-- That a word gets an answer, and is refused only past 10,000 pieces, and that no reading is listed
-  twice. test/largest.py runs the largest inputs, which take about half a second.
+- Saving and fetching rules and confirmations, and writing the answer as JSON. test/model.py compares
+  every short word with an independent model. test/history.py compares whole answers while rules with
+  long spellings are corrected, and readings are confirmed and withdrawn. Give it a number to try
+  other histories. test/many_rows.py checks that nothing is cut short past a page of rows.
+- What a reading's id depends on, and so when a confirmation stops having an effect and has one again.
+- That the first spelling change is named if several fit, and that readings are grouped by variety.
+- That an answer fits the server's limits on time and memory. test/largest.py runs the largest inputs,
+  which take about half a second.
 - Putting a word's case, accents and apostrophes in standard form, before it's taken apart.
-- Which spelling change is named beside a piece, and what a reading's id depends on.
-- Who may do what, and what happens in a race, after a lost reply or while the database is down.
+- Signing in, what only the admin may do, and the limits on what's entered.
+- That a token, or a word that's only asked about, isn't saved or written to the service's log.
+- What happens in a race, after a lost reply or while the database is down.
 
-The database's foreign keys refuse any rule that names another variety's class.
+One rule is checked at run time: the database's foreign keys refuse any rule that names another
+variety's class.

@@ -4,7 +4,7 @@ part proofs/rules
 import server/db { Tx }
 import ./access { Class, Link, PieceRow }
 import ./answers { Rules }
-import ./chains { Chain, Span, is_chain, leads_to, is_placed }
+import ./chains { Chain, Span, is_chain, is_placed, leads_to }
 import ./differences { Distinction }
 import ./grammar { Grammar, Piece, is_spelled }
 import ./letters
@@ -62,7 +62,7 @@ fn grammar_of(edit tx: Tx, variety: Str, rows: [PieceRow]) -> Grammar {
 
 // ## Why that's enough
 // A proof can't see what a statement returns. `has_what_bears` says what the ones above are meant
-// to return, and test/model.py checks the answers that come of it.
+// to return, and test/model.py and test/history.py check the answers that come of it.
 
 // `fetched` has each of the variety's pieces that has a spelling among `runs`, with the links
 // between their classes, and those of the classes that may end a word.

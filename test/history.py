@@ -4,6 +4,7 @@
 model.py tries every short word on rules that stay as they were entered. Here spellings are long,
 letters are typed in several ways, and the same words are asked again as the rules change. The model
 always looks at all of the rules, so it notices one that the program didn't fetch, or kept too long.
+An argument gives another seed.
 """
 import collections
 import itertools
