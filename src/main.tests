@@ -208,6 +208,26 @@ test "a word that can't be completed is unknown, and one that isn't a word is re
   })
 }
 
+// With one in it, "wasi" would look the same on the screen, and match nothing.
+test "a character that can't be seen is refused in a word, a form and a spelling change" {
+  with_server(() => {
+    add_nouns("cusco")
+    change = SpellingChange { written: "p", explanation: "Shortened" }
+    for unseen in ["\u{34f}", "\u{3164}"] {
+      letters = "wasi{unseen}"
+      expect ask(letters).status() == 400
+      expect enter("cusco", root(letters, "noun")).text_at("field") == "form"
+      for (wrong, field) in [
+        (SpellingChange { ..change, written: letters }, "written"),
+        (SpellingChange { ..change, after: [letters] }, "after"),
+      ] {
+        entry = Entry { ..suffix("pi", "noun"), spelling_changes: [wrong] }
+        expect enter("cusco", entry).text_at("field") == "spelling_changes[0].{field}"
+      }
+    }
+  })
+}
+
 test "a reading takes its pieces, links and ending from one variety" {
   with_server(() => {
     for variety in ["ancash", "cusco"] { add_nouns(variety) }
