@@ -23,8 +23,8 @@
   answer's `word` is in that standard form, and it's what the pieces spell. No other spelling is
   guessed at: *qocha* isn't *qucha* unless a senior enters that change.
 - A word or a form has 1 to 100 letters, which may include ' and the : of a long vowel. Anything
-  else, even a space, gets 400. So every suffix has a letter, and a meaning that has none goes on
-  another piece.
+  else, even a space or a character that can't be seen, gets 400. So every suffix has a letter, and a
+  meaning that has none goes on another piece.
 - A piece that isn't written as its form is names the first of its spelling changes that applies there
   and gives those letters. One that's written as its form names none.
 - Readings agree on a distinction only if their pieces give the same values in the same order. Saying

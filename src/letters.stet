@@ -17,6 +17,10 @@ pub fn standardize(text: Str) -> Text? {
   // A piece that began with an accent could take it from the letter before it.
   if is_accent(first) or chars.size > max_letters { return none }
   if not chars.all(char => is_letter(char) or is_accent(char)) { return none }
+
+  // A few of Unicode's letters and accents can't be seen, so nobody could tell why a word that
+  // looks right doesn't match.
+  if chars.any(char => unicode.is_default_ignorable(char)) { return none }
   standard
 }
 

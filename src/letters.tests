@@ -19,6 +19,12 @@ test "anything but one run of letters is refused" {
   expect standardize("ñ".repeat(101)) is none
 }
 
+test "a letter or an accent that can't be seen is refused, wherever it is" {
+  unseen = each("\u{34f}", "\u{115f}", "\u{1160}", "\u{3164}", "\u{ffa0}")
+  expect standardize(each(copy unseen, "{unseen}wasi", "wan{unseen}\u{303}u", "wasi{unseen}"))
+    is none
+}
+
 test "a word that's standard stays as it is" (text: Text) {
   if standardize(text) is some(standard) { expect standardize(standard) == standard }
 }
