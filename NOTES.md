@@ -6,7 +6,14 @@
 - **May a colleague ask for just one variety?** That could hide a reading that differs in an
   important meaning, so no. A word is read in every variety, and each reading names its own.
 - **What if a word has too many readings to send?** Part of the list could hide the one that changes
-  the testimony, so the word is refused, and none is shown.
+  the testimony, so the word is refused, and none is shown. That includes confirmed readings, and
+  those of other varieties, so a careless loop in one variety can block a word in all of them.
+- **Should a confirmation outlast a new explanation or class?** It does, so that rewording loses none.
+  But a root that's corrected from the noun "house" to the verb "to kill" is then still shown as
+  confirmed. The alternative is to have seniors confirm again after any such edit.
+- **Are ʻ and ꞌ apostrophes, and is ː the colon?** They're letters of their own, since a spelling may
+  use ʻ for another sound than '. So a form that's pasted as *tʻanta* gives *t'anta* no reading, and
+  nobody is warned. The alternatives are to refuse them, or to count them as the same.
 
 ## Rules that must always hold
 1. Every reading I'm shown spells my word, letter for letter.
@@ -24,7 +31,10 @@
   guessed at: *qocha* isn't *qucha* unless a senior enters that change.
 - A word or a form has 1 to 100 letters, which may include ' and the : of a long vowel. Anything
   else, even a space or a character that can't be seen, gets 400. So every suffix has a letter, and a
-  meaning that has none goes on another piece.
+  meaning that has none goes on another piece. An accent that Unicode can't compose with its letter,
+  as in *q̈*, counts as one more toward the 100.
+- If several of a piece's spelling changes apply at one place, each of their spellings is right. A
+  narrower change doesn't override a wider one.
 - A piece that isn't written as its form is names the first of its spelling changes that applies there
   and gives those letters. One that's written as its form names none.
 - Readings agree on a distinction only if their pieces give the same values in the same order. Saying
@@ -43,4 +53,6 @@
   Descriptions and explanations have up to 300 characters. A piece has up to 10 meanings, one for each
   distinction, and 20 spelling changes, each with up to 100 items in `after`. A body has up to 64 KiB.
 - The admin is also a senior, and has no token but `ADMIN_TOKEN`. A new token ends an account's last one.
+  A write that began just before its token ended may still be saved, a few seconds later.
+- An account's name has 1 to 100 characters of any kind. Its confirmations stay when its token ends.
 - A word that's only asked about isn't saved or logged.

@@ -112,8 +112,10 @@ These are only tested:
   other histories. test/many_rows.py checks that nothing is cut short past a page of rows.
 - What a reading's id depends on, and so when a confirmation stops having an effect and has one again.
 - That the first spelling change is named if several fit, and that readings are grouped by variety.
-- That an answer fits the server's limits on time and memory. test/largest.py runs the largest inputs,
-  which take about half a second.
+- That an answer fits the server's limits on time and memory. test/largest.py runs the longest words
+  and a full answer, which take about half a second. Nothing limits how many pieces sound alike, and
+  hundreds of them with full lists of spelling changes can make a word of 100 letters take 20 s.
+  Confirming a reading of a word that takes over 2 s gets 500.
 - Putting a word's case, accents and apostrophes in standard form, before it's taken apart.
 - Signing in, what only the admin may do, and the limits on what's entered.
 - That a token, or a word that's only asked about, isn't saved or written to the service's log.
