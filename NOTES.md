@@ -1,13 +1,6 @@
 # Notes
 
 ## Open questions about the spec
-- **Who confirms a reading?** The spec doesn't say. A confirmation changes what every colleague sees
-  first, so only seniors confirm.
-- **May a colleague ask for just one variety?** That could hide a reading that differs in an
-  important meaning, so no. A word is read in every variety, and each reading names its own.
-- **What if a word has too many readings to send?** Part of the list could hide the one that changes
-  the testimony, so the word is refused, and none is shown. That includes confirmed readings, and
-  those of other varieties, so a careless loop in one variety can block a word in all of them.
 - **Should a confirmation outlast a new explanation or class?** It does, so that rewording loses none.
   But a root that's corrected from the noun "house" to the verb "to kill" is then still shown as
   confirmed. The alternative is to have seniors confirm again after any such edit.
@@ -24,6 +17,10 @@
 5. A word that can't be completed is reported as unknown, and never guessed at.
 6. Confirmed readings come first, and never push another out.
 7. Only seniors change the rules or confirm a reading.
+8. No request may hide a variety's readings. A word is read in every variety.
+9. A word with too many readings is refused whole, counting all varieties together. None of its
+   readings is shown, even a confirmed one.
+10. The list of confirmations never disagrees with what a colleague is told about the word.
 
 ## Other rules
 - Capitals, composed or separate accents, and the apostrophes ' ’ ʼ count as the same letters. The
@@ -46,6 +43,8 @@
   explanation keeps it. While a form or a meaning is different, or the rules no longer give the
   reading, it has no effect, but stays in the list. It takes effect again if that's undone, though
   a piece that's removed and entered anew is another piece.
+- A listed confirmation's `is_in_effect` is true exactly when asking about its word would show that
+  reading as confirmed. So it's false for a word that has too many readings, and the list still answers.
 - `PUT` replaces a piece whole, and the last one wins. A second piece with the same kind, form, class
   and explanation in a variety gets 409.
 - A variety, class or distinction can't be removed while a rule names it (409).

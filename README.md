@@ -76,6 +76,8 @@ Every route but `/healthz` needs a token. `GET` on a collection lists it, 200 at
 reply's `next` as `?after=`. Pieces also take `?form=`. Only seniors list confirmations, and only
 the admin lists accounts.
 
+`/healthz` tells only that the service is running, and nothing of its database.
+
 ## What's proved, and what's tested
 
 These are proved for any word and any rules that its answer is worked out from (`for_word` in
