@@ -49,6 +49,8 @@ pub fn root(form: Str, class: Str) -> Entry { Entry { kind: "root", form, class 
 
 pub fn suffix(form: Str, class: Str) -> Entry { Entry { kind: "suffix", form, class } }
 
+pub fn Entry.explained(self, explanation: Str) -> Entry { Entry { ..self, explanation } }
+
 pub fn Entry.meaning(self, distinction: Str, value: Str) -> Entry {
   Entry { ..self, meanings: @meanings + [Meaning { distinction, value }] }
 }
@@ -61,6 +63,43 @@ pub fn add_piece(variety: Str, entry: Entry) -> Int { enter(variety, entry).int_
 
 pub fn replace_piece(variety: Str, id: Int, entry: Entry) -> Reply {
   admin().put("/varieties/{variety}/pieces/{id}", json.encode(entry))
+}
+
+// The ids that `add_sample_rules` gives to some of its pieces.
+pub const cusco_wasi = 1
+pub const cusco_kuna = 3
+pub const cusco_si = 7
+pub const ayacucho_wasi = 8
+
+// Enters the rules of examples/nouns.sh.
+pub fn add_sample_rules() {
+  set_distinction("evidence", is_important: true)
+  classes = ["noun", "owner", "plural", "case", "additive", "evidential"]
+  for (variety, short_mi, too) in [("cusco", "n", "pis"), ("ayacucho", "m", "pas")] {
+    add_variety(variety)
+    for i, class in classes { add_class(variety, class, after: classes[..i]) }
+    for entry in [
+      root("wasi", "noun").explained("house"),
+      suffix("n", "owner").explained("his or her"),
+      suffix("kuna", "plural").explained("more than one"),
+      suffix("pi", "case").explained("in, at"),
+      suffix(too, "additive").explained("too, even"),
+      evidential("mi", short_mi, "firsthand").explained("the speaker knows it firsthand"),
+      evidential("si", "s", "reported").explained("the speaker was told it"),
+    ] {
+      _ = add_piece(variety, entry)
+    }
+  }
+}
+
+pub fn evidential(
+  form: Str,
+  short: Str,
+  value: Str,
+  note: Str = "Shortened after a vowel",
+) -> Entry {
+  change = SpellingChange { written: short, after: ["a", "i", "u"], explanation: note }
+  Entry { ..suffix(form, "evidential"), spelling_changes: [change] }.meaning("evidence", value)
 }
 
 pub fn ask(word: Str) -> Reply { admin().get("/readings?word={word.percent_encode()}") }

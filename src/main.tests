@@ -10,7 +10,8 @@ import server/scenarios { anonymous, checkpoint, kill, run_command, send_sigterm
 import server/test_db
 import ./clients {
   Entry, add_account, add_class, add_piece, add_variety, admin, admin_token, ask, confirm, enter,
-  replace_piece, root, set_distinction, splits, suffix, with_token,
+  replace_piece, root, set_distinction, splits, suffix, with_token, add_sample_rules, evidential,
+  cusco_wasi, cusco_kuna, cusco_si, ayacucho_wasi,
 }
 import ./grammar { Meaning, SpellingChange }
 
@@ -564,6 +565,92 @@ test "a confirmation has no effect while a form or a meaning is different, but s
       expect replace_piece("cusco", 2, suffix("n", "owner")).status() == 204
       expect marks("wasin") == [true, false] and ask("wasin").body == confirmed
     }
+  })
+}
+
+// Confirms one of the word's readings, given as in "cusco wasi-pi", and returns its id.
+fn confirm_split(word: Str, split: Str) -> Text {
+  reply = ask(word)
+  position = splits(reply).find(split) else panic("the word has that reading")
+  id = reply.text_at("readings.{position}.id")
+  expect confirm(admin(), word, id).status() == 204
+  id
+}
+
+test "a confirmation has no effect while an explanation is different, even by a comma" {
+  with_server(() => {
+    add_sample_rules()
+    expect splits(ask("wasipi")) == ["ayacucho wasi-pi", "cusco wasi-pi"]
+    id = confirm_split("wasipi", "cusco wasi-pi")
+    confirmed = ask("wasipi")
+    expect confirmed.text_at("readings.0.id") == id and marks("wasipi") == [true, false]
+
+    wasi = root("wasi", "noun")
+    for explanation in ["to kill", "house,"] {
+      expect replace_piece("cusco", cusco_wasi, wasi.explained(explanation)).status() == 204
+      expect marks("wasipi") == [false, false] and not ask("wasipi").contains(id)
+      refused = confirm(admin(), "wasipi", id)
+      expect refused.status() == 409 and refused.text_at("code") == "no_such_reading"
+
+      expect replace_piece("cusco", cusco_wasi, wasi.explained("house")).status() == 204
+      expect ask("wasipi").body == confirmed.body
+    }
+  })
+}
+
+test "a confirmation doesn't follow a piece into another class" {
+  with_server(() => {
+    add_sample_rules()
+    as_noun = confirm_split("wasipi", "cusco wasi-pi")
+    add_class("cusco", "place")
+    add_class("cusco", "case", after: ["place"])
+    expect replace_piece("cusco", cusco_wasi, root("wasi", "place").explained("house")).status()
+      == 204
+    expect marks("wasipi") == [false, false]
+
+    as_place = confirm_split("wasipi", "cusco wasi-pi")
+    expect confirmations() == ["wasipi {as_noun} 1", "wasipi {as_place} 1"].sorted()
+    expect admin().delete("/confirmations/{as_noun}").status() == 204
+    expect marks("wasipi") == [true, false] and ask("wasipi").text_at("readings.0.id") == as_place
+  })
+}
+
+test "a confirmation outlasts edits that leave its reading's pieces as they were" {
+  with_server(() => {
+    add_sample_rules()
+    id = confirm_split("wasipis", "cusco wasi-pi-s")
+    si = evidential("si", "s", "reported", note: "Reworded").explained("the speaker was told it")
+    for (variety, piece, entry) in [
+      ("cusco", cusco_si, si),
+      ("cusco", cusco_kuna, suffix("kuna", "plural").explained("several")),
+      ("ayacucho", ayacucho_wasi, root("wasi", "noun").explained("home")),
+    ] {
+      expect replace_piece(variety, piece, entry).status() == 204
+    }
+
+    set_distinction("evidence", is_important: false)
+    reply = ask("wasipis")
+    expect reply.text_at("readings.0.id") == id and marks("wasipis") == [true, false, false]
+    expect reply.text_at("readings.0.pieces.2.spelling_change") == "Reworded"
+  })
+}
+
+// Cusco's wasi-pi had this id in the releases whose ids left out classes and explanations.
+const earlier_id: Str = "6bd80a9ea48c13b4508ed666b09efb56b874d1fb52d723b401dbe9b5aefd9fa7"
+
+test "a confirmation that an earlier release saved has no effect, and can be withdrawn" {
+  with_server(() => {
+    add_sample_rules()
+    with db.Pool = db.new_pool(), db.Db = test_db.of_scene() {
+      expect is_saved("insert into confirmation values ({earlier_id}, 'wasipi', 1)")
+    }
+
+    expect confirmations() == ["wasipi {earlier_id} 1"] and marks("wasipi") == [false, false]
+    expect confirm(admin(), "wasipi", earlier_id).text_at("code") == "no_such_reading"
+
+    id = confirm_split("wasipi", "cusco wasi-pi")
+    expect admin().delete("/confirmations/{earlier_id}").status() == 204
+    expect confirmations() == ["wasipi {id} 1"] and marks("wasipi") == [true, false]
   })
 }
 
