@@ -57,6 +57,11 @@ pub fn for_word(word: Str, rules: Rules) -> Answer {
 
   claim if succeeds { repeats_none(result.differences, rules.distinctions) }
 
+  // A reading's id is worked out from the very pieces that are shown.
+  claim if succeeds {
+    every reading in result.readings { reading.id == readings.id_of(reading.pieces) }
+  }
+
   // The confirmed readings are marked, and none comes after one that isn't.
   claim if succeeds {
     every reading in result.readings { reading.is_confirmed == rules.confirmed.has(reading.id) }

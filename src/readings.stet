@@ -133,6 +133,10 @@ pub fn find(
     every reading in result { is_right(reading, grammars, word, confirmed) }
   }
 
+  claim if succeeds {
+    every reading in result { reading.id == id_of(reading.pieces) }
+  }
+
   claim if succeeds { has_all(result, grammars, word) }
   claim if succeeds and are_given_once(grammars) { has_no_repeats(result) }
   claim if succeeds { pieces_in(result) <= limit } else { has_too_many(grammars, word, limit) }
@@ -147,6 +151,7 @@ pub fn find(
     invariant if are_given_once(grammars) { has_no_repeats(readings) }
     invariant has_all(readings, grammars[..i], word)
     invariant every reading in readings { is_right(reading, grammars, word, confirmed) }
+    invariant every reading in readings { reading.id == id_of(reading.pieces) }
     invariant counted.size == i and are_sampled(grammars, word, counted)
     invariant 0 <= room == limit - pieces_in(readings)
     invariant pieces_in(readings) == counted.sum(each => spans_in(each))
@@ -166,6 +171,7 @@ fn explain_all(grammar: Grammar, word: Str, found: [Chain], confirmed: Set<Text>
   claim result.size == found.size and every i, reading in result {
     shows(reading, grammar, word, found[i])
       and spells(reading, word)
+      and reading.id == id_of(reading.pieces)
       and reading.is_confirmed == confirmed.has(reading.id)
   }
 
@@ -181,24 +187,41 @@ fn explain(grammar: Grammar, word: Str, chain: Chain, confirmed: Set<Text>) -> R
   proved require is_chain(grammar, word, chain)
   claim shows(result, grammar, word, chain)
   claim spells(result, word) by { rebuilds(result, grammar, word, chain, chain.size) }
-  claim result.is_confirmed == confirmed.has(result.id)
+  claim result.id == id_of(result.pieces), result.is_confirmed == confirmed.has(result.id)
 
   pieces = List.filled_by(chain.size, i => explain_span(grammar, word, chain[i], chain.get(i + 1)))
   id = id_of(pieces)
   Reading { id, variety: grammar.variety, is_confirmed: confirmed.has(id), pieces }
 }
 
-// The id covers what a senior vouches for: the pieces, their letters and their meanings. So a
-// confirmation outlasts a reworded explanation, but doesn't pass to a meaning that nobody
-// confirmed. Confirmations are saved under it, so any change to this function would lose them all.
-fn id_of(pieces: [Part]) -> Text {
+// Confirmations are saved under the id, so any change to it would make them all lapse.
+pub fn id_of(pieces: [Part]) -> Text { codec.hex(sha256.sha256(vouched_for(pieces))) }
+
+// Writes out what a senior who confirms a reading vouches for.
+fn vouched_for(pieces: [Part]) -> Text {
   var vouched = ""
   for piece in pieces {
     meanings = piece.meanings.map(meaning => "{meaning.distinction}={meaning.value}").sorted()
     vouched.add("{piece.piece_id} {piece.written} {piece.form} {meanings.join(",")}\n")
   }
 
-  codec.hex(sha256.sha256(vouched))
+  vouched
+}
+
+// So a confirmation can only pass to another reading if SHA-256 gives two texts the same hash.
+pub proof fn vouches_for_no_other(one: [Part], other: [Part]) {
+  claim if vouched_for(one) == vouched_for(other) { are_same_pieces(one, other) }
+}
+
+spec fn are_same_pieces(one: [Part], other: [Part]) -> Bool {
+  one.size == other.size and every i, piece in one {
+    piece.piece_id == other[i].piece_id
+      and piece.written == other[i].written
+      and piece.form == other[i].form
+      and piece.class == other[i].class
+      and piece.explanation == other[i].explanation
+      and is_permutation(piece.meanings, other[i].meanings)
+  }
 }
 
 fn explain_span(grammar: Grammar, word: Str, span: Span, next: Span?) -> Part {

@@ -166,7 +166,8 @@ def by_split(reading):
 
 def vouched_for(reading):
     """What a senior who confirms the reading vouches for, by NOTES.md."""
-    return repr([[part[field] for field in ["piece_id", "written", "form", "meanings"]] for part in reading["pieces"]])
+    fields = ["piece_id", "written", "form", "class", "explanation", "meanings"]
+    return repr([[part[field] for field in fields] for part in reading["pieces"]])
 
 
 def add_senior(name):
