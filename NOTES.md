@@ -1,9 +1,6 @@
 # Notes
 
 ## Open questions about the spec
-- **Should a confirmation outlast a new explanation or class?** It does, so that rewording loses none.
-  But a root that's corrected from the noun "house" to the verb "to kill" is then still shown as
-  confirmed. The alternative is to have seniors confirm again after any such edit.
 - **Are ʻ and ꞌ apostrophes, and is ː the colon?** They're letters of their own, since a spelling may
   use ʻ for another sound than '. So a form that's pasted as *tʻanta* gives *t'anta* no reading, and
   nobody is warned. The alternatives are to refuse them, or to count them as the same.
@@ -20,7 +17,9 @@
 8. No request may hide a variety's readings. A word is read in every variety.
 9. A word with too many readings is refused whole, counting all varieties together. None of its
    readings is shown, even a confirmed one.
-10. The list of confirmations never disagrees with what a colleague is told about the word.
+10. A reading is shown as confirmed only if a senior confirmed those very pieces, with the classes,
+    explanations and meanings that I'm shown.
+11. The list of confirmations never disagrees with what a colleague is told about the word.
 
 ## Other rules
 - Capitals, composed or separate accents, and the apostrophes ' ’ ʼ count as the same letters. The
@@ -39,10 +38,11 @@
 - Readings that aren't confirmed are grouped by variety. Their order says nothing of how likely they are.
 - A word may have several confirmed readings, and any senior may withdraw one. Confirming a reading
   that the rules don't give gets 409.
-- A confirmation holds for that word and those pieces, with their forms and meanings. Rewording an
-  explanation keeps it. While a form or a meaning is different, or the rules no longer give the
-  reading, it has no effect, but stays in the list. It takes effect again if that's undone, though
-  a piece that's removed and entered anew is another piece.
+- A confirmation holds for that word and those pieces, with the letters, form, class, explanation and
+  meanings that each had. While any of those differs, even by a comma, the reading has another `id`.
+  Then, or while the rules don't give the reading, the confirmation has no effect, but stays in the
+  list. It takes effect again if that's undone, though a piece that's removed and entered anew is
+  another piece. Any other edit keeps the id, such as rewording a spelling change's explanation.
 - A listed confirmation's `is_in_effect` is true exactly when asking about its word would show that
   reading as confirmed. So it's false for a word that has too many readings, and the list still answers.
 - `PUT` replaces a piece whole, and the last one wins. A second piece with the same kind, form, class

@@ -78,6 +78,16 @@ the admin lists accounts.
 
 `/healthz` tells only that the service is running, and nothing of its database.
 
+## Confirmations
+
+A confirmation holds for a word and its pieces, with the letters, form, class, explanation and
+meanings that each had when it was confirmed. While any of those differs it has no effect, and the
+reading has another `id`, by which a senior can confirm it again.
+
+**After an upgrade** from a release in which a confirmation outlasted a new class or explanation,
+confirm those readings again. The confirmations that it saved stay in the list and can be withdrawn,
+but have no effect, since nobody can tell what the senior saw.
+
 ## What's proved, and what's tested
 
 These are proved for any word and any rules that its answer is worked out from (`for_word` in
@@ -97,6 +107,8 @@ src/answers.stet):
 - No reading is listed twice and no distinction is highlighted twice, provided that no variety, piece
   or distinction was fetched twice.
 - A reading is marked as confirmed exactly when its id was, and those come before the rest.
+- A reading's id is the SHA-256 of a text that's made from the pieces shown. No other pieces give
+  that text, nor do the same ones with other letters, forms, classes, explanations or meanings.
 
 Two more are proved of the code around it:
 
@@ -112,7 +124,7 @@ These are only tested:
   every short word with an independent model. test/history.py compares whole answers while rules with
   long spellings are corrected, and readings are confirmed and withdrawn. Give it a number to try
   other histories. test/many_rows.py checks that nothing is cut short past a page of rows.
-- What a reading's id depends on, and so when a confirmation stops having an effect and has one again.
+- That other edits leave a reading's id as it was, and that an earlier release's ids match no reading.
 - That the first spelling change is named if several fit, and that readings are grouped by variety.
 - That an answer fits the server's limits on time and memory. test/largest.py runs the longest words
   and a full answer, which take about half a second. Nothing limits how many pieces sound alike, and

@@ -507,11 +507,10 @@ test "only a reading that the rules give can be confirmed, and it lasts only whi
     expect confirm(admin(), "wasin", "made-up").text_at("code") == "no_such_reading"
     expect confirm(admin(), "wasin", firsthand).status() == 204
 
-    reworded = Entry { ..suffix("n", "evidence"), explanation: "Reworded" }
-    _ = replace_piece("cusco", 3, reworded.meaning("evidence", "firsthand"))
+    _ = replace_piece("cusco", 3, suffix("n", "evidence").meaning("evidence", "firsthand"))
     expect ask("wasin").json_at("readings.0.is_confirmed") == "true"
 
-    _ = replace_piece("cusco", 3, reworded.meaning("evidence", "reported"))
+    _ = replace_piece("cusco", 3, suffix("n", "evidence").meaning("evidence", "reported"))
     expect not ask("wasin").contains(`"is_confirmed":true`)
     expect confirm(admin(), "wasin", firsthand).text_at("code") == "no_such_reading"
 

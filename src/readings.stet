@@ -194,23 +194,25 @@ fn explain(grammar: Grammar, word: Str, chain: Chain, confirmed: Set<Text>) -> R
   Reading { id, variety: grammar.variety, is_confirmed: confirmed.has(id), pieces }
 }
 
-// Confirmations are saved under the id, so any change to it would make them all lapse.
+// Confirmations are saved under the id, so a change to this, or to Part's JSON, ends them all.
 pub fn id_of(pieces: [Part]) -> Text { codec.hex(sha256.sha256(vouched_for(pieces))) }
 
-// Writes out what a senior who confirms a reading vouches for.
+// A senior who confirms a reading vouches for all that's shown of its pieces, apart from the notes
+// on their spelling. It's written as JSON, so that no explanation can pass for other fields.
 fn vouched_for(pieces: [Part]) -> Text {
-  var vouched = ""
-  for piece in pieces {
-    meanings = piece.meanings.map(meaning => "{meaning.distinction}={meaning.value}").sorted()
-    vouched.add("{piece.piece_id} {piece.written} {piece.form} {meanings.join(",")}\n")
-  }
-
-  vouched
+  json.encode(pieces.map(piece => Part {
+    ..piece,
+    meanings: piece.meanings.sorted_by(meaning => meaning.distinction[..]),
+    spelling_change: none,
+  }))
 }
 
-// So a confirmation can only pass to another reading if SHA-256 gives two texts the same hash.
+// The text can be read back, so a confirmation could only pass to other pieces if SHA-256 gave two
+// texts the same hash.
 pub proof fn vouches_for_no_other(one: [Part], other: [Part]) {
-  claim if vouched_for(one) == vouched_for(other) { are_same_pieces(one, other) }
+  claim if vouched_for(one) == vouched_for(other) {
+    json.try_decode<List<Part>>(vouched_for(one)) is not none and are_same_pieces(one, other)
+  }
 }
 
 spec fn are_same_pieces(one: [Part], other: [Part]) -> Bool {

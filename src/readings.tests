@@ -18,12 +18,13 @@ test "the limit is on all varieties together, and none is dropped to meet it" {
 
 test "a reading's id stays the same from one release to the next" {
   var grammar = one_root("cusco")
+  grammar.pieces[0].explanation = "a \"house\",\nñ/\\"  // JSON has several ways to write these.
   grammar.pieces[0].meanings = [
     Meaning { distinction: "place", value: "home" },
     Meaning { distinction: "number", value: "one" },
   ]
   expect find([grammar], "wasi", Set())[0].id
-    == "ccd3d16f12ae1cb23bce7f415bac5debbd35da60ce7a9393fd89fcb41d71520e"
+    == "1b0ce38528fda2b3d4b1423745fa7da253e4bb622b4b2404d6d4ead7bfeb2793"
 }
 
 // Several of the suffix's changes give the same letters, each for its own reason.
