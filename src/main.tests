@@ -6,7 +6,9 @@ import sql
 import tasks
 import server/access_test { Customer }
 import server/db { Schema }
-import server/scenarios { anonymous, checkpoint, kill, run_command, send_sigterm, set_peer, start }
+import server/scenarios {
+  Reply, anonymous, checkpoint, kill, run_command, send_sigterm, set_peer, start,
+}
 import server/test_db
 import ./clients {
   Entry, add_account, add_class, add_piece, add_variety, admin, admin_token, ask, confirm, enter,
@@ -226,6 +228,81 @@ test "a character that can't be seen is refused in a word, a form and a spelling
         expect enter("cusco", entry).text_at("field") == "spelling_changes[0].{field}"
       }
     }
+  })
+}
+
+// Returns the field that a 400 is for, and the code that its message names, as in "form U+02BB".
+fn refusal(reply: Reply) -> Text {
+  expect reply.status() == 400
+  codes = reply.text_at("error").words().filter(word => word.starts_with("U+"))
+  "{reply.text_at("field")} {codes.join(" ").trim_suffix(",")}"
+}
+
+test "a letter that only looks like one of ours is refused by its code, wherever letters are given" {
+  with_server(() => {
+    add_sample_rules()
+    before = admin().get("/varieties/cusco/pieces").body
+    change = SpellingChange { written: "p", explanation: "Shortened" }
+    for (letters, code) in [
+      ("tʻanta", "U+02BB"),
+      ("tꞌanta", "U+A78C"),
+      ("kaː", "U+02D0"),
+      ("w\u{430}si", "U+0430"),
+      ("ŋa", "U+014B"),
+    ] {
+      expect refusal(enter("cusco", root(letters, "noun"))) == "form {code}"
+      expect refusal(replace_piece("cusco", cusco_wasi, root(letters, "noun"))) == "form {code}"
+      expect refusal(admin().get("/varieties/cusco/pieces?form={letters.percent_encode()}"))
+        == "form {code}"
+      expect refusal(ask(letters)) == "word {code}"
+      expect refusal(confirm(admin(), letters, "any")) == "word {code}"
+      for (wrong, field) in [
+        (SpellingChange { ..change, written: letters }, "written"),
+        (SpellingChange { ..change, after: ["a", letters] }, "after"),
+      ] {
+        entry = Entry { ..suffix("ta", "case"), spelling_changes: [wrong] }
+        expect refusal(enter("cusco", entry)) == "spelling_changes[0].{field} {code}"
+      }
+    }
+
+    expect admin().get("/varieties/cusco/pieces").body == before
+  })
+}
+
+test "accents, the apostrophe and the colon are letters, however they're typed" {
+  with_server(() => {
+    add_sample_rules()
+    for form in ["t'anta", "ka:", "ĉhaki", "wañu", "q\u{308}a"] {
+      _ = add_piece("cusco", root(form, "noun"))
+    }
+
+    for (word, split) in [
+      ("T’ANTAPI", "t'anta-pi"),
+      ("tʼantapi", "t'anta-pi"),
+      ("ka:pi", "ka:-pi"),
+      ("Ĉhakipi", "ĉhaki-pi"),
+      ("wan\u{303}upi", "wañu-pi"),
+      ("q\u{308}api", "q\u{308}a-pi"),
+    ] {
+      expect splits(ask(word)) == ["cusco {split}"]
+    }
+  })
+}
+
+test "a piece that an earlier release saved with another letter can be corrected or removed" {
+  with_server(() => {
+    add_sample_rules()
+    (bread, other) = (add_piece("cusco", root("a", "noun")), add_piece("cusco", root("b", "noun")))
+    with db.Pool = db.new_pool(), db.Db = test_db.of_scene() {
+      expect is_saved("update piece set form = 'tʻanta' where id = {bread}")
+      expect is_saved("update piece set form = 'ŋa' where id = {other}")
+    }
+
+    expect admin().get("/varieties/cusco/pieces").text_at("items.7.form") == "tʻanta"
+    expect ask("t'anta").text_at("status") == "unknown"
+    expect replace_piece("cusco", bread, root("t'anta", "noun")).status() == 204
+    expect splits(ask("t'anta")) == ["cusco t'anta"]
+    expect admin().delete("/varieties/cusco/pieces/{other}").status() == 204
   })
 }
 
