@@ -25,6 +25,35 @@ test "a letter or an accent that can't be seen is refused, wherever it is" {
     is none
 }
 
+// Returns what's left of a text when its accents are taken off.
+fn bare(text: Str) -> Text {
+  unicode.nfd(text)
+    .char_list()
+    .filter(char => char is not '\u{300}'..='\u{36f}')
+    .map(char => "{char}")
+    .join("")
+}
+
+test "of all of Unicode, only a to z, accents, the apostrophe and the colon get into a word" {
+  set_time_limit(120s)
+  var accepted = 0
+  for code in 0..0x110000 {
+    char = Char.of(u32(code)) else continue
+    standard = standardize("a{char}") else continue
+    expect bare(standard).bytes.all(byte => byte is 'a'..='z' | '\'' | ':')
+    accepted += 1
+  }
+
+  // By Python's tables, 542 characters are a to z in either case, with any accents. The others are
+  // the 111 accents that can be seen, three apostrophes and the colon.
+  expect accepted == 542 + 111 + 4
+}
+
+test "only a to z take accents" {
+  expect standardize(each("t'\u{303}a", "t’\u{303}a", "tʼ\u{303}a", "ka:\u{301}")) is none
+  expect standardize("q\u{308}\u{301}a") == "q\u{308}\u{301}a"
+}
+
 test "a word that's standard stays as it is" (text: Text) {
   if standardize(text) is some(standard) { expect standardize(standard) == standard }
 }
