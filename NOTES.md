@@ -1,9 +1,9 @@
 # Notes
 
 ## Open questions about the spec
-- **Are ʻ and ꞌ apostrophes, and is ː the colon?** They're letters of their own, since a spelling may
-  use ʻ for another sound than '. So a form that's pasted as *tʻanta* gives *t'anta* no reading, and
-  nobody is warned. The alternatives are to refuse them, or to count them as the same.
+- **Should accents that look like an apostrophe be refused?** Any accent on a to z is allowed, so *ť*
+  (U+0165) and a *t* with U+0315 are letters of their own, though both look like *t'*. A form that's
+  pasted with one gives *t'anta* no reading, and nobody is warned.
 
 ## Rules that must always hold
 1. Every reading I'm shown spells my word, letter for letter.
@@ -25,10 +25,12 @@
 - Capitals, composed or separate accents, and the apostrophes ' ’ ʼ count as the same letters. The
   answer's `word` is in that standard form, and it's what the pieces spell. No other spelling is
   guessed at: *qocha* isn't *qucha* unless a senior enters that change.
-- A word or a form has 1 to 100 letters, which may include ' and the : of a long vowel. Anything
-  else, even a space or a character that can't be seen, gets 400. So every suffix has a letter, and a
-  meaning that has none goes on another piece. An accent that Unicode can't compose with its letter,
-  as in *q̈*, counts as one more toward the 100.
+- A word or a form has 1 to 100 letters, of those that README.md lists. So every suffix has a letter,
+  and a meaning that has none goes on another piece. An accent that Unicode can't compose with its
+  letter, as in *q̈*, counts as one more toward the 100.
+- The accents are U+0300 to U+036F, apart from U+034F, which can't be seen. One that's at the start,
+  or on an apostrophe or a colon, gets 400.
+- A 400 names a character as it was typed, so a Cyrillic capital *А* is `U+0410`.
 - If several of a piece's spelling changes apply at one place, each of their spellings is right. A
   narrower change doesn't override a wider one.
 - A piece that isn't written as its form is names the first of its spelling changes that applies there

@@ -78,6 +78,19 @@ the admin lists accounts.
 
 `/healthz` tells only that the service is running, and nothing of its database.
 
+## Letters
+
+The letters are a to z, with or without accents, the apostrophe and the colon. An accented letter
+counts if Unicode takes it apart into one of a to z and accents, so *ñ*, *ä* and *ĉ* do, and *ŋ* and
+*ø* don't. Capitals, separate accents, ’ and ʼ are put in standard form.
+
+Anything else gets 400 in a word, a form, `?form=`, or a spelling change's `written` or `after`. That
+includes look-alikes such as ʻ, ː and a Cyrillic *а*, so the error names a character that isn't
+allowed by its code, as in `U+02BB`.
+
+A piece that an earlier release saved with such a letter is still listed, and can be corrected or
+removed by its id. Until then, no word matches that spelling.
+
 ## Confirmations
 
 A confirmation holds for a word and its pieces, with the letters, form, class, explanation and
@@ -130,7 +143,8 @@ These are only tested:
   and a full answer, which take about half a second. Nothing limits how many pieces sound alike, and
   hundreds of them with full lists of spelling changes can make a word of 100 letters take 20 s.
   Confirming a reading of a word that takes over 2 s gets 500.
-- Putting a word's case, accents and apostrophes in standard form, before it's taken apart.
+- Putting a word's case, accents and apostrophes in standard form, before it's taken apart, and
+  refusing other letters. Every character of Unicode is tried.
 - Signing in, what only the admin may do, and the limits on what's entered.
 - That a token, or a word that's only asked about, isn't saved or written to the service's log.
 - What happens in a race, after a lost reply or while the database is down.

@@ -8,27 +8,43 @@ pub const max_letters = 100
 // Returns the text in lower case, with accents composed and a straight apostrophe. Returns none
 // unless it's one run of letters, since dropping a stray character would change the word.
 pub fn standardize(text: Str) -> Text? {
+  if stray_in(text) is not none { return none }
+
   // Accents come off first, since lowering a composed İ would drop its dot.
   lower = unicode.lower_simple(unicode.nfd(text))
   standard = unicode.nfc(lower).replace("’", "'").replace("ʼ", "'")
-  chars = standard.char_list()
-  first = try chars.first()
+  if 1 <= standard.char_count() <= max_letters { standard } else { none }
+}
 
-  // A piece that began with an accent could take it from the letter before it.
-  if is_accent(first) or chars.size > max_letters { return none }
-  if not chars.all(char => is_letter(char) or is_accent(char)) { return none }
+// Returns a character that isn't allowed, as it was typed. Other letters are never guessed at,
+// since a spelling may use ʻ for another sound than '.
+fn stray_in(text: Str) -> Char? {
+  chars = text.char_list()
+  foreign = chars.first_where(char => not (is_a_to_z(char) or is_sign(char) or is_accent(char)))
+  if foreign is some(char) { return char }
 
-  // A few of Unicode's letters and accents can't be seen, so nobody could tell why a word that
-  // looks right doesn't match.
-  if chars.any(char => unicode.is_default_ignorable(char)) { return none }
-  standard
+  // Only a to z take accents. A piece that began with one could take it from the letter before it.
+  for i, char in chars {
+    if is_accent(char) and (i == 0 or is_sign(chars[i - 1])) { return char }
+  }
+
+  none
+}
+
+// In either case, and with any accents that are composed with it.
+fn is_a_to_z(char: Char) -> Bool {
+  parts = unicode.nfd("{char}").char_list()
+  parts[0] is 'a'..='z' | 'A'..='Z' and parts[1..].all(part => is_accent(part))
 }
 
 // The apostrophe marks an ejective, as in t'anta. Central varieties write a long vowel with a
 // colon.
-fn is_letter(char: Char) -> Bool { unicode.is_letter(char) or char is '\'' | ':' }
+fn is_sign(char: Char) -> Bool { char is '\'' | '’' | 'ʼ' | ':' }
 
-fn is_accent(char: Char) -> Bool { char is '\u{300}'..='\u{36f}' }
+// One of these can't be seen, so nobody could tell why a word that looks right doesn't match.
+fn is_accent(char: Char) -> Bool {
+  char is '\u{300}'..='\u{36f}' and not unicode.is_default_ignorable(char)
+}
 
 // Returns each run of consecutive letters in the word, once.
 pub fn runs(word: Str) -> List<Text> {
@@ -78,9 +94,16 @@ pub spec fn is_run_at(word: [u8], run: [u8], at: Int) -> Bool {
 
 // Standardizes a field of a request, or fails with 400.
 pub fn read_field(field: Str, text: Str) -> Text {
-  error.check_field(
-    field,
-    standardize(text),
-    "must be 1 to 100 letters, with no spaces or punctuation",
+  standardize(text) else fail error.with_field(refusal_of(text), field)
+}
+
+fn refusal_of(text: Str) -> error.Error {
+  stray = stray_in(text) else return error.bad_request("must be 1 to 100 letters")
+
+  // A message may be logged, and the character is part of someone's word, so it goes in a sentence.
+  error.with_sentence(
+    error.bad_request("has a character that isn't allowed"),
+    `can't have {code} there: the letters are a to z with or without accents, ' and :`,
+    [("code", "U+{Int(stray).hex(4).upper_ascii()}")],
   )
 }

@@ -54,6 +54,28 @@ test "only a to z take accents" {
   expect standardize("q\u{308}\u{301}a") == "q\u{308}\u{301}a"
 }
 
+fn code_named_for(text: Str) -> Text? {
+  (_, values) = try refusal_of(text).sentence()
+  values[0].1
+}
+
+test code_named_for {
+  "W\u{410}SI"          => "U+0410"  // As it was typed, and not in lower case,
+  "wa\u{439}"           => "U+0439"  // nor with its accent off.
+  "ø\u{301}"            => "U+00F8"
+  "a\u{10428}"          => "U+10428"
+  "wasi pi"             => "U+0020"
+  "wa\u{0}si"           => "U+0000"
+  "wasi\u{34f}"         => "U+034F"
+  "\u{303}a"            => "U+0303"
+  "t'\u{303}a"          => "U+0303"
+  "\u{303}ŋ"            => "U+014B"
+  "T’ÑʼĈ:ː"             => "U+02D0"
+  "a".repeat(200) + "ʻ" => "U+02BB"
+  "a".repeat(200)       => none
+  ""                    => none
+}
+
 test "a word that's standard stays as it is" (text: Text) {
   if standardize(text) is some(standard) { expect standardize(standard) == standard }
 }

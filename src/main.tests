@@ -235,7 +235,7 @@ test "a character that can't be seen is refused in a word, a form and a spelling
 fn refusal(reply: Reply) -> Text {
   expect reply.status() == 400
   codes = reply.text_at("error").words().filter(word => word.starts_with("U+"))
-  "{reply.text_at("field")} {codes.join(" ").trim_suffix(",")}"
+  "{reply.text_at("field")} {codes.join(" ")}"
 }
 
 test "a letter that only looks like one of ours is refused by its code, wherever letters are given" {
@@ -345,6 +345,7 @@ test "a word that's only asked about isn't saved or logged, however that ends" {
     expect ask("wasiaa").text_at("status") == "known"
       and ask("wasiaax").text_at("status") == "unknown"
     expect ask("wasiaa?").status() == 400 and ask("wasi" + "a".repeat(96)).status() == 422
+    expect refusal(ask("wasiaaŋ")) == "word U+014B"
     expect anonymous().get("/readings?word=wasiaa").status() == 401
     expect test_db.read_rows() == rows
     set_peer("sql", :down)
@@ -352,6 +353,7 @@ test "a word that's only asked about isn't saved or logged, however that ends" {
 
     send_sigterm()
     expect since.places_reached("wasiaa") == [:peer("sql")]  // It's only looked up there.
+    expect since.places_reached("U+014B").is_empty()
   })
 }
 

@@ -15,8 +15,8 @@ import unicodedata
 from model import spellings
 from service import ask, call, list_all, running
 
-# There are few, so that pieces overlap. Between them they have letters of one to four bytes.
-SYLLABLES = ["a", "n", "ña", "ch'i", "q\u0308u:", "ḥ\U00010428"]
+# There are few, so that pieces overlap. Between them they have letters of one to three bytes.
+SYLLABLES = ["a", "n", "ña", "ch'i", "q\u0308u:", "ḥệ"]
 CLASSES = ["x", "y", "z"]
 DISTINCTIONS = ["evidence", "number", "tense"]
 SEED = int(sys.argv[1]) if len(sys.argv) > 1 else 2027

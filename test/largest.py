@@ -6,7 +6,8 @@ from concurrent.futures import ThreadPoolExecutor
 
 from service import ask, call, running
 
-WIDE = "\U00010428"  # A letter that takes four bytes.
+WIDE = "\U00010428"  # A character that takes four bytes.
+LETTER = "ḥ"  # It takes three, and no letter takes more.
 DISTINCTIONS = [f"{i}".ljust(60, "d") for i in range(10)]
 
 
@@ -33,19 +34,19 @@ def timed(label, work):
 def largest_answer():
     """100 readings of 100 pieces, each with every field full."""
     add_variety("wide")
-    endings = ["z" * 18] * 99 + [WIDE]  # This nearly fills a body of 64 KiB.
-    changes = [{"written": WIDE, "after": endings, "explanation": WIDE * 200}] * 19
-    changes.insert(0, {"written": WIDE, "explanation": WIDE * 300})
+    endings = ["z" * 18] * 99 + [LETTER]  # This nearly fills a body of 64 KiB.
+    changes = [{"written": LETTER, "after": endings, "explanation": WIDE * 200}] * 19
+    changes.insert(0, {"written": LETTER, "explanation": WIDE * 300})
 
     def meanings(value):
         return [{"distinction": name, "value": f"{value}".ljust(60, "v")} for name in DISTINCTIONS]
 
-    suffix_id, suffix = add_piece("wide", "suffix", WIDE * 100, WIDE * 300, meanings(0), changes)
+    suffix_id, suffix = add_piece("wide", "suffix", LETTER * 100, WIDE * 300, meanings(0), changes)
     call("PUT", f"/varieties/wide/pieces/{suffix_id}", suffix, 204)
     for i in range(100):
         add_piece("wide", "root", "k", f"{i}".ljust(300, WIDE), meanings(i))
 
-    word = "k" + WIDE * 99
+    word = "k" + LETTER * 99
     answer = timed("largest answer", lambda: ask(word))
     assert [len(reading["pieces"]) for reading in answer["readings"]] == [100] * 100
     assert [len(difference["sides"]) for difference in answer["differences"]] == [100] * 10
