@@ -97,6 +97,9 @@ A confirmation holds for a word and its pieces, with the letters, form, class, e
 meanings that each had when it was confirmed. While any of those differs it has no effect, and the
 reading has another `id`, by which a senior can confirm it again.
 
+Each item of `GET /confirmations` has `is_in_effect`, which is true exactly when asking about its word
+now would show that reading as confirmed. So it's false for a word that has too many readings.
+
 **After an upgrade** from a release in which a confirmation outlasted a new class or explanation,
 confirm those readings again. The confirmations that it saved stay in the list and can be withdrawn,
 but have no effect, since nobody can tell what the senior saw.
@@ -123,8 +126,11 @@ src/answers.stet):
 - A reading's id is the SHA-256 of a text that's made from the pieces shown. No other pieces give
   that text, nor do the same ones with other letters, forms, classes, explanations or meanings.
 
-Two more are proved of the code around it:
+Three more are proved of the code around it:
 
+- From the same rules, the list of confirmations counts as in effect just the readings that the word's
+  answer shows as confirmed, and none if the word is refused (`shown_as_confirmed` in src/answers.stet).
+  Fetching the rules for a whole page of words, and marking each item, are only tested.
 - It's enough to fetch the pieces that have a spelling somewhere in the word, with their classes'
   links and endings. The rest of a variety's rules can't give the word another reading
   (`loses_no_reading` in src/rules.stet). That the SQL does fetch those is only tested.
@@ -143,6 +149,9 @@ These are only tested:
   and a full answer, which take about half a second. Nothing limits how many pieces sound alike, and
   hundreds of them with full lists of spelling changes can make a word of 100 letters take 20 s.
   Confirming a reading of a word that takes over 2 s gets 500.
+- That a page of confirmations fits those limits too. It takes each of its words apart, which for 200
+  ordinary words in 20 varieties takes about 1 s, and for 200 full answers up to 20 s. A page fails if
+  it takes over 30 s, so then ask for a shorter one with `?limit=`.
 - Putting a word's case, accents and apostrophes in standard form, before it's taken apart, and
   refusing other letters. Every character of Unicode is tried.
 - Signing in, what only the admin may do, and the limits on what's entered.

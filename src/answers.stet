@@ -1,5 +1,6 @@
 // What a colleague is told about a word.
 import json { Json }
+import ./chains { TooManyReadings }
 import ./differences { Difference, Distinction, is_real, misses_none, repeats_none }
 import ./grammar { Grammar }
 import ./readings {
@@ -76,6 +77,21 @@ pub fn for_word(word: Str, rules: Rules) -> Answer {
     differences: differences.find(found, rules.distinctions),
     readings: found,
   }
+}
+
+// Returns the ids of the readings that a colleague who asks about the word is shown as confirmed.
+pub fn shown_as_confirmed(word: Str, rules: Rules) -> List<Text> {
+  // It never disagrees with the word's answer, and has none if the word is refused.
+  claim every id: Text {
+    result.has(id)
+      == (for_word(word, rules) returns told
+        and any reading in told.readings { reading.id == id and reading.is_confirmed })
+  }
+
+  claim succeeds
+
+  answer = for_word(word, rules) catch TooManyReadings(_) { return [] }
+  answer.readings.filter(reading => reading.is_confirmed).map(reading => reading.id)
 }
 
 spec fn has_confirmed_first(shown: [Reading]) -> Bool {

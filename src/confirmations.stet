@@ -1,29 +1,56 @@
 // The routes by which seniors confirm a reading of a word, or take that back.
 import error
+import format
 import json { Json }
 import server/db { Page, Tx }
 import server/http { Staff }
 import server/owned
 import server/verbs { Verbs }
 import ./access { Confirmation }
+import ./answers
 import ./letters
 import ./rules
 import ./words
 
 pub fn add_routes(edit router: http.Router<Text>) {
-  router.read("GET /confirmations", list_confirmations)
   router.change("DELETE /confirmations/:reading_id", withdraw)
 
-  // It takes the word apart inside its transaction, which for the largest answer takes about 0.1 s.
-  router.with(http.Options { cpu: 2s }, group => group.change("POST /confirmations", confirm))
+  // The list takes a whole page of words apart. Confirming takes one apart inside its transaction,
+  // which for the largest answer takes about 0.1 s.
+  router.with(http.Options { cpu: 2s }, group => {
+    group.read("GET /confirmations", list_confirmations)
+    group.change("POST /confirmations", confirm)
+  })
 }
 
-fn list_confirmations(senior: Staff<Text>, paging: owned.Wanted<200>) -> Page<Confirmation> {
-  db.page<Confirmation>(
-    access.confirmations_for(senior).read_only(),
-    "word, reading_id",
-    paging.page(),
+data Listed is Json { confirmation: format.Flat<Confirmation>, is_in_effect: Bool }
+
+fn list_confirmations(
+  senior: Staff<Text>,
+  request: http.Request,
+  paging: owned.Wanted<200>,
+) -> Page<Listed> {
+  // One snapshot, so that the whole page is true of one moment.
+  (page, page_words, known) = db.snapshot(tx => {
+    saved = tx.page<Confirmation>(
+      access.confirmations_for(senior).read_only(),
+      "word, reading_id",
+      paging.page(),
+    )
+    their_words = Set.of(saved.items.map(item => item.word)).keys()
+    (saved, their_words, rules.for_words(edit tx, their_words))
+  })
+
+  in_effect = request.compute(
+    () => Set.of(page_words.flat_map(word => answers.shown_as_confirmed(word, known)))
   )
+  Page {
+    items: page.items.map(item => Listed {
+      confirmation: format.Flat(item),
+      is_in_effect: in_effect.has(item.reading_id),
+    }),
+    next: page.next,
+  }
 }
 
 data NewConfirmation is Json { word: Text, reading_id: Text }
@@ -31,7 +58,7 @@ data NewConfirmation is Json { word: Text, reading_id: Text }
 // Confirming a reading again changes nothing.
 fn confirm(senior: Staff<Text>, edit tx: Tx, new: NewConfirmation) {
   word = letters.read_field("word", new.word)
-  answer = words.answer(word, rules.for_word(edit tx, word))
+  answer = words.answer(word, rules.for_words(edit tx, [word]))
   if not answer.readings.any(reading => reading.id == new.reading_id) {
     fail error.conflict("the rules don't give the word that reading", code: "no_such_reading")
   }

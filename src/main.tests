@@ -296,9 +296,11 @@ test "a piece that an earlier release saved with another letter can be corrected
     with db.Pool = db.new_pool(), db.Db = test_db.of_scene() {
       expect is_saved("update piece set form = 'tʻanta' where id = {bread}")
       expect is_saved("update piece set form = 'ŋa' where id = {other}")
+      expect is_saved("insert into confirmation values ('earlier', 'tʻanta', 1)")
     }
 
     expect admin().get("/varieties/cusco/pieces").text_at("items.7.form") == "tʻanta"
+    expect confirmations() == ["tʻanta earlier 1"] and in_effect().is_empty()
     expect ask("t'anta").text_at("status") == "unknown"
     expect replace_piece("cusco", bread, root("t'anta", "noun")).status() == 204
     expect splits(ask("t'anta")) == ["cusco t'anta"]
@@ -607,6 +609,20 @@ fn confirmations() -> List<Text> {
   })
 }
 
+// Returns the ids of the confirmations that the list says are in effect.
+fn in_effect() -> List<Text> {
+  reply = admin().get("/confirmations")
+  var ids = List<Text>()
+  for i in 0..reply.int_at("items.size") {
+    if reply.json_at("items.{i}.is_in_effect") != "false" {
+      expect reply.json_at("items.{i}.is_in_effect") == "true"
+      ids.push(reply.text_at("items.{i}.reading_id"))
+    }
+  }
+
+  ids
+}
+
 // Says whether each of the word's readings is confirmed, in the order that they're shown.
 fn marks(word: Str) -> List<Bool> {
   reply = ask(word)
@@ -662,16 +678,18 @@ test "a confirmation has no effect while an explanation is different, even by a 
     id = confirm_split("wasipi", "cusco wasi-pi")
     confirmed = ask("wasipi")
     expect confirmed.text_at("readings.0.id") == id and marks("wasipi") == [true, false]
+    expect in_effect() == [id]
 
     wasi = root("wasi", "noun")
     for explanation in ["to kill", "house,"] {
       expect replace_piece("cusco", cusco_wasi, wasi.explained(explanation)).status() == 204
       expect marks("wasipi") == [false, false] and not ask("wasipi").contains(id)
+      expect confirmations().size == 1 and in_effect().is_empty()
       refused = confirm(admin(), "wasipi", id)
       expect refused.status() == 409 and refused.text_at("code") == "no_such_reading"
 
       expect replace_piece("cusco", cusco_wasi, wasi.explained("house")).status() == 204
-      expect ask("wasipi").body == confirmed.body
+      expect ask("wasipi").body == confirmed.body and in_effect() == [id]
     }
   })
 }
@@ -688,6 +706,7 @@ test "a confirmation doesn't follow a piece into another class" {
 
     as_place = confirm_split("wasipi", "cusco wasi-pi")
     expect confirmations() == ["wasipi {as_noun} 1", "wasipi {as_place} 1"].sorted()
+    expect in_effect() == [as_place]
     expect admin().delete("/confirmations/{as_noun}").status() == 204
     expect marks("wasipi") == [true, false] and ask("wasipi").text_at("readings.0.id") == as_place
   })
@@ -710,6 +729,7 @@ test "a confirmation outlasts edits that leave its reading's pieces as they were
     reply = ask("wasipis")
     expect reply.text_at("readings.0.id") == id and marks("wasipis") == [true, false, false]
     expect reply.text_at("readings.0.pieces.2.spelling_change") == "Reworded"
+    expect in_effect() == [id]
   })
 }
 
@@ -724,9 +744,11 @@ test "a confirmation that an earlier release saved has no effect, and can be wit
     }
 
     expect confirmations() == ["wasipi {earlier_id} 1"] and marks("wasipi") == [false, false]
+    expect in_effect().is_empty()
     expect confirm(admin(), "wasipi", earlier_id).text_at("code") == "no_such_reading"
 
     id = confirm_split("wasipi", "cusco wasi-pi")
+    expect in_effect() == [id]
     expect admin().delete("/confirmations/{earlier_id}").status() == 204
     expect confirmations() == ["wasipi {id} 1"] and marks("wasipi") == [true, false]
   })
@@ -766,6 +788,55 @@ test "a confirmation comes back with a link, but doesn't pass to a piece that's 
     _ = add_piece("cusco", suffix("n", "owner"))
     expect marks("wasin") == [false, false]
     expect confirmations() == ["wasin {owned} 1"]
+  })
+}
+
+test "the list shows a confirmation as lapsed while the rules don't give its reading" {
+  with_server(() => {
+    add_sample_rules()
+    id = confirm_split("wasipi", "cusco wasi-pi")
+    expect admin().delete("/varieties/cusco/links/noun/case").status() == 204
+    expect splits(ask("wasipi")) == ["ayacucho wasi-pi"]
+    expect confirmations().size == 1 and in_effect().is_empty()
+
+    add_class("cusco", "case", after: ["noun"])
+    expect in_effect() == [id]
+  })
+}
+
+test "the list shows a word's confirmations as lapsed while it has too many readings" {
+  with_server(() => {
+    add_sample_rules()
+    add_class("ayacucho", "case", after: ["case"])
+    long_word = "wasi" + "pi".repeat(10)
+    long = confirm_split(long_word, "ayacucho wasi" + "-pi".repeat(10))
+    short = confirm_split("wasipi", "cusco wasi-pi")
+    expect in_effect() == [short, long]
+
+    _ = add_piece("ayacucho", suffix("pi", "case"))
+    expect ask(long_word).status() == 422
+    expect confirmations().size == 2 and in_effect() == [short]
+  })
+}
+
+test "a list that's read during a correction sees all of it or none" {
+  with_server(() => {
+    add_wasin()
+    ids = [confirm_split("wasi", "cusco wasi"), confirm_split("wasin", "cusco wasi-n")]
+    before = admin().get("/confirmations").body
+    expect in_effect() == ids
+
+    bodies = simulate(only: [], () => tasks.map_index(3, i => {
+      if i == 1 {
+        replace_piece("cusco", 1, root("wasi", "noun").meaning("evidence", "guessed")).body
+      } else {
+        admin().get("/confirmations").body
+      }
+    }))
+
+    after = admin().get("/confirmations").body
+    expect in_effect().is_empty()
+    for i in [0, 2] { expect bodies[i] == before or bodies[i] == after }
   })
 }
 
@@ -838,6 +909,7 @@ test "a word isn't called unknown when the database is down" {
     add_nouns("cusco")
     set_peer("sql", :down)
     expect ask("wasi").status() == 503
+    expect anonymous().get("/healthz").status() == 200  // It tells nothing of the database.
   })
 }
 

@@ -1,4 +1,4 @@
-// Reads from the database the rules that could bear on one word.
+// Reads from the database the rules that could bear on some words.
 part proofs/rules
 
 import server/db { Tx }
@@ -11,34 +11,44 @@ import ./letters
 import ./pieces
 import ./readings { Reading, has_all, shows }
 
-pub fn for_word(edit tx: Tx, word: Str) -> Rules {
+// Rules that are there for one word change nothing for another, so each word gets the same answer
+// from these as from its own.
+pub fn for_words(edit tx: Tx, words: [Text]) -> Rules {
   Rules {
-    grammars: grammars_for(edit tx, word),
+    grammars: grammars_for(edit tx, words),
     distinctions: tx.all<Distinction>("select * from {access.distinctions()} order by name"),
     confirmed: Set.of(
-      tx.all<Text>("select reading_id from {access.confirmations()} where word = {word}")
+      tx.all<Text>("select reading_id from {access.confirmations()} where word = any({words})")
     ),
   }
 }
 
-// Returns a grammar for each variety that has a piece in the word. It leaves out the other pieces,
-// so the cost doesn't grow with the dictionary.
-fn grammars_for(edit tx: Tx, word: Str) -> List<Grammar> {
+// Returns a grammar for each variety that has a piece in one of the words. It leaves out the other
+// pieces, so the cost doesn't grow with the dictionary.
+fn grammars_for(edit tx: Tx, words: [Text]) -> List<Grammar> {
+  // A word can have 5,000 runs of letters, so they're sent for one word at a time.
+  var rows = Map<Int, PieceRow>()
+  for word in words {
+    for row in pieces_in(edit tx, word) { rows[row.id] = row }
+  }
+
+  var grammars = List<Grammar>()
+  for variety, own_rows in rows.values().group_by(row => row.variety) {
+    grammars.push(grammar_of(edit tx, variety, own_rows))
+  }
+
+  grammars
+}
+
+fn pieces_in(edit tx: Tx, word: Str) -> List<PieceRow> {
   runs = letters.runs(word)
-  rows = tx.all<PieceRow>("""
+  tx.all<PieceRow>("""
     select * from {access.pieces()} where form = any({runs})
     union
     select * from {access.pieces()}
     where id in (select piece_id from {access.spelling_changes()} where written = any({runs}))
     order by variety, id
     """)
-
-  var grammars = List<Grammar>()
-  for variety, own_rows in rows.group_by(row => row.variety) {
-    grammars.push(grammar_of(edit tx, variety, own_rows))
-  }
-
-  grammars
 }
 
 fn grammar_of(edit tx: Tx, variety: Str, rows: [PieceRow]) -> Grammar {

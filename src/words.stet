@@ -16,7 +16,7 @@ fn read_word(_: SignedIn<Text>, request: http.Request, asked: Asked) -> Answer {
   word = letters.read_field("word", asked.word)
 
   // One snapshot, so that a senior's edit is seen whole or not at all.
-  known = db.snapshot(tx => rules.for_word(edit tx, word))
+  known = db.snapshot(tx => rules.for_words(edit tx, [word]))
   request.compute(() => answer(word, known))
 }
 

@@ -269,10 +269,11 @@ class History:
         return [(variety.name, parts) for variety in self.varieties for parts in variety.build(word)]
 
     def check(self, word):
+        """Returns the readings that were shown."""
         expected = self.readings_of(word)
         if is_too_many(expected):
             assert ask(typed(word), 422)["code"] == "too_many_readings"
-            return
+            return []
 
         answer = ask(typed(word))
         readings = answer["readings"]
@@ -288,6 +289,7 @@ class History:
         seen["with a difference"] += bool(answer["differences"])
         seen["with a form of over 40 letters"] += any(len(part["written"]) > 40 and not part["spelling_change"] for part in parts)
         seen["with a changed spelling of over 40 letters"] += any(len(part["written"]) > 40 and part["spelling_change"] for part in parts)
+        return readings
 
     def check_confirmations(self, word, readings):
         for reading in readings:
@@ -310,9 +312,11 @@ class History:
         seen["with a confirmation that came back"] += bool(given & self.lapsed)
         self.lapsed = (self.lapsed | own) - given
 
-    def check_lists(self):
-        listed = [(item["reading_id"], (item["word"], item["confirmed_by"])) for item in list_all("/confirmations")]
+    def check_lists(self, shown_as_confirmed):
+        items = list_all("/confirmations")
+        listed = [(item["reading_id"], (item["word"], item["confirmed_by"])) for item in items]
         assert sorted(listed) == sorted(self.confirmed.items()), listed
+        assert {item["reading_id"] for item in items if item["is_in_effect"]} == shown_as_confirmed, items
         assert len(set(self.ids.values())) == len(self.ids), "two readings have had the same id"
 
     def run(self, count):
@@ -321,9 +325,9 @@ class History:
         for _ in range(count):
             rng.choice(steps)()
             self.words.append(rng.choice(self.varieties).random_word())
-            for word in sorted({*self.words, *(word for word, _ in self.confirmed.values())}):
-                self.check(word)
-            self.check_lists()
+            words = sorted({*self.words, *(word for word, _ in self.confirmed.values())})
+            shown = [reading for word in words for reading in self.check(word)]
+            self.check_lists({reading["id"] for reading in shown if reading["is_confirmed"]})
 
         for reading_id in list(self.confirmed):
             self.withdraw(reading_id)

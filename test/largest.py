@@ -31,6 +31,10 @@ def timed(label, work):
     return result
 
 
+def effects():
+    return [item["is_in_effect"] for item in call("GET", "/confirmations")["items"]]
+
+
 def largest_answer():
     """100 readings of 100 pieces, each with every field full."""
     add_variety("wide")
@@ -54,10 +58,28 @@ def largest_answer():
     last = answer["readings"][-1]["id"]
     timed("confirming in it", lambda: call("POST", "/confirmations", {"word": word, "reading_id": last}, 204))
     assert ask(word)["readings"][0]["id"] == last
+    assert timed("listing it", effects) == [True]
     assert len(call("GET", "/varieties/wide/pieces")["items"]) == 101
 
     add_piece("wide", "root", "k", "one too many")
     assert ask(word, 422)["code"] == "too_many_readings"
+    assert effects() == [False]
+    call("DELETE", f"/confirmations/{last}", None, 204)
+
+
+def fullest_page():
+    """200 confirmed words of 100 letters, which then all get too many readings."""
+    add_variety("page")
+    add_piece("page", "suffix", "ệ")
+    for letters in itertools.product("bcdfghjlmn", "bcdfghjlmn", "eo"):
+        root = "".join(letters) + "ṣṭ" * 20
+        add_piece("page", "root", root)
+        word = root.ljust(100, "ệ")
+        call("POST", "/confirmations", {"word": word, "reading_id": ask(word)["readings"][0]["id"]}, 204)
+
+    assert timed("a page of the longest words", effects) == [True] * 200
+    add_piece("page", "suffix", "ệ", "another sense")
+    assert timed("a page of refused words", effects) == [False] * 200
 
 
 def densest_word():
@@ -86,5 +108,6 @@ with running():
     for name in DISTINCTIONS:
         call("PUT", f"/distinctions/{name}", {"description": WIDE * 300, "is_important": True}, 204)
     largest_answer()
+    fullest_page()
     densest_word()
     large_dictionary()

@@ -1,5 +1,7 @@
 #!/usr/bin/env python3
 """Enters more than a page of each thing, and checks that no list and no answer is cut short."""
+import itertools
+
 from service import ask, call, list_all, running
 
 NAMES = [f"n-{i}" for i in range(205)]
@@ -36,6 +38,37 @@ def many_varieties():
     check_list("/distinctions", "name", NAMES)
 
 
+def many_words():
+    """Each is in ten varieties, and is confirmed in one. Every third confirmation then lapses."""
+    roots = ["".join(letters) for letters in itertools.product("chklmnpqt", "aiu", "chklmnpqt", "a")][:len(NAMES)]
+    varieties = [f"words-{i}" for i in range(10)]
+    for variety in varieties:
+        add_variety(variety, ["noun"])
+        call("PUT", f"/varieties/{variety}/links/noun/noun", None, 204)
+        for form in ["yki", "kuna", "manta", "pas", "si"]:
+            add_piece(variety, "suffix", form, "noun")
+        for form in roots:
+            add_piece(variety, "root", form, "noun")
+
+    expected = {}
+    for i, form in enumerate(roots):
+        word = form + "ykikunamantapassi"
+        reading = ask(word)["readings"][i % len(varieties)]
+        call("POST", "/confirmations", {"word": word, "reading_id": reading["id"]}, 204)
+        expected[word] = i % 3 != 0
+        if not expected[word]:
+            corrected = {"kind": "root", "form": form, "class": "noun", "explanation": "Another sense",
+                         "meanings": [], "spelling_changes": []}
+            call("PUT", f"/varieties/{reading['variety']}/pieces/{reading['pieces'][0]['piece_id']}", corrected, 204)
+
+    items = list_all("/confirmations")
+    assert {item["word"]: item["is_in_effect"] for item in items} == expected
+    check_list("/confirmations", "word", expected)
+    for item in items:
+        assert ask(item["word"])["readings"][0]["is_confirmed"] == item["is_in_effect"], item
+        call("DELETE", f"/confirmations/{item['reading_id']}", None, 204)
+
+
 def many_links():
     """Each gives the word a reading, by a spelling change, and each reading is confirmed."""
     add_variety("linked", NAMES)
@@ -54,6 +87,7 @@ def many_links():
     check_list("/varieties/linked/links", "next_class", NAMES)
     check_list("/varieties/linked/pieces", "id", roots + suffixes)
     check_list("/confirmations", "reading_id", [reading["id"] for reading in readings])
+    check_list("/confirmations", "is_in_effect", [True] * len(NAMES))
 
 
 def many_senses():
@@ -64,5 +98,6 @@ def many_senses():
 
 with running():
     many_varieties()
+    many_words()
     many_links()
     many_senses()
