@@ -123,8 +123,9 @@ src/answers.stet):
 - No reading is listed twice and no distinction is highlighted twice, provided that no variety, piece
   or distinction was fetched twice.
 - A reading is marked as confirmed exactly when its id was, and those come before the rest.
-- A reading's id is the SHA-256 of a text that's made from the pieces shown. No other pieces give
-  that text, nor do the same ones with other letters, forms, classes, explanations or meanings.
+- A reading's id is worked out from the pieces that are shown. The text that's written for it differs
+  whenever the pieces do, or their letters, forms, classes, explanations or meanings. That the id is
+  that text's SHA-256 is only tested.
 
 Three more are proved of the code around it:
 
