@@ -260,8 +260,10 @@ test "a letter that only looks like one of ours is refused by its code, wherever
         (SpellingChange { ..change, written: letters }, "written"),
         (SpellingChange { ..change, after: ["a", letters] }, "after"),
       ] {
-        entry = Entry { ..suffix("ta", "case"), spelling_changes: [wrong] }
-        expect refusal(enter("cusco", entry)) == "spelling_changes[0].{field} {code}"
+        for piece in [suffix("ta", "case"), root("qucha", "noun")] {
+          entry = Entry { ..piece, spelling_changes: [wrong] }
+          expect refusal(enter("cusco", entry)) == "spelling_changes[0].{field} {code}"
+        }
       }
     }
 

@@ -146,19 +146,19 @@ fn add_changes(senior: Staff<Text>, edit tx: Tx, variety: Str, piece_id: Int, pi
       require_class(edit tx, variety, "{field}.before_class", class)
     }
 
-    if piece.kind is :root and not new.after.is_empty() {
-      fail error.with_field(
-        error.bad_request("can't apply, since nothing comes before a root"),
-        "{field}.after",
-      )
-    }
-
     change = SpellingChange {
       written: letters.read_field("{field}.written", new.written),
       after: new.after.map(ending => letters.read_field("{field}.after", ending)),
       before_class: new.before_class,
       is_optional: new.is_optional,
       explanation: new.explanation,
+    }
+
+    if piece.kind is :root and not new.after.is_empty() {
+      fail error.with_field(
+        error.bad_request("can't apply, since nothing comes before a root"),
+        "{field}.after",
+      )
     }
 
     tx.insert(access.spelling_changes_for(senior), ChangeRow {
