@@ -1,14 +1,12 @@
 # Notes
 
 ## Open questions about the spec
-- **Should accents that look like an apostrophe be refused?** Any accent on a to z is allowed, so *ť*
-  (U+0165) and a *t* with U+0315 are letters of their own, though both look like *t'*. A form that's
-  pasted with one gives *t'anta* no reading, and nobody is warned.
+None.
 
 ## Rules that must always hold
 1. Every reading I'm shown spells my word, letter for letter.
 2. A reading follows one variety's rules from its root to its last suffix, and has no piece that the
-   seniors didn't enter.
+   seniors didn't enter, except a name that I gave, as its root and marked as a name.
 3. No reading is kept from me, so those that differ in an important meaning are shown together.
 4. If two readings differ in a meaning that the seniors marked as important, I'm told so.
 5. A word that can't be completed is reported as unknown, and never guessed at.
@@ -20,6 +18,10 @@
 10. A reading is shown as confirmed only if a senior confirmed those very pieces, with the classes,
     explanations and meanings that I'm shown.
 11. The list of confirmations never disagrees with what a colleague is told about the word.
+12. A passage's parts give back my text exactly.
+13. Each word of a passage that isn't refused has every reading that it has alone, and no others but
+    those that my names allow.
+14. Nothing of a passage or its names is saved or logged, or changes another request's answer.
 
 ## Other rules
 - Capitals, composed or separate accents, and the apostrophes ' ’ ʼ count as the same letters. The
@@ -52,8 +54,17 @@
 - A variety, class or distinction can't be removed while a rule names it (409).
 - Names and meanings' values have up to 60 of a-z, 0-9 and -, and a path with any other gets 404.
   Descriptions and explanations have up to 300 characters. A piece has up to 10 meanings, one for each
-  distinction, and 20 spelling changes, each with up to 100 items in `after`. A body has up to 64 KiB.
+  distinction, and 20 spelling changes, each with up to 100 items in `after`. A body has up to 64 KiB,
+  or for a passage 256 KiB, so that the longest text and names fit however JSON escapes them.
 - The admin is also a senior, and has no token but `ADMIN_TOKEN`. A new token ends an account's last one.
   A write that began just before its token ended may still be saved, a few seconds later.
 - An account's name has 1 to 100 characters of any kind. Its confirmations stay when its token ends.
 - A word that's only asked about isn't saved or logged.
+- A passage's 5,000 characters are Unicode's code points, as typed, so a separate accent counts as one.
+  Its 200 words include those that are unreadable, and its 50 names include those that are repeated.
+- A refused word's `error` in a passage is the very message that it would get alone. Its readings
+  aren't shown, so they don't count toward the passage's 30,000 pieces.
+- A word's readings come in the same order in a passage as alone, whatever the other words are.
+- A name that's also an entered root gives its own readings, beside the root's.
+- `PUT` replaces a class whole, so one that leaves out `takes_names` turns it off.
+- `agreed` is in the order of its names' bytes, so - comes before 0, and 9 before a.
