@@ -30,6 +30,7 @@ The answer, shortened:
  "differences": [
    {"distinction": "evidence", "description": "Whether the witness saw it or was told it",
     "sides": [{"values": ["reported"], "readings": [0, 2]}, {"values": [], "readings": [1]}]}],
+ "agreed": [],
  "readings": [
    {"id": "…", "variety": "ayacucho", "is_confirmed": false, "pieces": [
      {"written": "wasi", "piece_id": 8, "kind": "root", "form": "wasi", "class": "noun",
@@ -45,6 +46,10 @@ The answer, shortened:
 A side lists positions in `readings`, from 0. A word that can't be completed has the status
 `unknown` and no readings. One whose readings have over 10,000 pieces between them gets 422
 `too_many_readings`.
+
+`agreed` lists, in name order, each important distinction to which all the readings give the same
+values, if they give any. So for *wasis* it has `evidence`, with its `description` and the `values`
+`["reported"]`.
 
 ## How rules are entered
 
@@ -87,6 +92,9 @@ counts if Unicode takes it apart into one of a to z and accents, so *ñ*, *ä* a
 Anything else gets 400 in a word, a form, `?form=`, or a spelling change's `written` or `after`. That
 includes look-alikes such as ʻ, ː and a Cyrillic *а*, so the error names a character that isn't
 allowed by its code, as in `U+02BB`.
+
+Any accent on a to z is allowed, even one that looks like an apostrophe. So *ť* (U+0165), and *t* with
+U+0315, are letters of their own. They aren't *t'*, and *ťanta* doesn't match *t'anta*.
 
 A piece that an earlier release saved with such a letter is still listed, and can be corrected or
 removed by its id. Until then, no word matches that spelling.

@@ -1,7 +1,9 @@
 // What a colleague is told about a word.
 import json { Json }
 import ./chains { TooManyReadings }
-import ./differences { Difference, Distinction, is_real, misses_none, repeats_none }
+import ./differences {
+  Agreement, Difference, Distinction, is_real, is_what_is_agreed, misses_none, repeats_none,
+}
 import ./grammar { Grammar }
 import ./readings {
   Reading, are_given_once, has_all, has_no_repeats, has_too_many, pieces_in, is_allowed, spells,
@@ -14,6 +16,7 @@ pub data Answer is Json {
   word: Text,
   status: Status,
   differences: List<Difference>,
+  agreed: List<Agreement>,
   readings: List<Reading>,
 }
 
@@ -58,6 +61,11 @@ pub fn for_word(word: Str, rules: Rules) -> Answer {
 
   claim if succeeds { repeats_none(result.differences, rules.distinctions) }
 
+  // Whatever is important and is said by every reading is pointed out, and nothing else is.
+  claim if succeeds {
+    is_what_is_agreed(result.agreed, result.readings, rules.distinctions)
+  }
+
   // A reading's id is worked out from the very pieces that are shown.
   claim if succeeds {
     every reading in result.readings { reading.id == readings.id_of(reading.pieces) }
@@ -75,6 +83,7 @@ pub fn for_word(word: Str, rules: Rules) -> Answer {
     word,
     status: if found.is_empty() { :unknown } else { :known },
     differences: differences.find(found, rules.distinctions),
+    agreed: differences.agreed(found, rules.distinctions),
     readings: found,
   }
 }

@@ -1,4 +1,5 @@
-// Finds where the choice between a word's readings would change the testimony.
+// Finds where the choice between a word's readings would change the testimony, and what they all
+// agree on.
 import json { Json }
 import sql { Row }
 import ./readings { Reading }
@@ -10,6 +11,9 @@ pub data Distinction is Json, Row { name: Text, description: Text, is_important:
 pub data Side is Json { values: List<Text>, readings: List<Size> }
 
 pub data Difference is Json { distinction: Text, description: Text, sides: List<Side> }
+
+// What every reading says on a distinction.
+pub data Agreement is Json { distinction: Text, description: Text, values: List<Text> }
 
 // ## What a right highlight is
 
@@ -81,6 +85,41 @@ pub spec fn repeats_none(found: [Difference], distinctions: [Distinction]) -> Bo
   }
 }
 
+// ## What a right list of agreements is
+
+// It has, in name order, just the important distinctions on which the readings all say the same
+// thing, and not nothing.
+pub spec fn is_what_is_agreed(
+  found: [Agreement],
+  readings: [Reading],
+  distinctions: [Distinction],
+) -> Bool {
+  (every distinction in distinctions {
+    if distinction.is_important and not disagree(readings, distinction.name) {
+      every reading in readings {
+        says(reading, distinction.name).size == 0
+          or any agreement in found { agreement.distinction == distinction.name }
+      }
+    }
+  })
+    and (every agreement in found { is_shared(agreement, readings, distinctions) })
+    and (every i in 1..found.size { found[i - 1].distinction <= found[i].distinction })
+    and if distinctions.all_distinct(distinction => distinction.name) {
+      found.all_distinct(agreement => agreement.distinction)
+    }
+}
+
+spec fn is_shared(agreement: Agreement, readings: [Reading], distinctions: [Distinction]) -> Bool {
+  (any marked in distinctions {
+    marked.is_important
+      and marked.name == agreement.distinction
+      and marked.description == agreement.description
+  })
+    and readings.size > 0
+    and agreement.values.size > 0
+    and every reading in readings { says(reading, agreement.distinction) == agreement.values }
+}
+
 // ## Finding them
 
 // Returns a difference for each important distinction that the readings don't all agree on.
@@ -102,6 +141,28 @@ pub fn find(readings: [Reading], distinctions: [Distinction]) -> List<Difference
   }
 
   differences
+}
+
+// Returns each important distinction to which all of the readings give the same values.
+pub fn agreed(readings: [Reading], distinctions: [Distinction]) -> List<Agreement> {
+  claim is_what_is_agreed(result, readings, distinctions)
+
+  first = readings.first() else return []
+  var agreements = List<Agreement>()
+  for distinction in distinctions {
+    if not distinction.is_important { continue }
+    values = values_of(first, distinction.name)
+    if values.is_empty() { continue }
+    if readings.all(reading => values_of(reading, distinction.name) == values) {
+      agreements.push(Agreement {
+        distinction: distinction.name,
+        description: distinction.description,
+        values,
+      })
+    }
+  }
+
+  agreements.sorted_by(agreement => agreement.distinction[..])
 }
 
 fn sides_on(readings: [Reading], distinction: Text) -> List<Side> {

@@ -50,3 +50,22 @@ test "the order and the number of values count" {
   expect find([saying([seen, heard]), saying([heard, seen])], marked).size == 1
   expect find([saying([heard]), saying([heard, heard])], marked).size == 1
 }
+
+test "readings agree only on what's important, and what every one of them says" {
+  heard = saying([("number", "one"), ("evidence", "heard")])
+  expect agreed([heard, heard], marked)
+    == [Agreement { distinction: "evidence", description: "How they know", values: ["heard"] }]
+
+  silent = saying([("number", "one")])
+  expect agreed([], marked).is_empty() and agreed([silent, silent], marked).is_empty()
+  other = each(copy silent, saying([("evidence", "seen")]), saying([("evidence", "heard"); 2]))
+  expect agreed([heard, heard, other], marked).is_empty()
+  expect agreed([other, heard], marked).is_empty()
+}
+
+test "agreements are in name order, however the distinctions were fetched" {
+  names = ["ab", "a-c", "a0"]
+  reading = saying(names.map(name => (name, "yes")))
+  all = names.map(name => Distinction { name, description: "", is_important: true })
+  expect agreed([reading], all).map(agreement => agreement.distinction) == ["a-c", "a0", "ab"]
+}

@@ -557,6 +557,19 @@ test "readings in different varieties are compared too" {
   })
 }
 
+test "hearsay that every reading has is pointed out, for as long as it's marked important" {
+  with_server(() => {
+    add_sample_rules()
+    expect splits(ask("wasis")).size == 2
+      and ask("wasis").json_at("agreed")
+        == `[{"distinction":"evidence","description":"About evidence","values":["reported"]}]`
+    for word in ["wasipis", "wasipi", "llaqtas"] { expect ask(word).json_at("agreed") == "[]" }
+
+    set_distinction("evidence", is_important: false)
+    expect ask("wasis").json_at("agreed") == "[]"
+  })
+}
+
 // ## Confirmations
 
 test "a confirmed reading comes first, with its rival still beside it" {

@@ -155,6 +155,16 @@ def expected_differences(readings, distinctions):
     return differences
 
 
+def expected_agreed(readings, distinctions):
+    agreed = []
+    for name, marked in sorted(distinctions.items()):
+        said = [[meaning["value"] for part in reading["pieces"] for meaning in part["meanings"]
+                 if meaning["distinction"] == name] for reading in readings]
+        if marked["is_important"] and any(said) and said.count(said[0]) == len(said):
+            agreed.append({"distinction": name, "description": marked["description"], "values": said[0]})
+    return agreed
+
+
 def is_too_many(readings):
     return sum(len(parts) for _, parts in readings) > 10_000
 
@@ -282,11 +292,13 @@ class History:
         assert sorted(shown, key=by_split) == sorted(expected, key=by_split), (word, shown, expected)
         assert (answer["word"], answer["status"]) == (word, "known" if expected else "unknown"), answer
         assert answer["differences"] == expected_differences(readings, self.distinctions), answer
+        assert answer["agreed"] == expected_agreed(readings, self.distinctions), answer
         self.check_confirmations(word, readings)
 
         parts = [part for _, parts in expected for part in parts]
         seen["unknown"] += not expected
         seen["with a difference"] += bool(answer["differences"])
+        seen["with several readings that agree"] += len(readings) > 1 and bool(answer["agreed"])
         seen["with a form of over 40 letters"] += any(len(part["written"]) > 40 and not part["spelling_change"] for part in parts)
         seen["with a changed spelling of over 40 letters"] += any(len(part["written"]) > 40 and part["spelling_change"] for part in parts)
         return readings
