@@ -66,7 +66,7 @@ values, if they give any. So for *wasis* it has `evidence`, with its `descriptio
 |-|-|-|
 | `GET /readings?word=` | | |
 | `PUT`, `DELETE /varieties/:variety` | `description` | Seniors |
-| `PUT`, `DELETE /varieties/:variety/classes/:class` | `may_end_word` | Seniors |
+| `PUT`, `DELETE /varieties/:variety/classes/:class` | `may_end_word`, and `takes_names`, which is false if left out | Seniors |
 | `PUT`, `DELETE /varieties/:variety/links/:class/:next_class` | | Seniors |
 | `POST /varieties/:variety/pieces`, and `PUT`, `DELETE …/:id` | `kind`, `form`, `class`, `explanation`, `meanings`, `spelling_changes` | Seniors |
 | `PUT`, `DELETE /distinctions/:name` | `description`, `is_important` | Seniors |

@@ -76,7 +76,7 @@ pub fn varieties_for(senior: Staff<Text>) -> sql.Writable<Varieties, sql.Everyon
 }
 
 pub type Classes {}
-pub data Class is Json, Row { variety: Text, name: Text, may_end_word: Bool }
+pub data Class is Json, Row { variety: Text, name: Text, may_end_word: Bool, takes_names: Bool }
 
 Classes is tables.Unowned {
   name = "class"

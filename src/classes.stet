@@ -1,5 +1,5 @@
 // The routes that say what may follow what. Each root and suffix is in one class, a link lets one
-// class follow another, and some classes may end a word.
+// class follow another, some classes may end a word, and some take the names in a passage.
 import error
 import json { Json }
 import server/db { Page, Tx }
@@ -34,14 +34,15 @@ fn list_classes(
   tx.page<Class>(access.classes().where("variety = {variety}"), "name", paging.page())
 }
 
-data NewClass is Json { may_end_word: Bool }
+data NewClass is Json { may_end_word: Bool, takes_names: Bool = false }
 
 fn set_class(senior: Staff<Text>, edit tx: Tx, variety: Name, class: Name, new: NewClass) {
   varieties.must_exist(edit tx, variety)
   tx.execute("""
-    insert into {access.classes_for(senior)} (variety, name, may_end_word)
-    values ({variety}, {class}, {new.may_end_word})
-    on conflict (variety, name) do update set may_end_word = excluded.may_end_word
+    insert into {access.classes_for(senior)} (variety, name, may_end_word, takes_names)
+    values ({variety}, {class}, {new.may_end_word}, {new.takes_names})
+    on conflict (variety, name) do update
+    set may_end_word = excluded.may_end_word, takes_names = excluded.takes_names
     """)
 }
 

@@ -30,6 +30,11 @@ pub fn add_class(variety: Str, class: Str, after: [Str] = [], may_end_word: Bool
   }
 }
 
+pub fn take_names(variety: Str, class: Str, may_end_word: Bool = true) {
+  body = json.object().put("may_end_word", may_end_word).put("takes_names", true).finish()
+  expect admin().put("/varieties/{variety}/classes/{class}", body).status() == 204
+}
+
 pub fn set_distinction(name: Str, is_important: Bool) {
   body = json.object().put("description", "About {name}").put("is_important", is_important).finish()
   expect admin().put("/distinctions/{name}", body).status() == 204

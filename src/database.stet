@@ -104,5 +104,9 @@ pub Migrations is db.Schema {
         create index confirmation_by_word on confirmation (word, reading_id)
         """,
     ),
+    db.step(
+      "add_takes_names",
+      "alter table class add column takes_names boolean not null default false",
+    ),
   ]
 }

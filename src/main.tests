@@ -13,7 +13,7 @@ import server/test_db
 import ./clients {
   Entry, add_account, add_class, add_piece, add_variety, admin, admin_token, ask, confirm, enter,
   replace_piece, root, set_distinction, splits, suffix, with_token, add_sample_rules, evidential,
-  cusco_wasi, cusco_kuna, cusco_si, ayacucho_wasi,
+  cusco_wasi, cusco_kuna, cusco_si, ayacucho_wasi, take_names,
 }
 import ./grammar { Meaning, SpellingChange }
 
@@ -112,8 +112,21 @@ test "a link joins two classes of one variety" {
       == `[{"variety":"cusco","class":"noun","next_class":"case"}]`
     expect admin().get("/varieties/ancash/links").int_at("items.size") == 0
     expect admin().get("/varieties/ancash/classes").json_at("items")
-      == `[{"variety":"ancash","name":"plural","may_end_word":false}]`
+      == `[{"variety":"ancash","name":"plural","may_end_word":false,"takes_names":false}]`
     expect admin().get("/varieties/puno/classes").status() == 404
+  })
+}
+
+test "a class takes names only while a senior says so" {
+  with_server(() => {
+    add_nouns("cusco")
+    take_names("cusco", "noun")
+    ana = add_account("ana", "interpreter")
+    expect ana.put("/varieties/cusco/classes/noun", `{"may_end_word":true}`).status() == 403
+    expect ana.get("/varieties/cusco/classes").json_at("items.0.takes_names") == "true"
+
+    add_class("cusco", "noun")  // This leaves the field out.
+    expect ana.get("/varieties/cusco/classes").json_at("items.0.takes_names") == "false"
   })
 }
 
@@ -766,6 +779,32 @@ test "a confirmation that an earlier release saved has no effect, and can be wit
     expect in_effect() == [id]
     expect admin().delete("/confirmations/{earlier_id}").status() == 204
     expect confirmations() == ["wasipi {id} 1"] and marks("wasipi") == [true, false]
+  })
+}
+
+// Cusco's wasi-pi had this id in the last release before names.
+const id_before_names: Str = "6ec33617dbba8aac07cb535dac8878c8fc788a0adc2025c0b6d20867504cacdc"
+
+const rows_before_names: Sql = """
+  insert into variety values ('cusco', 'Cusco-Collao');
+  insert into class values ('cusco', 'noun', true), ('cusco', 'case', true);
+  insert into link values ('cusco', 'noun', 'case');
+  insert into piece values
+    (1, 'cusco', 'root', 'wasi', 'noun', 'house'), (4, 'cusco', 'suffix', 'pi', 'case', 'in, at');
+  insert into confirmation
+  values ('6ec33617dbba8aac07cb535dac8878c8fc788a0adc2025c0b6d20867504cacdc', 'wasipi', 1)
+  """
+
+test "a database from before names keeps its confirmations, and no class of it takes names" {
+  test_db.run(main, database.Migrations.steps[..9], inserts: [rows_before_names], () => {
+    classes = admin().get("/varieties/cusco/classes")
+    for i in 0..2 { expect classes.json_at("items.{i}.takes_names") == "false" }
+
+    for takes_names in [false, true] {
+      if takes_names { take_names("cusco", "noun") }
+      expect ask("wasipi").text_at("readings.0.id") == id_before_names and marks("wasipi") == [true]
+      expect in_effect() == [id_before_names]
+    }
   })
 }
 
