@@ -109,13 +109,17 @@ pub fn evidential(
 
 pub fn ask(word: Str) -> Reply { admin().get("/readings?word={word.percent_encode()}") }
 
-// Returns each reading in the reply's order, as in "cusco wasi-pi".
-pub fn splits(reply: Reply) -> List<Text> {
+pub fn send_passage(text: Str) -> Reply {
+  admin().post("/passages", json.object().put("text", text).finish())
+}
+
+// Returns each reading in the reply's order, as in "cusco wasi-pi". `at` is the path of their list.
+pub fn splits(reply: Reply, at: Str = "readings") -> List<Text> {
   var found = List<Text>()
-  for i in 0..reply.int_at("readings.size") {
-    count = reply.int_at("readings.{i}.pieces.size")
-    written = List.filled_by(count, j => reply.text_at("readings.{i}.pieces.{j}.written"))
-    found.push("{reply.text_at("readings.{i}.variety")} {written.join("-")}")
+  for i in 0..reply.int_at("{at}.size") {
+    count = reply.int_at("{at}.{i}.pieces.size")
+    written = List.filled_by(count, j => reply.text_at("{at}.{i}.pieces.{j}.written"))
+    found.push("{reply.text_at("{at}.{i}.variety")} {written.join("-")}")
   }
 
   found

@@ -3,8 +3,6 @@
 // each.
 
 import cores
-import error
-import json
 import keys
 import settings
 import system
@@ -17,6 +15,8 @@ import ./classes
 import ./confirmations
 import ./database
 import ./distinctions
+import ./errors
+import ./passages
 import ./pieces
 import ./varieties
 import ./words
@@ -31,20 +31,9 @@ fn add_routes(edit router: http.Router<Text>) {
   distinctions.add_routes(edit router)
   pieces.add_routes(edit router)
   words.add_routes(edit router)
+  passages.add_routes(edit router)
   confirmations.add_routes(edit router)
   router.health("/healthz", () => true)
-}
-
-// Replies as http.json_errors does, but with a field's sentence in place of its message, if it has
-// one. A sentence is never logged, so it may tell of what the client wrote.
-fn error_reply(request: http.Request, failure: error.Error) -> http.Response {
-  field = error.field_of(failure)
-  if field.is_empty() { return http.json_errors(request, failure) }
-  (sentence, values) = failure.sentence() else return http.json_errors(request, failure)
-
-  var message = "{field}: {sentence}"
-  for (name, value) in values { message = message.replace("\{{name}}", value) }
-  http.json(failure.status, json.object().put("error", message).put("field", field).finish())
 }
 
 // HOSTS lists the names that the server answers to, and DATABASE_URL names the database.
@@ -77,7 +66,7 @@ fn main() {
         port,
         http_config,
         request => access.sign_in(request, admin_token),
-        error_reply,
+        errors.reply,
         add_routes,
       )
     }

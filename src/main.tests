@@ -13,7 +13,7 @@ import server/test_db
 import ./clients {
   Entry, add_account, add_class, add_piece, add_variety, admin, admin_token, ask, confirm, enter,
   replace_piece, root, set_distinction, splits, suffix, with_token, add_sample_rules, evidential,
-  cusco_wasi, cusco_kuna, cusco_si, ayacucho_wasi, take_names,
+  cusco_wasi, cusco_kuna, cusco_si, ayacucho_wasi, take_names, send_passage,
 }
 import ./grammar { Meaning, SpellingChange }
 
@@ -925,6 +925,129 @@ test "when seniors confirm at once, each reading is confirmed once" {
   })
 }
 
+// ## Passages
+
+// Returns this field of each of a passage's parts.
+fn of_parts(reply: Reply, field: Str) -> List<Text> {
+  List.filled_by(reply.int_at("parts.size"), i => reply.text_at("parts.{i}.{field}"))
+}
+
+// Says whether a word's part has its text and its answer from GET /readings, and nothing else.
+fn is_as_alone(reply: Reply, position: Int) -> Bool {
+  alone = ask(reply.text_at("parts.{position}.text"))
+  fields = fields_of(alone.body)
+  fields_of(reply.json_at("parts.{position}")).sorted() == (fields + [copy "text"]).sorted()
+    and fields.all(field => reply.json_at("parts.{position}.{field}") == alone.json_at(field))
+}
+
+fn fields_of(object: Str) -> List<Text> { json.decode<Map<Text, json.RawJson>>(object).keys() }
+
+test "a passage has its gaps and words in order, and each word has its own answer" {
+  with_server(() => {
+    add_sample_rules()
+    text = "¿Wasipis? WASIS,\nllaqtapi."
+    reply = send_passage(text)
+    expect of_parts(reply, "text") == ["¿", "Wasipis", "? ", "WASIS", ",\n", "llaqtapi", "."]
+    expect of_parts(reply, "status") == ["gap", "known", "gap", "known", "gap", "unknown", "gap"]
+    expect reply.json_at("parts.6") == `{"status":"gap","text":"."}`
+    expect reply.int_at("parts.1.readings.size") == 3 and reply.json_at("parts.1.agreed") == "[]"
+    expect reply.text_at("parts.1.differences.0.distinction") == "evidence"
+    expect reply.text_at("parts.3.word") == "wasis" and reply.int_at("parts.3.readings.size") == 2
+    expect reply.json_at("parts.3.differences") == "[]"
+    expect reply.text_at("parts.3.agreed.0.distinction") == "evidence"
+    expect reply.json_at("parts.3.agreed.0.values") == `["reported"]`
+    expect reply.json_at("to_check") == "[1,5]"
+    for position in [1, 3, 5] { expect is_as_alone(reply, position) }
+
+    _ = confirm_split("wasipis", "cusco wasi-pis")
+    expect send_passage(text).json_at("to_check") == "[1,5]"
+
+    set_distinction("evidence", is_important: false)
+    expect send_passage(text).json_at("parts.3.agreed") == "[]"
+    expect send_passage(text).json_at("to_check") == "[5]"
+  })
+}
+
+test "the order of a word's readings doesn't depend on the words before it" {
+  with_server(() => {
+    add_sample_rules()
+    _ = add_piece("cusco", root("llaqta", "noun"))
+    _ = add_piece("cusco", root("wasipi", "noun"))
+
+    // The first words bring in a later variety, and then a later piece, before the others.
+    reply = send_passage("llaqta pis wasipis")
+    expect reply.int_at("parts.4.readings.size") == 4 and is_as_alone(reply, 4)
+  })
+}
+
+// The part that a word should have, if it's refused alone.
+fn refused_part(text: Str, status: Str) -> Text {
+  message = ask(text).text_at("error")
+  json.object().put("status", status).put("text", text).put("error", message).finish()
+}
+
+test "an unreadable word has its own error, and doesn't fail the passage" {
+  with_server(() => {
+    add_sample_rules()
+    reply = send_passage("wasi-pi tʻanta 1990 wasi: wasim")
+    expect reply.int_at("parts.size") == 9 and reply.json_at("to_check") == "[0,2,4,6]"
+    for (position, text, code) in [
+      (0, "wasi-pi", "U+002D"),
+      (2, "tʻanta", "U+02BB"),
+      (4, "1990", "U+0031"),
+    ] {
+      expect reply.json_at("parts.{position}") == refused_part(text, "unreadable")
+      expect reply.text_at("parts.{position}.error").contains(code)
+    }
+
+    expect reply.text_at("parts.6.status") == "unknown"
+    expect splits(reply, "parts.8.readings") == ["ayacucho wasi-m"]
+    expect reply.json_at("parts.8.agreed.0.values") == `["firsthand"]`
+
+    for text in ["a".repeat(101), "wa\u{0}si", "\u{303}a", "\u{feff}"] {
+      expect send_passage(text).json_at("parts.0") == refused_part(text, "unreadable")
+    }
+
+    expect send_passage("... ").body == `{"parts":[{"status":"gap","text":"... "}],"to_check":[]}`
+  })
+}
+
+// Each -pi of Ayacucho's then has two senses, and may follow another.
+fn add_second_pi() {
+  add_class("ayacucho", "case", after: ["case"])
+  _ = add_piece("ayacucho", suffix("pi", "case"))
+}
+
+test "a word with too many readings is refused by itself, and a passage with too many is refused whole" {
+  with_server(() => {
+    add_sample_rules()
+    add_second_pi()
+    too_long = "wasi" + "pi".repeat(10)
+    reply = send_passage("{too_long} wasipi")
+    expect reply.json_at("parts.0") == refused_part(too_long, "too_many_readings")
+    expect reply.int_at("parts.2.readings.size") == 3 and reply.json_at("to_check") == "[0]"
+
+    long = "wasi" + "pi".repeat(9) + " "
+    expect send_passage(long.repeat(5)).int_at("parts.8.readings.size") == 512
+    refused = send_passage(long.repeat(6))
+    expect refused.status() == 422 and refused.text_at("code") == "too_many_readings"
+  })
+}
+
+test "a passage is taken at its limits, from anyone who's signed in, and refused past them" {
+  with_server(() => {
+    add_sample_rules()
+    body = json.object().put("text", List.filled(200, copy "wasi").join(" ")).finish()
+    expect add_account("ana", "interpreter").post("/passages", body).int_at("parts.size") == 399
+    expect anonymous().post("/passages", body).status() == 401
+    expect send_passage("…".repeat(5000)).int_at("parts.size") == 1
+
+    for text in ["wasi ".repeat(201), "1 ".repeat(201), "", " ".repeat(5001)] {
+      expect refusal(send_passage(text)) == "text "
+    }
+  })
+}
+
 // ## Races, failures and roles
 
 test "a word that's read during a correction sees all of it or none" {
@@ -947,6 +1070,24 @@ test "a word that's read during a correction sees all of it or none" {
   })
 }
 
+test "a passage that's read during a correction has every word by the same rules" {
+  with_server(() => {
+    add_wasin()
+    before = send_passage("wasi wasin").body
+    bodies = simulate(only: [], () => tasks.map_index(3, i => {
+      if i == 1 {
+        replace_piece("cusco", 1, root("wasi", "noun").meaning("evidence", "guessed")).body
+      } else {
+        send_passage("wasi wasin").body
+      }
+    }))
+
+    after = send_passage("wasi wasin").body
+    expect after != before
+    for i in [0, 2] { expect bodies[i] == before or bodies[i] == after }
+  })
+}
+
 test "a piece that's sent again after a lost reply is kept once" {
   with_server(() => {
     add_nouns("cusco")
@@ -962,7 +1103,7 @@ test "a word isn't called unknown when the database is down" {
   with_server(() => {
     add_nouns("cusco")
     set_peer("sql", :down)
-    expect ask("wasi").status() == 503
+    expect ask("wasi").status() == 503 and send_passage("wasi").status() == 503
     expect anonymous().get("/healthz").status() == 200  // It tells nothing of the database.
   })
 }
@@ -979,6 +1120,7 @@ fn set_up_interpreter(name: Str) -> Customer {
   interpreter = add_account(name, "interpreter")
   for list in ["classes", "links", "pieces"] { _ = interpreter.get("/varieties/cusco/{list}") }
   expect interpreter.get("/readings?word=wasin").status() == 200
+  expect interpreter.post("/passages", `{"text":"wasin"}`).status() == 200
 
   // The test can't make these requests up by itself.
   set_distinction("unused", is_important: false)
@@ -994,7 +1136,7 @@ fn set_up_interpreter(name: Str) -> Customer {
     people: [interpreter],
     staff: [admin()],
     staff_only: ["/accounts/*", "/confirmations/*"],
-    refused: [(interpreter, "POST PUT PATCH DELETE /*")],
+    refused: [(interpreter, "POST PUT PATCH DELETE /* except /passages")],
   }
 }
 

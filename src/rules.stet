@@ -24,7 +24,8 @@ pub fn for_words(edit tx: Tx, words: [Text]) -> Rules {
 }
 
 // Returns a grammar for each variety that has a piece in one of the words. It leaves out the other
-// pieces, so the cost doesn't grow with the dictionary.
+// pieces, so the cost doesn't grow with the dictionary. Varieties are in order of name, and pieces
+// of id, so that the order of a word's readings doesn't depend on the other words.
 fn grammars_for(edit tx: Tx, words: [Text]) -> List<Grammar> {
   // A word can have 5,000 runs of letters, so they're sent for one word at a time.
   var rows = Map<Int, PieceRow>()
@@ -32,9 +33,16 @@ fn grammars_for(edit tx: Tx, words: [Text]) -> List<Grammar> {
     for row in pieces_in(edit tx, word) { rows[row.id] = row }
   }
 
+  classes = tx.all<Class>("""
+    select * from {access.classes()}
+    where (variety, name) in (select variety, class from {access.pieces()} where id = any({rows.keys()}))
+    order by variety, name
+    """)
+
+  rows_by_variety = rows.values().sorted_by(row => row.id).group_by(row => row.variety)
   var grammars = List<Grammar>()
-  for variety, own_rows in rows.values().group_by(row => row.variety) {
-    grammars.push(grammar_of(edit tx, variety, own_rows))
+  for variety, own_classes in classes.group_by(class => class.variety) {
+    grammars.push(grammar_of(edit tx, variety, own_classes, rows_by_variety.get(variety) else []))
   }
 
   grammars
@@ -47,26 +55,21 @@ fn pieces_in(edit tx: Tx, word: Str) -> List<PieceRow> {
     union
     select * from {access.pieces()}
     where id in (select piece_id from {access.spelling_changes()} where written = any({runs}))
-    order by variety, id
     """)
 }
 
-fn grammar_of(edit tx: Tx, variety: Str, rows: [PieceRow]) -> Grammar {
-  classes = Set.of(rows.map(row => row.class)).keys()
+fn grammar_of(edit tx: Tx, variety: Str, classes: [Class], rows: [PieceRow]) -> Grammar {
+  class_names = classes.map(class => class.name)
   links = tx.all<Link>("""
     select * from {access.links()}
-    where variety = {variety} and class = any({classes}) and next_class = any({classes})
-    """)
-  endings = tx.all<Text>("""
-    select name from {access.classes()}
-    where variety = {variety} and name = any({classes}) and may_end_word
+    where variety = {variety} and class = any({class_names}) and next_class = any({class_names})
     """)
 
   Grammar {
     variety,
     pieces: pieces.from_rows(edit tx, rows),
     links: Set.of(links.map(link => (link.class, link.next_class))),
-    endings: Set.of(endings),
+    endings: Set.of(classes.filter(class => class.may_end_word).map(class => class.name)),
   }
 }
 

@@ -1,0 +1,38 @@
+// The route that takes each word of a passage apart.
+import error
+import json { Json }
+import server/db
+import server/http { SignedIn }
+import server/verbs { Verbs }
+import ./chains { TooManyReadings }
+import ./letters
+import ./rules
+import ./segments
+import ./testimony { Passage }
+
+// It's a POST only because a passage doesn't fit in a URL. As a `read`, it can't save anything.
+pub fn add_routes(edit router: http.Router<Text>) {
+  router.with(http.Options { cpu: 2s }, group => group.read("POST /passages", read_passage))
+}
+
+type PassageText = Text where 1 <= it.char_count() <= 5000, "must have 1 to 5,000 characters"
+
+data Asked is Json { text: PassageText }
+
+fn read_passage(_: SignedIn<Text>, request: http.Request, asked: Asked) -> Passage {
+  typed = segments.split(asked.text).filter(segment => not segment.is_gap)
+  if typed.size > 200 {
+    fail error.with_field(error.bad_request("must have at most 200 words"), "text")
+  }
+
+  // One snapshot, so that every word is read by the same rules.
+  words = Set.of(typed.filter_map(word => letters.standardize(word.text))).keys()
+  known = db.snapshot(tx => rules.for_words(edit tx, words))
+  request.compute(() => testimony.for_passage(asked.text, known) catch TooManyReadings(_) {
+    fail error.new(
+      422,
+      "the passage has too many readings to show together",
+      code: "too_many_readings",
+    )
+  })
+}
