@@ -7,7 +7,7 @@ import ./differences {
 import ./grammar { Grammar }
 import ./readings {
   Reading, are_given_once, has_all, has_no_repeats, has_too_many, pieces_in, is_allowed, spells,
-  split_of,
+  split_of, is_rightly_marked,
 }
 
 pub type Status = known | unknown
@@ -73,7 +73,7 @@ pub fn for_word(word: Str, rules: Rules) -> Answer {
 
   // The confirmed readings are marked, and none comes after one that isn't.
   claim if succeeds {
-    every reading in result.readings { reading.is_confirmed == rules.confirmed.has(reading.id) }
+    every reading in result.readings { is_rightly_marked(reading, rules.confirmed) }
   }
 
   claim if succeeds { has_confirmed_first(result.readings) }
@@ -100,7 +100,7 @@ pub fn shown_as_confirmed(word: Str, rules: Rules) -> List<Text> {
   claim succeeds
 
   answer = for_word(word, rules) catch TooManyReadings(_) { return [] }
-  answer.readings.filter(reading => reading.is_confirmed).map(reading => reading.id)
+  answer.readings.filter(reading => reading.is_confirmed).filter_map(reading => reading.id)
 }
 
 spec fn has_confirmed_first(shown: [Reading]) -> Bool {

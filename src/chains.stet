@@ -28,11 +28,11 @@ pub spec fn is_beginning(grammar: Grammar, word: [u8], chain: [Span]) -> Bool {
     and every i in 1..chain.size { leads_to(grammar, word, chain[i - 1], chain[i]) }
 }
 
-// It's one of the grammar's pieces, covers at least one byte, and is a root only at the start.
+// It's one of the grammar's pieces, covers at least one byte, and is a suffix unless it's first.
 pub spec fn is_placed(grammar: Grammar, word: [u8], span: Span) -> Bool {
   span.piece < grammar.pieces.size
     and span.start < span.end <= word.size
-    and (grammar.pieces[span.piece].kind is :root) == (span.start == 0)
+    and (grammar.pieces[span.piece].kind is :suffix) == (span.start > 0)
 }
 
 pub spec fn leads_to(grammar: Grammar, word: [u8], span: Span, next: Span) -> Bool {
@@ -265,7 +265,7 @@ fn spans_at(grammar: Grammar, word: Str, start: Size) -> List<Span> {
 
   var spans = List<Span>()
   for index, piece in grammar.pieces {
-    if (piece.kind is :root) != (start == 0) { continue }
+    if (piece.kind is :suffix) != (start > 0) { continue }
     ends = ends_of(piece, word, start)
     for i, end in ends {
       invariant every span in spans {

@@ -188,7 +188,7 @@ fn model_allows(grammar: Grammar, word: Str, chain: Chain) -> Bool {
     if not spellings.has(word[span.start..span.end]) { return false }
   }
 
-  pieces[0].kind == :root and grammar.endings.has(pieces[pieces.size - 1].class)
+  pieces[0].kind is :root | :name and grammar.endings.has(pieces[pieces.size - 1].class)
 }
 
 fn model_spellings(piece: Piece, before: Str, next_class: Str) -> List<Text> {

@@ -2,12 +2,13 @@
 import json { Json }
 import sql { Row }
 
-pub type Kind = root | suffix
+// A name is a root that a colleague gave for one passage. Seniors enter the others.
+pub type Kind = root | suffix | name
 pub Kind is Json
 pub Kind is Row
 
 pub data Piece is Json {
-  id: Int,
+  id: Int?,  // A name has none.
   kind: Kind,
   form: Text,
   class: Text,  // Links are between classes, so a new root needs none of its own.
@@ -61,8 +62,9 @@ pub fn Piece.spellings(self) -> List<Text> {
 pub data Grammar {
   variety: Text,
   pieces: List<Piece>,
-  links: Set<(Text, Text)>,  // Each has a class, and then a class that may follow it.
-  endings: Set<Text>,        // The classes that may end a word.
+  links: Set<(Text, Text)>,         // Each has a class, and then a class that may follow it.
+  endings: Set<Text>,               // The classes that may end a word.
+  name_classes: Set<Text> = Set(),  // The classes that take names.
 }
 
 // `next` is the class of the following piece, or none at the end of the word.

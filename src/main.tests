@@ -181,6 +181,16 @@ test "a piece needs letters, and a class of its own variety" {
   })
 }
 
+test "a senior can't enter a name as a piece" {
+  with_server(() => {
+    add_nouns("cusco")
+    entry = Entry { ..root("juan", "noun"), kind: "name" }
+    for reply in [enter("cusco", entry), replace_piece("cusco", 1, entry)] {
+      expect reply.status() == 400 and reply.text_at("error") == "kind: must be root or suffix"
+    }
+  })
+}
+
 test "when two seniors enter a piece at once, it's kept once" {
   with_server(() => {
     add_variety("cusco")

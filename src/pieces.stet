@@ -10,7 +10,7 @@ import server/verbs { Verbs }
 import ./access { ChangeRow, MeaningRow, PieceRow }
 import ./classes
 import ./distinctions
-import ./grammar { Kind, Meaning, Piece, SpellingChange }
+import ./grammar { Meaning, Piece, SpellingChange }
 import ./letters
 import ./names { Description, Name }
 import ./varieties
@@ -64,9 +64,14 @@ fn list_pieces(
   Page { items: from_rows(edit tx, page.items), next: page.next }
 }
 
+// Seniors can't enter a name.
+type NewKind = root | suffix
+NewKind is Json
+NewKind is Row
+
 // Every field is required, so that a correction can't drop a rule by leaving it out.
 data NewPiece is Json {
-  kind: Kind,
+  kind: NewKind,
   form: Text,
   class: Name,
   explanation: Description,

@@ -15,7 +15,7 @@ pub const max_parts = 10_000
 // One piece of a reading. `written` is its letters in this word.
 pub data Part is Json {
   written: Text,
-  piece_id: Int,
+  piece_id: Int?,  // A name has none.
   kind: Kind,
   form: Text,
   class: Text,
@@ -24,7 +24,8 @@ pub data Part is Json {
   spelling_change: Text?,  // Why it isn't written as its form is.
 }
 
-pub data Reading is Json { id: Text, variety: Text, is_confirmed: Bool, pieces: List<Part> }
+// One that has a name has no id, so it can't be confirmed.
+pub data Reading is Json { id: Text?, variety: Text, is_confirmed: Bool, pieces: List<Part> }
 
 // ## What a right reading is
 
@@ -57,8 +58,27 @@ pub spec fn has_no_repeats(readings: [Reading]) -> Bool {
   readings.all_distinct(reading => split_of(reading))
 }
 
-pub spec fn split_of(reading: Reading) -> (Text, [(Int, Text)]) {
-  (reading.variety, reading.pieces.map(piece => (piece.piece_id, piece.written)))
+pub spec fn split_of(reading: Reading) -> (Text, [(Identity, Text)]) {
+  (
+    reading.variety,
+    reading.pieces.map(piece => (identity(piece.piece_id, piece.form, piece.class), piece.written)),
+  )
+}
+
+// What tells a piece from the others of its variety.
+pub type Identity = entered(id: Int) | given(form: Text, class: Text)
+
+pub spec fn identity(id: Int?, form: Text, class: Text) -> Identity {
+  if id is some(number) { :entered(number) } else { :given(form, class) }
+}
+
+pub spec fn has_each_piece_once(grammar: Grammar) -> Bool {
+  grammar.pieces.all_distinct(piece => identity(piece.id, piece.form, piece.class))
+}
+
+// It's marked as confirmed just if it has an id, and that was confirmed.
+pub spec fn is_rightly_marked(reading: Reading, confirmed: Set<Text>) -> Bool {
+  reading.is_confirmed == (reading.id is some(id) and confirmed.has(id))
 }
 
 pub spec fn pieces_in(readings: [Reading]) -> Int { readings.sum(reading => reading.pieces.size) }
@@ -82,7 +102,7 @@ spec fn are_sampled(grammars: [Grammar], word: [u8], by_grammar: [[[Span]]]) -> 
 // No variety is given twice, and no piece is given twice in a variety.
 pub spec fn are_given_once(grammars: [Grammar]) -> Bool {
   grammars.all_distinct(grammar => grammar.variety)
-    and every grammar in grammars { grammar.pieces.all_distinct(piece => piece.id) }
+    and every grammar in grammars { has_each_piece_once(grammar) }
 }
 
 // The reading has the chain's pieces, each as the seniors entered it, and with the right note on
@@ -117,7 +137,7 @@ pub spec fn is_right(
 ) -> Bool {
   spells(reading, word)
     and is_allowed(reading, grammars, word)
-    and reading.is_confirmed == confirmed.has(reading.id)
+    and is_rightly_marked(reading, confirmed)
 }
 
 // ## Finding them
@@ -172,11 +192,11 @@ fn explain_all(grammar: Grammar, word: Str, found: [Chain], confirmed: Set<Text>
     shows(reading, grammar, word, found[i])
       and spells(reading, word)
       and reading.id == id_of(reading.pieces)
-      and reading.is_confirmed == confirmed.has(reading.id)
+      and is_rightly_marked(reading, confirmed)
   }
 
   claim pieces_in(result) == spans_in(found)
-  claim if grammar.pieces.all_distinct(piece => piece.id) { has_no_repeats(result) } by {
+  claim if has_each_piece_once(grammar) { has_no_repeats(result) } by {
     none_look_alike(grammar, word, result, found)
   }
 
@@ -187,15 +207,21 @@ fn explain(grammar: Grammar, word: Str, chain: Chain, confirmed: Set<Text>) -> R
   proved require is_chain(grammar, word, chain)
   claim shows(result, grammar, word, chain)
   claim spells(result, word) by { rebuilds(result, grammar, word, chain, chain.size) }
-  claim result.id == id_of(result.pieces), result.is_confirmed == confirmed.has(result.id)
+  claim result.id == id_of(result.pieces), is_rightly_marked(result, confirmed)
 
   pieces = List.filled_by(chain.size, i => explain_span(grammar, word, chain[i], chain.get(i + 1)))
   id = id_of(pieces)
-  Reading { id, variety: grammar.variety, is_confirmed: confirmed.has(id), pieces }
+  is_confirmed = id is some(own) and confirmed.has(own)
+  Reading { id, variety: grammar.variety, is_confirmed, pieces }
 }
 
 // Confirmations are saved under the id, so a change to this, or to Part's JSON, ends them all.
-pub fn id_of(pieces: [Part]) -> Text { codec.hex(sha256.sha256(vouched_for(pieces))) }
+pub fn id_of(pieces: [Part]) -> Text? {
+  claim (result is none) == any piece in pieces { piece.kind is :name }
+
+  if pieces.any(piece => piece.kind is :name) { return none }
+  codec.hex(sha256.sha256(vouched_for(pieces)))
+}
 
 // A senior who confirms a reading vouches for all that's shown of its pieces, apart from the notes
 // on their spelling. It's written as JSON, so that no explanation can pass for other fields.

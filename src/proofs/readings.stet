@@ -11,7 +11,7 @@ proof fn rebuilds(reading: Reading, grammar: Grammar, word: [u8], chain: [Span],
 }
 
 proof fn none_look_alike(grammar: Grammar, word: [u8], readings: [Reading], found: [[Span]]) {
-  require grammar.pieces.all_distinct(piece => piece.id), are_different_chains(grammar, word, found)
+  require has_each_piece_once(grammar), are_different_chains(grammar, word, found)
   require readings.size == found.size,
     every i, reading in readings { shows(reading, grammar, word, found[i]) }
   claim has_no_repeats(readings)
@@ -32,7 +32,7 @@ proof fn splits_differ(
   other: Reading,
   others: [Span],
 ) {
-  require grammar.pieces.all_distinct(piece => piece.id)
+  require has_each_piece_once(grammar)
   require is_chain(grammar, word, its), is_chain(grammar, word, others)
   claim if shows(one, grammar, word, its)
       and shows(other, grammar, word, others)
