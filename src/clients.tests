@@ -109,8 +109,8 @@ pub fn evidential(
 
 pub fn ask(word: Str) -> Reply { admin().get("/readings?word={word.percent_encode()}") }
 
-pub fn send_passage(text: Str) -> Reply {
-  admin().post("/passages", json.object().put("text", text).finish())
+pub fn send_passage(text: Str, names: List<Text> = []) -> Reply {
+  admin().post("/passages", json.object().put("text", text).put("names", names).finish())
 }
 
 // Returns each reading in the reply's order, as in "cusco wasi-pi". `at` is the path of their list.

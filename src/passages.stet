@@ -12,12 +12,15 @@ import ./testimony { Passage }
 
 // It's a POST only because a passage doesn't fit in a URL. As a `read`, it can't save anything.
 pub fn add_routes(edit router: http.Router<Text>) {
-  router.with(http.Options { cpu: 2s }, group => group.read("POST /passages", read_passage))
+  // The longest text and names take about 150 KB, if JSON escapes every character.
+  options = http.Options { max_body: 256 << 10, cpu: 2s }
+  router.with(options, group => group.read("POST /passages", read_passage))
 }
 
 type PassageText = Text where 1 <= it.char_count() <= 5000, "must have 1 to 5,000 characters"
+type Names = List<Text> where it.size <= 50, "must have at most 50 items"
 
-data Asked is Json { text: PassageText }
+data Asked is Json { text: PassageText, names: Names = [] }
 
 fn read_passage(_: SignedIn<Text>, request: http.Request, asked: Asked) -> Passage {
   typed = segments.split(asked.text).filter(segment => not segment.is_gap)
@@ -25,10 +28,13 @@ fn read_passage(_: SignedIn<Text>, request: http.Request, asked: Asked) -> Passa
     fail error.with_field(error.bad_request("must have at most 200 words"), "text")
   }
 
+  var names = Set<Text>()
+  for i, name in asked.names { names.add(letters.read_field("names[{i}]", name)) }
+
   // One snapshot, so that every word is read by the same rules.
   words = Set.of(typed.filter_map(word => letters.standardize(word.text))).keys()
-  known = db.snapshot(tx => rules.for_words(edit tx, words))
-  request.compute(() => testimony.for_passage(asked.text, known) catch TooManyReadings(_) {
+  known = db.snapshot(tx => rules.for_words(edit tx, words, has_names: not names.is_empty()))
+  request.compute(() => testimony.for_passage(asked.text, names, known) catch TooManyReadings(_) {
     fail error.new(
       422,
       "the passage has too many readings to show together",

@@ -12,10 +12,10 @@ import ./pieces
 import ./readings { Reading, has_all, shows }
 
 // Rules that are there for one word change nothing for another, so each word gets the same answer
-// from these as from its own.
-pub fn for_words(edit tx: Tx, words: [Text]) -> Rules {
+// from these as from its own. `has_names` adds the classes that take names, with their links.
+pub fn for_words(edit tx: Tx, words: [Text], has_names: Bool = false) -> Rules {
   Rules {
-    grammars: grammars_for(edit tx, words),
+    grammars: grammars_for(edit tx, words, has_names),
     distinctions: tx.all<Distinction>("select * from {access.distinctions()} order by name"),
     confirmed: Set.of(
       tx.all<Text>("select reading_id from {access.confirmations()} where word = any({words})")
@@ -23,10 +23,11 @@ pub fn for_words(edit tx: Tx, words: [Text]) -> Rules {
   }
 }
 
-// Returns a grammar for each variety that has a piece in one of the words. It leaves out the other
-// pieces, so the cost doesn't grow with the dictionary. Varieties are in order of name, and pieces
-// of id, so that the order of a word's readings doesn't depend on the other words.
-fn grammars_for(edit tx: Tx, words: [Text]) -> List<Grammar> {
+// Returns a grammar for each variety that has a piece in one of the words, or a class for the
+// names. It leaves out the other pieces, so the cost doesn't grow with the dictionary. Varieties
+// are in order of name, and pieces of id, so that a word's readings don't move with the other
+// words.
+fn grammars_for(edit tx: Tx, words: [Text], has_names: Bool) -> List<Grammar> {
   // A word can have 5,000 runs of letters, so they're sent for one word at a time.
   var rows = Map<Int, PieceRow>()
   for word in words {
@@ -36,6 +37,8 @@ fn grammars_for(edit tx: Tx, words: [Text]) -> List<Grammar> {
   classes = tx.all<Class>("""
     select * from {access.classes()}
     where (variety, name) in (select variety, class from {access.pieces()} where id = any({rows.keys()}))
+    union
+    select * from {access.classes()} where takes_names and {has_names}
     order by variety, name
     """)
 
@@ -70,6 +73,7 @@ fn grammar_of(edit tx: Tx, variety: Str, classes: [Class], rows: [PieceRow]) -> 
     pieces: pieces.from_rows(edit tx, rows),
     links: Set.of(links.map(link => (link.class, link.next_class))),
     endings: Set.of(classes.filter(class => class.may_end_word).map(class => class.name)),
+    name_classes: Set.of(classes.filter(class => class.takes_names).map(class => class.name)),
   }
 }
 
@@ -78,7 +82,8 @@ fn grammar_of(edit tx: Tx, variety: Str, classes: [Class], rows: [PieceRow]) -> 
 // to return, and test/model.py and test/history.py check the answers that come of it.
 
 // `fetched` has each of the variety's pieces that has a spelling among `runs`, with the links
-// between their classes, and those of the classes that may end a word.
+// between their classes, and those of the classes that may end a word. For a passage, both
+// grammars have its names among their pieces.
 pub spec fn has_what_bears(fetched: Grammar, whole: Grammar, runs: [Text]) -> Bool {
   fetched.variety == whole.variety
     and (every piece in whole.pieces {

@@ -5,6 +5,7 @@ import ./answers { Answer, Rules }
 import ./chains { TooManyReadings }
 import ./differences { Agreement, Difference }
 import ./errors
+import ./given_names
 import ./letters
 import ./readings { Reading }
 import ./segments { Segment }
@@ -38,7 +39,8 @@ pub data Findings {
 pub data Refusal { error: Text }
 
 // Fails if the readings to be shown have over 30,000 pieces between them.
-pub fn for_passage(text: Str, rules: Rules) -> Passage {
+pub fn for_passage(text: Str, names: Set<Text>, entered: Rules) -> Passage {
+  rules = given_names.added_to(entered, names)
   var parts = List<Part>(), to_check = List<Size>(), piece_count = 0
   for position, segment in segments.split(text) {
     outcome = outcome_of(segment, rules)

@@ -20,6 +20,6 @@ fn many_senses() -> Rules {
 
 test "a passage may show just 30,000 pieces, and a refused word counts for none" {
   (full, rules) = ("a ".repeat(200), many_senses())
-  expect for_passage(full + "c", rules).to_check == [400]
-  expect for_passage(full + "b", rules) fails TooManyReadings {}
+  expect for_passage(full + "c", Set(), rules).to_check == [400]
+  expect for_passage(full + "b", Set(), rules) fails TooManyReadings {}
 }
