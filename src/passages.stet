@@ -4,6 +4,7 @@ import json { Json }
 import server/db
 import server/http { SignedIn }
 import server/verbs { Verbs }
+import ./answers { Rules }
 import ./chains { TooManyReadings }
 import ./letters
 import ./rules
@@ -12,8 +13,9 @@ import ./testimony { Passage }
 
 // It's a POST only because a passage doesn't fit in a URL. As a `read`, it can't save anything.
 pub fn add_routes(edit router: http.Router<Text>) {
-  // The longest text and names take about 150 KB, if JSON escapes every character.
-  options = http.Options { max_body: 256 << 10, cpu: 2s }
+  // The longest text and names take about 150 KB, if JSON escapes every character. The largest
+  // answer is three times a word's, which is too much for the usual limit on memory.
+  options = http.Options { max_body: 256 << 10, cpu: 2s, memory: 768 << 20 }
   router.with(options, group => group.read("POST /passages", read_passage))
 }
 
@@ -22,7 +24,7 @@ type Names = List<Text> where it.size <= 50, "must have at most 50 items"
 
 data Asked is Json { text: PassageText, names: Names = [] }
 
-fn read_passage(_: SignedIn<Text>, request: http.Request, asked: Asked) -> Passage {
+fn read_passage(_: SignedIn<Text>, request: http.Request, asked: Asked) -> http.Response {
   typed = segments.split(asked.text).filter(segment => not segment.is_gap)
   if typed.size > 200 {
     fail error.with_field(error.bad_request("must have at most 200 words"), "text")
@@ -34,11 +36,17 @@ fn read_passage(_: SignedIn<Text>, request: http.Request, asked: Asked) -> Passa
   // One snapshot, so that every word is read by the same rules.
   words = Set.of(typed.filter_map(word => letters.standardize(word.text))).keys()
   known = db.snapshot(tx => rules.for_words(edit tx, words, has_names: not names.is_empty()))
-  request.compute(() => testimony.for_passage(asked.text, names, known) catch TooManyReadings(_) {
+
+  // The JSON is written there too, since a large answer would hold up other requests.
+  http.json(200, request.compute(() => json.encode(answer(asked.text, names, known))))
+}
+
+fn answer(text: Str, names: Set<Text>, known: Rules) -> Passage {
+  testimony.for_passage(text, names, known) catch TooManyReadings(_) {
     fail error.new(
       422,
       "the passage has too many readings to show together",
       code: "too_many_readings",
     )
-  })
+  }
 }

@@ -1,10 +1,11 @@
 #!/usr/bin/env python3
-"""Sends the largest words, pieces and answers that the limits allow through the built program."""
+"""Sends the largest words, pieces, passages and answers that the limits allow through the built program."""
 import itertools
 import time
+import unicodedata
 from concurrent.futures import ThreadPoolExecutor
 
-from service import ask, call, running
+from service import ask, call, running, send_passage
 
 WIDE = "\U00010428"  # A character that takes four bytes.
 LETTER = "ḥ"  # It takes three, and no letter takes more.
@@ -35,6 +36,10 @@ def effects():
     return [item["is_in_effect"] for item in call("GET", "/confirmations")["items"]]
 
 
+def statuses(text, names=()):
+    return [part["status"] for part in send_passage(text, names)["parts"] if part["status"] != "gap"]
+
+
 def largest_answer():
     """100 readings of 100 pieces, each with every field full."""
     add_variety("wide")
@@ -55,6 +60,11 @@ def largest_answer():
     assert [len(reading["pieces"]) for reading in answer["readings"]] == [100] * 100
     assert [len(difference["sides"]) for difference in answer["differences"]] == [100] * 10
 
+    # Three of them are all that a passage may show.
+    parts = timed("largest passage", lambda: send_passage(f"{word} {word} {word}"))["parts"]
+    assert parts[::2] == [{"text": word, **answer}] * 3
+    timed("a passage far past that", lambda: send_passage(" ".join([word] * 49), expect=422))
+
     last = answer["readings"][-1]["id"]
     timed("confirming in it", lambda: call("POST", "/confirmations", {"word": word, "reading_id": last}, 204))
     assert ask(word)["readings"][0]["id"] == last
@@ -64,6 +74,7 @@ def largest_answer():
     add_piece("wide", "root", "k", "one too many")
     assert ask(word, 422)["code"] == "too_many_readings"
     assert effects() == [False]
+    assert timed("a passage of it", lambda: statuses(" ".join([word] * 49))) == ["too_many_readings"] * 49
     call("DELETE", f"/confirmations/{last}", None, 204)
 
 
@@ -78,6 +89,8 @@ def fullest_page():
         call("POST", "/confirmations", {"word": word, "reading_id": ask(word)["readings"][0]["id"]}, 204)
 
     assert timed("a page of the longest words", effects) == [True] * 200
+    text = " ".join(item["word"] for item in call("GET", "/confirmations")["items"][:49])
+    assert timed("a passage of the longest words", lambda: statuses(text)) == ["known"] * 49
     add_piece("page", "suffix", "ệ", "another sense")
     assert timed("a page of refused words", effects) == [False] * 200
 
@@ -92,6 +105,24 @@ def densest_word():
     timed("countless readings", lambda: ask("t" + "a" * 99, 422))
     timed("confirming in them", lambda: call("POST", "/confirmations", {"word": "t" + "a" * 99, "reading_id": "x"}, 422))
     assert timed("countless dead ends", lambda: ask("t" + "a" * 98 + "x"))["status"] == "unknown"
+    text = " ".join("t" + "a" * size for size in range(60, 100))
+    assert timed("a passage of countless readings", lambda: statuses(text)) == ["too_many_readings"] * 40
+
+
+def most_names():
+    """50 names of 100 letters, in 100 classes of each of 6 varieties."""
+    for variety in range(6):
+        add_variety(f"names-{variety}")
+        for number in range(100):
+            call("PUT", f"/varieties/names-{variety}/classes/c{number}", {"may_end_word": True, "takes_names": True}, 204)
+    names = ["".join(letters).ljust(100, "ệ") for letters in itertools.product("ḅḍḥḳḷ", "ṃṇṛṣṭṿẉẓạị")]
+    parts = timed("a passage of names", lambda: send_passage(" ".join(names[:49]), names))["parts"]
+    assert [len(part["readings"]) for part in parts[::2]] == [600] * 49
+
+    # No body is larger than this one, in which each letter is taken apart and then escaped.
+    separate = [unicodedata.normalize("NFD", "ệ" * 100)] * 50
+    parts = send_passage(WIDE * 5000, separate, is_escaped=True)["parts"]
+    assert [(part["text"], part["status"]) for part in parts] == [(WIDE * 5000, "unreadable")]
 
 
 def large_dictionary():
@@ -111,3 +142,4 @@ with running():
     fullest_page()
     densest_word()
     large_dictionary()
+    most_names()

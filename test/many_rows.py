@@ -2,7 +2,7 @@
 """Enters more than a page of each thing, and checks that no list and no answer is cut short."""
 import itertools
 
-from service import ask, call, list_all, running
+from service import ask, call, list_all, running, send_passage
 
 NAMES = [f"n-{i}" for i in range(205)]
 
@@ -64,6 +64,10 @@ def many_words():
     items = list_all("/confirmations")
     assert {item["word"]: item["is_in_effect"] for item in items} == expected
     check_list("/confirmations", "word", expected)
+    words = list(expected)[:200]
+    parts = send_passage(" ".join(words))["parts"]
+    assert parts[::2] == [{"text": word, **ask(word)} for word in words]
+
     for item in items:
         assert ask(item["word"])["readings"][0]["is_confirmed"] == item["is_in_effect"], item
         call("DELETE", f"/confirmations/{item['reading_id']}", None, 204)

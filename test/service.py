@@ -32,10 +32,10 @@ def is_up():
         return False
 
 
-def call(method, path, body=None, expect=200, token=ADMIN_TOKEN):
+def call(method, path, body=None, expect=200, token=ADMIN_TOKEN, is_escaped=False):
     request = urllib.request.Request(
         os.environ["URL"] + path,
-        data=None if body is None else json.dumps(body, ensure_ascii=False).encode(),
+        data=None if body is None else json.dumps(body, ensure_ascii=is_escaped).encode(),
         headers={"authorization": "Bearer " + token, "content-type": "application/json"},
         method=method,
     )
@@ -50,6 +50,10 @@ def call(method, path, body=None, expect=200, token=ADMIN_TOKEN):
 
 def ask(word, expect=200):
     return call("GET", "/readings?word=" + urllib.parse.quote(word), expect=expect)
+
+
+def send_passage(text, names=(), expect=200, is_escaped=False):
+    return call("POST", "/passages", {"text": text, "names": list(names)}, expect, is_escaped=is_escaped)
 
 
 def list_all(path):
