@@ -161,8 +161,10 @@ pub fn find(
   claim if succeeds and are_given_once(grammars) { has_no_repeats(result) }
   claim if succeeds { pieces_in(result) <= limit } else { has_too_many(grammars, word, limit) }
 
-  var readings = List<Reading>(), room = Int(limit)
-  spec var counted: [[[Span]]] = []
+  // Nothing is explained until the word is known to fit. That's most of the work, and a passage may
+  // have 200 words that don't.
+  found = chains_by_grammar(grammars, word, limit)
+  var readings = List<Reading>()
   for i, grammar in grammars {
     invariant every reading in readings {
       any earlier in grammars[..i] { earlier.variety == reading.variety }
@@ -172,18 +174,37 @@ pub fn find(
     invariant has_all(readings, grammars[..i], word)
     invariant every reading in readings { is_right(reading, grammars, word, confirmed) }
     invariant every reading in readings { reading.id == id_of(reading.pieces) }
-    invariant counted.size == i and are_sampled(grammars, word, counted)
-    invariant 0 <= room == limit - pieces_in(readings)
-    invariant pieces_in(readings) == counted.sum(each => spans_in(each))
+    invariant pieces_in(readings) == found[..i].sum(each => spans_in(each))
 
-    proof no_room_is_too_many(grammars, word, counted, limit, room)
-    found = chains.find(grammar, word, room)
-    spec counted = counted + [found]
-    room -= found.sum(chain => chain.size)
-    readings.append(explain_all(grammar, word, found, confirmed))
+    readings.append(explain_all(grammar, word, found[i], confirmed))
   }
 
   readings
+}
+
+fn chains_by_grammar(grammars: [Grammar], word: Str, limit: Size) -> List<List<Chain>> {
+  claim if succeeds {
+    result.size == grammars.size
+      and are_sampled(grammars, word, result)
+      and (every i, own in result { has_every_chain(grammars[i], word, own) })
+      and result.sum(each => spans_in(each)) <= limit
+  } else {
+    has_too_many(grammars, word, limit)
+  }
+
+  var found = List<List<Chain>>(), room = Int(limit)
+  for i, grammar in grammars {
+    invariant found.size == i and are_sampled(grammars, word, found)
+    invariant every j, own in found { has_every_chain(grammars[j], word, own) }
+    invariant 0 <= room == limit - found.sum(each => spans_in(each))
+
+    proof no_room_is_too_many(grammars, word, found, limit, room)
+    own = chains.find(grammar, word, room)
+    room -= own.sum(chain => chain.size)
+    found.push(own)
+  }
+
+  found
 }
 
 fn explain_all(grammar: Grammar, word: Str, found: [Chain], confirmed: Set<Text>) -> List<Reading> {

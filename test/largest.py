@@ -109,6 +109,19 @@ def densest_word():
     assert timed("a passage of countless readings", lambda: statuses(text)) == ["too_many_readings"] * 40
 
 
+def narrowly_refused():
+    """One variety gives a word 10,000 full pieces, and only the next takes it past the limit."""
+    meanings = [{"distinction": name, "value": "v" * 60} for name in DISTINCTIONS]
+    for variety, senses in [("narrow-1", 500), ("narrow-2", 1)]:
+        add_variety(variety)
+        add_piece(variety, "suffix", "y", WIDE * 300, meanings)
+        for sense in range(senses):
+            add_piece(variety, "root", "w", f"sense {sense}")
+
+    text = " ".join(["w" + "y" * 19] * 200)
+    assert timed("a passage of narrowly refused words", lambda: statuses(text)) == ["too_many_readings"] * 200
+
+
 def most_names():
     """50 names of 100 letters, in 100 classes of each of 6 varieties."""
     for variety in range(6):
@@ -142,4 +155,5 @@ with running():
     fullest_page()
     densest_word()
     large_dictionary()
+    narrowly_refused()
     most_names()

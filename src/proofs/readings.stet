@@ -1,5 +1,11 @@
 part of readings
 
+spec fn has_every_chain(grammar: Grammar, word: [u8], found: [Chain]) -> Bool {
+  every whole: Chain {
+    if is_chain(grammar, word, whole) { found.has(whole) }
+  }
+}
+
 // A chain's first pieces spell the word as far as they reach.
 proof fn rebuilds(reading: Reading, grammar: Grammar, word: [u8], chain: [Span], count: Int) {
   require is_chain(grammar, word, chain),
