@@ -92,7 +92,7 @@ pub fn find(grammar: Grammar, word: Str, max_spans: Int) -> List<Chain> {
 
   live = live_spans(grammar, word)
   var done = List<Chain>(), growing: List<Chain> = live[0].map(span => [span])
-  var span_count = growing.size
+  var span_count = i128(growing.size)  // It may pass the limit by a product of two sizes.
   prove every whole: Chain {
     if is_chain(grammar, word, whole) {
       any chain in growing { chain.is_prefix_of(whole) }
@@ -134,7 +134,7 @@ pub fn find(grammar: Grammar, word: Str, max_spans: Int) -> List<Chain> {
     } else {
       longer = grow(grammar, word, live, chain)
       proof sum_bounds(longer, each => each.size, chain.size + 1, chain.size + 1)
-      span_count += longer.size * (chain.size + 1) - chain.size
+      span_count += i128(longer.size) * (chain.size + 1) - chain.size
       growing.append(longer)
     }
   }

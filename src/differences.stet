@@ -147,22 +147,18 @@ pub fn find(readings: [Reading], distinctions: [Distinction]) -> List<Difference
 pub fn agreed(readings: [Reading], distinctions: [Distinction]) -> List<Agreement> {
   claim is_what_is_agreed(result, readings, distinctions)
 
-  first = readings.first() else return []
-  var agreements = List<Agreement>()
-  for distinction in distinctions {
-    if not distinction.is_important { continue }
-    values = values_of(first, distinction.name)
-    if values.is_empty() { continue }
-    if readings.all(reading => values_of(reading, distinction.name) == values) {
-      agreements.push(Agreement {
-        distinction: distinction.name,
-        description: distinction.description,
-        values,
-      })
-    }
+  by_name = distinctions.sorted_by(distinction => distinction.name[..])
+  by_name.filter_map(distinction => agreement_on(readings, distinction))
+}
+
+fn agreement_on(readings: [Reading], distinction: Distinction) -> Agreement? {
+  if not distinction.is_important { return none }
+  values = values_of(try readings.first(), distinction.name)
+  if values.is_empty() or readings.any(reading => values_of(reading, distinction.name) != values) {
+    return none
   }
 
-  agreements.sorted_by(agreement => agreement.distinction[..])
+  Agreement { distinction: distinction.name, description: distinction.description, values }
 }
 
 fn sides_on(readings: [Reading], distinction: Text) -> List<Side> {
