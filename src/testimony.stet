@@ -5,9 +5,9 @@ import ./answers { Answer, Rules }
 import ./chains { TooManyReadings }
 import ./differences { Agreement, Difference }
 import ./errors
-import ./given_names
+import ./given_names { is_built_on_name }
 import ./letters
-import ./readings { Reading }
+import ./readings { Reading, has_all, is_allowed, pieces_in }
 import ./segments { Segment }
 import ./words
 
@@ -38,15 +38,66 @@ pub data Findings {
 
 pub data Refusal { error: Text }
 
-// Fails if the readings to be shown have over 30,000 pieces between them.
+// The names have to be in standard form.
 pub fn for_passage(text: Str, names: Set<Text>, entered: Rules) -> Passage {
+  // The parts give back the text exactly.
+  claim if succeeds { result.parts.flat_map(part => part.text.bytes) == text.bytes }
+
+  // Each segment has a part, which says what its word would be told alone, given the names.
+  claim if succeeds {
+    result.parts.size == segments.split(text).size and every i, segment in segments.split(text) {
+      result.parts[i].text == segment.text
+        and result.parts[i].outcome.value
+          == outcome_of(segment, given_names.added_to(entered, names))
+    }
+  }
+
+  // A word has every reading that it has without the names, and no others but those of a name.
+  claim if succeeds {
+    every part in result.parts { has_right_readings(part.outcome.value, entered, names) }
+  }
+
+  // The words to check are listed in order, and no others are.
+  claim if succeeds { lists_what_to_check(result.to_check, result.parts) }
+
+  // A passage is refused just when it would show over 30,000 pieces.
+  claim if succeeds {
+    result.parts.sum(part => pieces_shown(part.outcome.value)) <= 30_000
+  } else {
+    any count in 0..=segments.split(text).size {
+      segments.split(text)[..count]
+          .sum(segment => pieces_shown(outcome_of(segment, given_names.added_to(entered, names))))
+        > 30_000
+    }
+  }
+
   rules = given_names.added_to(entered, names)
+  typed = segments.split(text)
   var parts = List<Part>(), to_check = List<Size>(), piece_count = 0
-  for position, segment in segments.split(text) {
+  for position, segment in typed {
+    invariant parts.size == position and every i, part in parts {
+      part.text == typed[i].text and part.outcome.value == outcome_of(typed[i], rules)
+    }
+
+    invariant every part in parts { has_right_readings(part.outcome.value, entered, names) }
+    invariant parts.flat_map(part => part.text.bytes)
+      == typed[..position].flat_map(each => each.text.bytes)
+    invariant piece_count == typed[..position].sum(each => pieces_shown(outcome_of(each, rules)))
+    invariant lists_what_to_check(to_check, parts)
+    invariant piece_count == parts.sum(part => pieces_shown(part.outcome.value)) <= 30_000
+
     outcome = outcome_of(segment, rules)
+    prove has_right_readings(outcome, entered, names) by {
+      if outcome is :known(found) | :unknown(found) {
+        given_names.only_add_readings(
+          found.readings, rules.grammars, entered.grammars, names, found.word,
+        )
+      }
+    }
 
     // This can't wait for the last word, since 200 full answers wouldn't fit in memory.
     piece_count += outcome.piece_count()
+    prove piece_count == typed[..position + 1].sum(each => pieces_shown(outcome_of(each, rules)))
     if piece_count > max_pieces { fail TooManyReadings {} }
 
     if outcome.needs_check() { to_check.push(position) }
@@ -58,6 +109,21 @@ pub fn for_passage(text: Str, names: Set<Text>, entered: Rules) -> Passage {
 
 // A word is answered or refused by the same calls as when it's asked about alone.
 fn outcome_of(segment: Segment, rules: Rules) -> Outcome {
+  claim match result {
+    :gap => segment.is_gap
+    :unreadable(_) => not segment.is_gap and letters.standardize(segment.text) is none
+    :too_many_readings(_) => not segment.is_gap
+      and letters.standardize(segment.text) is some(word)
+      and answers.for_word(word, rules) fails
+    :known(found) | :unknown(found) => not segment.is_gap
+      and letters.standardize(segment.text) == found.word
+      and answers.for_word(found.word, rules) returns alone
+      and (result is :known(_)) == (alone.status is :known)
+      and found.differences == alone.differences
+      and found.agreed == alone.agreed
+      and found.readings == alone.readings
+  }
+
   if segment.is_gap { return :gap }
   standard = letters.read_field("word", segment.text) catch refused {
     return :unreadable(Refusal { error: errors.message_of(refused) })
@@ -89,4 +155,32 @@ fn Outcome.needs_check(self) -> Bool {
     :known(found) => not found.differences.is_empty()
     :unknown(_) | :unreadable(_) | :too_many_readings(_) => true
   }
+}
+
+// ## What a right passage is
+// For claims. The code above doesn't use these, so a slip there can't change them too.
+
+spec fn has_right_readings(outcome: Outcome, entered: Rules, names: Set<Text>) -> Bool {
+  if outcome is :known(found) | :unknown(found) {
+    has_all(found.readings, entered.grammars, found.word) and every reading in found.readings {
+      is_allowed(reading, entered.grammars, found.word)
+        or is_built_on_name(reading, entered.grammars, names)
+    }
+  }
+}
+
+spec fn lists_what_to_check(to_check: [Size], parts: [Part]) -> Bool {
+  (every i in 1..to_check.size { to_check[i - 1] < to_check[i] })
+    and (every position in to_check { position < parts.size })
+    and every position, part in parts {
+      is_settled = part.outcome.value is :gap
+        or (part.outcome.value is :known(found) and found.differences.size == 0)
+      to_check.has(position) == not is_settled
+    }
+}
+
+spec fn pieces_shown(outcome: Outcome) -> Int {
+  claim result >= 0
+
+  if outcome is :known(found) | :unknown(found) { pieces_in(found.readings) } else { 0 }
 }
