@@ -79,7 +79,7 @@ class Variety:
 
     def __init__(self, name):
         self.name, self.path = name, f"/varieties/{name}"
-        self.pieces, self.links, self.endings = {}, set(), set()
+        self.pieces, self.links, self.endings, self.name_classes = {}, set(), set(), set()
         call("PUT", self.path, {"description": "Random"}, 204)
         for name in CLASSES:
             self.set_ending(name, rng.random() < 0.7)
@@ -87,7 +87,8 @@ class Variety:
             self.toggle_link(link)
 
     def set_ending(self, name, may_end_word):
-        call("PUT", f"{self.path}/classes/{name}", {"may_end_word": may_end_word}, 204)
+        call("PUT", f"{self.path}/classes/{name}",
+             {"may_end_word": may_end_word, "takes_names": name in self.name_classes}, 204)
         self.endings = self.endings | {name} if may_end_word else self.endings - {name}
 
     def toggle_link(self, link):
@@ -348,10 +349,11 @@ class History:
                 variety.remove(piece_id)
 
 
-with running():
-    seniors = [add_senior("Rosa"), add_senior("Inti")]
-    for number in range(8):
-        History(number, seniors).run(80)
+if __name__ == "__main__":
+    with running():
+        seniors = [add_senior("Rosa"), add_senior("Inti")]
+        for number in range(8):
+            History(number, seniors).run(80)
 
-print(f"seed {SEED}, reached:", dict(seen))
-assert min(seen.values()) >= 10, "the random rules seldom reach one of those cases"
+    print(f"seed {SEED}, reached:", dict(seen))
+    assert min(seen.values()) >= 10, "the random rules seldom reach one of those cases"

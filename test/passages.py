@@ -1,0 +1,121 @@
+#!/usr/bin/env python3
+"""Sends passages with names while the rules change, and compares each part with a model's.
+
+It uses history.py's random rules and its model, in which a name is here just one more root.
+An argument gives another seed.
+"""
+import copy
+import itertools
+
+from history import (CLASSES, SEED, History, add_senior, expected_agreed, expected_differences, is_too_many, rng, seen,
+                     some_letters, typed)
+from service import ask, running, send_passage
+
+SEPARATORS = ' \t\n\u00a0\u2003.,;!?¿¡"“”«»()[]…–—'
+UNREADABLE = ["a-n", "1990", "tʻa", "\u0303a", "a" * 101]
+
+
+def with_names(variety, names):
+    named = copy.copy(variety)
+    named.pieces = variety.pieces | {
+        (form, name): {"kind": "root", "form": form, "class": name, "explanation": "a name that you gave",
+                       "meanings": [], "spelling_changes": []}
+        for form, name in itertools.product(names, sorted(variety.name_classes))}
+    return named
+
+
+def as_shown(part):
+    """A name's key in the model isn't a number."""
+    if not isinstance(part["piece_id"], int):
+        part = {**part, "kind": "name", "piece_id": None}
+    return {field: value for field, value in part.items() if value is not None}
+
+
+def in_any_order(readings):
+    return sorted(repr((variety, [sorted(part.items()) for part in parts])) for variety, parts in readings)
+
+
+def some_gap():
+    return "".join(rng.choices(SEPARATORS, k=rng.randint(1, 3)))
+
+
+class Hearing(History):
+    def toggle_names(self):
+        variety, name = rng.choice(self.varieties), rng.choice(CLASSES)
+        variety.name_classes ^= {name}
+        variety.set_ending(name, name in variety.endings)
+
+    def check_word(self, part, word, expected):
+        if is_too_many(expected):
+            assert part.keys() == {"text", "status", "error"} and part["status"] == "too_many_readings", part
+            return
+
+        readings = part["readings"]
+        assert in_any_order((reading["variety"], reading["pieces"]) for reading in readings) == in_any_order(expected), part
+        assert part == {
+            "text": part["text"], "word": word, "status": "known" if expected else "unknown", "readings": readings,
+            "differences": expected_differences(readings, self.distinctions),
+            "agreed": expected_agreed(readings, self.distinctions)}, part
+
+        # Apart from those with a name, they're the word's own readings, in their own order.
+        named = [reading for reading in readings if reading["pieces"][0]["kind"] == "name"]
+        assert [reading for reading in readings if reading not in named] == self.check(word), part
+        assert not any("id" in reading or reading["is_confirmed"] for reading in named), part
+        marks = [reading["is_confirmed"] for reading in readings]
+        assert marks == sorted(marks, reverse=True), part
+
+        seen["with a name and a suffix"] += any(len(reading["pieces"]) > 1 for reading in named)
+        seen["with a name and other readings"] += 0 < len(named) < len(readings)
+        seen["with a name and a confirmed reading"] += bool(named) and any(marks)
+
+    def check_passage(self):
+        confirmed = [word for word, _ in self.confirmed.values()][-2:]
+        names = [some_letters() for _ in range(rng.randint(0, 4))] + confirmed[:rng.randint(0, 1)]
+        varieties = [with_names(variety, names) for variety in self.varieties]
+        words = [rng.choice(varieties).random_word() for _ in range(4)] + confirmed + [rng.choice(UNREADABLE)]
+        rng.shuffle(words)
+
+        # Each has its text, and then its standard form unless it's a gap.
+        segments = [(some_gap(), None)]
+        for word in words:
+            segments += [(word if word in UNREADABLE else typed(word), word), (some_gap(), None)]
+        segments = segments[rng.randint(0, 1):len(segments) - rng.randint(0, 1)]
+        expected = {word: [(variety.name, [as_shown(part) for part in parts])
+                           for variety in varieties for parts in variety.build(word)]
+                    for word in words if word not in UNREADABLE}
+
+        passage = send_passage("".join(text for text, _ in segments), [typed(name) for name in names])
+        assert [part["text"] for part in passage["parts"]] == [text for text, _ in segments], passage
+        for part, (text, word) in zip(passage["parts"], segments):
+            if word is None:
+                assert part == {"text": text, "status": "gap"}, part
+            elif word in UNREADABLE:
+                assert part == {"text": text, "status": "unreadable", "error": ask(text, 400)["error"]}, part
+            else:
+                self.check_word(part, word, expected[word])
+
+        assert passage["to_check"] == [position for position, part in enumerate(passage["parts"])
+                                       if part["status"] not in ["gap", "known"] or part.get("differences")], passage
+
+    def run(self, count):
+        steps = [self.mark, self.add_piece, self.toggle_link, self.set_ending, self.correct_piece]
+        steps += [self.toggle_names] * 3 + [self.confirm] * 3
+        for _ in range(count):
+            rng.choice(steps)()
+            self.check_passage()
+
+        for variety in self.varieties:
+            variety.name_classes.clear()
+            for name in CLASSES:
+                variety.set_ending(name, False)
+        super().run(0)  # That takes away the rest.
+
+
+with running():
+    seniors = [add_senior("Rosa")]
+    for number in range(6):
+        Hearing(number, seniors).run(40)
+
+reached = {case: count for case, count in seen.items() if "name" in case}
+print(f"seed {SEED}, reached:", reached)
+assert min(reached.values()) >= 10, "the random passages seldom reach one of those cases"
