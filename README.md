@@ -2,7 +2,8 @@
 
 An HTTP service on Postgres that takes long Quechua words apart, and shows court interpreters where
 two readings would change the testimony. Seniors enter each regional variety's roots, suffixes,
-spelling changes and links. A colleague submits a word, and gets every reading that those allow.
+spelling changes and links. A colleague submits a word or a passage, and gets every reading that
+those allow.
 
 ## Running it
 
@@ -51,11 +52,49 @@ A side lists positions in `readings`, from 0. A word that can't be completed has
 values, if they give any. So for *wasis* it has `evidence`, with its `description` and the `values`
 `["reported"]`.
 
+## Passages
+
+`POST /passages` reads each word of a `text`, by the rules of one moment. It may have `names` too.
+
+    curl -X PUT $url/varieties/cusco/classes/noun -H "Authorization: Bearer $token" \
+      --json '{"may_end_word": true, "takes_names": true}'
+    curl $url/passages --json '{"text": "Juansi, 1990", "names": ["Juan"]}' -H "Authorization: Bearer $token"
+
+```
+{"parts": [
+   {"status": "known", "text": "Juansi", "word": "juansi", "differences": [],
+    "agreed": [{"distinction": "evidence", "description": "…", "values": ["reported"]}],
+    "readings": [{"variety": "cusco", "is_confirmed": false, "pieces": [
+      {"written": "juan", "kind": "name", "form": "juan", "class": "noun",
+       "explanation": "a name that you gave", "meanings": []},
+      {"written": "si", "piece_id": 7, …}]}]},
+   {"status": "gap", "text": ", "},
+   {"status": "unreadable", "text": "1990", "error": "word: can't have U+0031 there: …"}],
+ "to_check": [2]}
+```
+
+- The text has 1 to 5,000 characters and at most 200 words. `parts` has its words and gaps in order,
+  exactly as typed. A gap is a run of white space and `. , ; ! ? ¿ ¡ " “ ” « » ( ) [ ] … – —`.
+- **A colon or an apostrophe always belongs to a word.** So *wasi:* and *'wasi'* aren't read as *wasi*.
+  Take out any that are only punctuation, and quote with “ ” or « ».
+- A word's part has its answer from `GET /readings`. If it would be refused there, its status is
+  `unreadable` or `too_many_readings`, and it has that `error` instead.
+- `to_check` lists the positions in `parts` of the words that aren't `known` or have `differences`,
+  even if a reading is confirmed. A word that's plainly hearsay isn't among them, so read `agreed` too.
+- If the readings to be shown have over 30,000 pieces between them, the passage gets 422
+  `too_many_readings`.
+- `names` has up to 50 items, each with a word's letters, so give *Juan Carlos* as two. For that request
+  alone, each is a root in every class that takes names, in every variety. Its readings are added to
+  the word's others, whatever capitals the text has. They have no `id`, and can't be confirmed.
+- Nothing of a passage is saved or logged. Its words are looked up in Postgres, as a single word is, so
+  keep Postgres from logging the parameters of statements.
+
 ## How rules are entered
 
 - A **piece** is a root or a suffix of one variety. A word is one root, and then any suffixes.
 - Each piece is in one **class**. A **link** lets one class follow another, and a class says whether
-  it may end a word. For a suffix with rules of its own, make a class for it alone.
+  it may end a word, and whether it takes names. For a suffix with rules of its own, make a class for
+  it alone.
 - A **spelling change** gives a piece other letters, `after` any of some letters, before a piece of
   its `before_class`, or where both hold. With neither it applies everywhere. Where it applies, the
   piece's own form is wrong, unless the change `is_optional`.
@@ -65,6 +104,7 @@ values, if they give any. So for *wasis* it has `evidence`, with its `descriptio
 | Route | Body | Who writes |
 |-|-|-|
 | `GET /readings?word=` | | |
+| `POST /passages` | `text`, `names` | |
 | `PUT`, `DELETE /varieties/:variety` | `description` | Seniors |
 | `PUT`, `DELETE /varieties/:variety/classes/:class` | `may_end_word`, and `takes_names`, which is false if left out | Seniors |
 | `PUT`, `DELETE /varieties/:variety/links/:class/:next_class` | | Seniors |
@@ -89,8 +129,8 @@ The letters are a to z, with or without accents, the apostrophe and the colon. A
 counts if Unicode takes it apart into one of a to z and accents, so *ñ*, *ä* and *ĉ* do, and *ŋ* and
 *ø* don't. Capitals, separate accents, ’ and ʼ are put in standard form.
 
-Anything else gets 400 in a word, a form, `?form=`, or a spelling change's `written` or `after`. That
-includes look-alikes such as ʻ, ː and a Cyrillic *а*, so the error names a character that isn't
+Anything else gets 400 in a word, a name, a form, `?form=`, or a spelling change's `written` or `after`.
+That includes look-alikes such as ʻ, ː and a Cyrillic *а*, so the error names a character that isn't
 allowed by its code, as in `U+02BB`.
 
 Any accent on a to z is allowed, even one that looks like an apostrophe. So *ť* (U+0165), and *t* with
@@ -128,12 +168,25 @@ src/answers.stet):
   when there's none.
 - An important distinction is highlighted, with its description, exactly when two readings disagree
   on it. Each reading is on the side that has its values, and on no other.
+- `agreed` has, in name order, exactly the important distinctions to which every reading gives the same
+  values, and not none. Each has its description and those values.
 - No reading is listed twice and no distinction is highlighted twice, provided that no variety, piece
   or distinction was fetched twice.
 - A reading is marked as confirmed exactly when its id was, and those come before the rest.
 - A reading's id is worked out from the pieces that are shown. The text that's written for it differs
   whenever the pieces do, or their letters, forms, classes, explanations or meanings. That the id is
-  that text's SHA-256 is only tested.
+  that text's SHA-256 is only tested. A reading has no id exactly when it has a name.
+
+These are proved for any text, names and rules that a passage's answer is worked out from
+(`for_passage` in src/testimony.stet):
+
+- The parts give back the text exactly. Which characters make a gap is only tested.
+- The rules gain each name in each class that takes names, and nothing else. Each word is then
+  answered or refused just as `for_word` would by those rules, so all of the above holds for it.
+- A word that isn't refused has every reading that it has without the names. Any other reading has
+  one of the names as its root, marked as a name, and then only suffixes that were entered.
+- `to_check` has, in order, just the words that aren't known or have differences.
+- The passage is refused exactly when it would show over 30,000 pieces.
 
 Three more are proved of the code around it:
 
@@ -152,7 +205,11 @@ These are only tested:
   every short word with an independent model. test/history.py compares whole answers while rules with
   long spellings are corrected, and readings are confirmed and withdrawn. Give it a number to try
   other histories. test/many_rows.py checks that nothing is cut short past a page of rows.
-- That other edits leave a reading's id as it was, and that an earlier release's ids match no reading.
+- Fetching the rules for a passage, so that a word has the same readings in the same order as alone.
+  That a repeated name counts once, and what a refused word's `error` says. test/passages.py compares
+  whole passages with a model while the rules change.
+- That other edits leave a reading's id as it was, and so does the upgrade that added names. That the
+  ids from before they covered classes and explanations match no reading.
 - That the first spelling change is named if several fit, and that readings are grouped by variety.
 - That an answer fits the server's limits on time and memory. test/largest.py runs the longest words
   and a full answer, which take about half a second. Nothing limits how many pieces sound alike, and
@@ -161,11 +218,14 @@ These are only tested:
 - That a page of confirmations fits those limits too. It takes each of its words apart, which for 200
   ordinary words in 20 varieties takes about 1 s, and for 200 full answers up to 20 s. A page fails if
   it takes over 30 s, so then ask for a shorter one with `?limit=`.
+- That a passage fits them. The largest answer takes about 2 s, so that route may use 768 MiB. A passage
+  costs what its words cost, and gets 504 past 30 s, which two of those slowest words could reach.
 - Putting a word's case, accents and apostrophes in standard form, before it's taken apart, and
   refusing other letters. Every character of Unicode is tried.
 - Signing in, what only the admin may do, and the limits on what's entered.
-- That a token, or a word that's only asked about, isn't saved or written to the service's log.
+- That a token, a passage, its names or a word that's only asked about isn't saved or written to the
+  service's log, and that one request's names never reach another.
 - What happens in a race, after a lost reply or while the database is down.
 
-One rule is checked at run time: the database's foreign keys refuse any rule that names another
-variety's class.
+Two rules are checked at run time: the database refuses any rule that names another variety's class,
+and any piece that isn't a root or a suffix.
