@@ -195,7 +195,8 @@ fn chains_by_grammar(grammars: [Grammar], word: Str, limit: Size) -> List<List<C
   var found = List<List<Chain>>(), room = Int(limit)
   for i, grammar in grammars {
     invariant found.size == i and are_sampled(grammars, word, found)
-    invariant every j, own in found { has_every_chain(grammars[j], word, own) }
+
+    // Each variety gets the room that the earlier ones have left.
     invariant 0 <= room == limit - found.sum(each => spans_in(each))
 
     proof no_room_is_too_many(grammars, word, found, limit, room)

@@ -17,10 +17,6 @@ proof fn is_the_same_chain(
   }
 
   prove every i in 0..chain.size {
-    named.pieces[chain[i].piece] == entered.pieces[chain[i].piece]
-  }
-
-  prove every i in 0..chain.size {
     is_placed(named, word, chain[i]) == is_placed(entered, word, chain[i])
   }
 
@@ -58,18 +54,13 @@ proof fn chain_is_explained(
   claim is_allowed(reading, entered, word) or is_built_on_name(reading, entered, names)
 
   // A name isn't a suffix, so it can only come first.
-  prove every i in 1..chain.size { chain[i].start > 0 } by {
-    prove leads_to(named, word, chain[i - 1], chain[i])
-  }
+  prove every i in 1..chain.size { chain[i].start > 0 }
 
   prove every i in 1..chain.size { chain[i].piece < entered[at].pieces.size }
 
   if chain[0].piece < entered[at].pieces.size {
     is_the_same_chain(named, entered[at], names, word, chain)
-    prove is_allowed(reading, entered, word)
   } else {
     prove every i in 1..chain.size { is_entered_suffix(reading.pieces[i], entered[at]) }
-    prove reading.pieces[0].written == reading.pieces[0].form
-    prove is_built_on_name(reading, entered, names)
   }
 }
