@@ -65,6 +65,7 @@ None.
 - A refused word's `error` in a passage is the very message that it would get alone. Its readings
   aren't shown, so they don't count toward the passage's 30,000 pieces.
 - A word's readings come in the same order in a passage as alone, whatever the other words are.
+- `names` may be left out or empty, but not null. A 400 says which name is wrong, as in `names[1]`.
 - A name that's also an entered root gives its own readings, beside the root's.
 - `PUT` replaces a class whole, so one that leaves out `takes_names` turns it off.
 - `agreed` is in the order of its names' bytes, so - comes before 0, and 9 before a.
