@@ -1,7 +1,14 @@
 # Notes
 
 ## Open questions about the spec
-None.
+1. May a repeat be folded away if its important meanings differ? The ticket compares only cuts, forms
+   and explanations, so it would fold Cusco's *wasi-s* into Ayacucho's even if only one were marked as
+   hearsay. Rules 3 and 4 forbid that, so such readings both stay. A meaning that isn't important
+   doesn't keep them apart, and only the first reading's is shown.
+2. Should an item of `also_in` say whether it's confirmed? The ticket gives it only `variety` and `id`,
+   so a folded reading's `is_confirmed` speaks for its own variety alone. I take a reading in `also_in`
+   as neither hidden nor pushed out (rules 3, 6, 8 and 13), and as telling nothing of its confirmation
+   (rules 10 and 11).
 
 ## Rules that must always hold
 1. Every reading I'm shown spells my word, letter for letter.
@@ -22,6 +29,9 @@ None.
 13. Each word of a passage that isn't refused has every reading that it has alone, and no others but
     those that my names allow.
 14. Nothing of a passage or its names is saved or logged, or changes another request's answer.
+15. Unless I ask for `fold`, nothing is folded and no reading has `also_in`.
+16. Each reading of the long answer is in the folded one exactly once, either shown or in an `also_in`.
+17. Two readings of one variety are never folded together.
 
 ## Other rules
 - Capitals, composed or separate accents, and the apostrophes ' ’ ʼ count as the same letters. The
@@ -47,8 +57,9 @@ None.
   Then, or while the rules don't give the reading, the confirmation has no effect, but stays in the
   list. It takes effect again if that's undone, though a piece that's removed and entered anew is
   another piece. Any other edit keeps the id, such as rewording a spelling change's explanation.
-- A listed confirmation's `is_in_effect` is true exactly when asking about its word would show that
-  reading as confirmed. So it's false for a word that has too many readings, and the list still answers.
+- A listed confirmation's `is_in_effect` is true exactly when asking about its word without `fold`
+  would show that reading as confirmed. So it's false for a word that has too many readings, and the
+  list still answers.
 - `PUT` replaces a piece whole, and the last one wins. A second piece with the same kind, form, class
   and explanation in a variety gets 409.
 - A variety, class or distinction can't be removed while a rule names it (409).
@@ -69,3 +80,8 @@ None.
 - A name that's also an entered root gives its own readings, beside the root's.
 - `PUT` replaces a class whole, so one that leaves out `takes_names` turns it off.
 - `agreed` is in the order of its names' bytes, so - comes before 0, and 9 before a.
+- `fold` is exactly `true` or `false`. So `1`, `TRUE`, an empty value and a body's null get 400.
+- Confirmed readings come first before folding too. So a confirmed reading is only ever folded into
+  another that's confirmed, and confirming a repeat may change which variety's reading is shown.
+- Whether a piece is a name doesn't count in folding. A name's reading repeats an entered root's only
+  if a senior explained that root as "a name that you gave".
