@@ -73,6 +73,7 @@ pub fn replace_piece(variety: Str, id: Int, entry: Entry) -> Reply {
 // The ids that `add_sample_rules` gives to some of its pieces.
 pub const cusco_wasi = 1
 pub const cusco_kuna = 3
+pub const cusco_pi = 4
 pub const cusco_si = 7
 pub const ayacucho_wasi = 8
 
@@ -109,6 +110,10 @@ pub fn evidential(
 
 pub fn ask(word: Str) -> Reply { admin().get("/readings?word={word.percent_encode()}") }
 
+pub fn ask_folded(word: Str) -> Reply {
+  admin().get("/readings?word={word.percent_encode()}&fold=true")
+}
+
 pub fn send_passage(text: Str, names: List<Text> = []) -> Reply {
   admin().post("/passages", json.object().put("text", text).put("names", names).finish())
 }
@@ -120,6 +125,18 @@ pub fn splits(reply: Reply, at: Str = "readings") -> List<Text> {
     count = reply.int_at("{at}.{i}.pieces.size")
     written = List.filled_by(count, j => reply.text_at("{at}.{i}.pieces.{j}.written"))
     found.push("{reply.text_at("{at}.{i}.variety")} {written.join("-")}")
+  }
+
+  found
+}
+
+// Returns each reading of a folded answer with its `also_in`, as in "ayacucho wasi-pi [cusco]".
+pub fn folded_splits(reply: Reply, at: Str = "readings") -> List<Text> {
+  var found = List<Text>()
+  for i, split in splits(reply, at) {
+    count = reply.int_at("{at}.{i}.also_in.size")
+    varieties = List.filled_by(count, j => reply.text_at("{at}.{i}.also_in.{j}.variety"))
+    found.push("{split} [{varieties.join(" ")}]")
   }
 
   found

@@ -176,7 +176,7 @@ fn sides_on(readings: [Reading], distinction: Text) -> List<Side> {
 }
 
 // Order and repeats count, since making someone make another do it isn't making them do it.
-fn values_of(reading: Reading, distinction: Text) -> List<Text> {
+pub fn values_of(reading: Reading, distinction: Text) -> List<Text> {
   claim result == says(reading, distinction)
 
   reading.pieces.flat_map(piece => {

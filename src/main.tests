@@ -13,7 +13,8 @@ import server/test_db
 import ./clients {
   Entry, add_account, add_class, add_piece, add_variety, admin, admin_token, ask, confirm, enter,
   replace_piece, root, set_distinction, splits, suffix, with_token, add_sample_rules, evidential,
-  cusco_wasi, cusco_kuna, cusco_si, ayacucho_wasi, take_names, send_passage,
+  cusco_wasi, cusco_kuna, cusco_si, ayacucho_wasi, take_names, send_passage, ask_folded,
+  folded_splits, cusco_pi,
 }
 import ./grammar { Meaning, SpellingChange }
 
@@ -1192,6 +1193,153 @@ test "nothing of a passage or its names is saved or logged, however that ends" {
     send_sigterm()
     expect since.places_reached("quispe") == [:peer("sql")]  // Its words are only looked up there.
     for secret in ["Mamani", "mamani", "U+014B"] { expect since.places_reached(secret).is_empty() }
+  })
+}
+
+// ## Folding
+
+test "a repeated reading is folded into the first, and only if that's asked for" {
+  with_server(() => {
+    add_sample_rules()
+    (long, folded) = (ask("wasipi"), ask_folded("wasipi"))
+    expect splits(long) == ["ayacucho wasi-pi", "cusco wasi-pi"] and not long.contains("also_in")
+    expect admin().get("/readings?word=wasipi&fold=false").body == long.body
+
+    expect splits(folded) == ["ayacucho wasi-pi"]
+    repeat = json.object().put("variety", "cusco").put("id", long.text_at("readings.1.id")).finish()
+    expect folded.json_at("readings.0.also_in") == "[{repeat}]"
+    for field in fields_of(long.json_at("readings.0")) {
+      expect folded.json_at("readings.0.{field}") == long.json_at("readings.0.{field}")
+    }
+
+    expect folded_splits(ask_folded("wasim")) == ["ayacucho wasi-m []"]
+    expect ask_folded("llaqta").text_at("status") == "unknown"
+    expect ask_folded("llaqta").body == ask("llaqta").body
+  })
+}
+
+test "a folded answer's differences refer to its shorter list" {
+  with_server(() => {
+    add_sample_rules()
+    too = ask_folded("wasipis")
+    expect folded_splits(too) == ["ayacucho wasi-pi-s [cusco]", "cusco wasi-pis []"]
+    expect too.json_at("differences.0.sides")
+      == `[{"values":["reported"],"readings":[0]},{"values":[],"readings":[1]}]`
+
+    owned = ask_folded("wasin")
+    expect folded_splits(owned) == ["ayacucho wasi-n [cusco]", "cusco wasi-n []"]
+    expect owned.text_at("readings.0.pieces.1.explanation") == "his or her"
+    expect owned.text_at("readings.1.pieces.1.explanation") == "the speaker knows it firsthand"
+
+    heard = ask_folded("wasis")
+    expect folded_splits(heard) == ["ayacucho wasi-s [cusco]"]
+    expect heard.text_at("agreed.0.distinction") == "evidence"
+    expect heard.json_at("agreed.0.values") == `["reported"]`
+  })
+}
+
+test "a repeat needs the same explanations, and not the same classes" {
+  with_server(() => {
+    add_sample_rules()
+    expect replace_piece("cusco", cusco_pi, suffix("pi", "case").explained("in")).status() == 204
+    expect folded_splits(ask_folded("wasipi")) == ["ayacucho wasi-pi []", "cusco wasi-pi []"]
+
+    add_class("cusco", "place", after: ["noun"])
+    moved = suffix("pi", "place").explained("in, at")
+    expect replace_piece("cusco", cusco_pi, moved).status() == 204
+    expect folded_splits(ask_folded("wasipi")) == ["ayacucho wasi-pi [cusco]"]
+    expect ask_folded("wasipi").text_at("readings.0.pieces.1.class") == "case"
+  })
+}
+
+test "a repeat needs the same forms, and not the same notes on spelling" {
+  with_server(() => {
+    add_sample_rules()
+    for (form, expected) in [("si", 1), ("shi", 2)] {
+      entry = evidential(form, "s", "reported", "Cut short").explained("the speaker was told it")
+      expect replace_piece("cusco", cusco_si, entry).status() == 204
+      expect ask_folded("wasis").int_at("readings.size") == expected
+    }
+  })
+}
+
+test "a reading lists its repeats in their old order" {
+  with_server(() => {
+    add_sample_rules()
+    add_variety("puno")
+    add_class("puno", "noun")
+    _ = add_piece("puno", root("wasi", "noun").explained("house"))
+    expect folded_splits(ask_folded("wasi")) == ["ayacucho wasi [cusco puno]"]
+  })
+}
+
+test "readings stay apart while they differ in a meaning that's marked important" {
+  with_server(() => {
+    add_sample_rules()
+    guessed = evidential("si", "s", "guessed").explained("the speaker was told it")
+    unmarked = Entry { ..guessed, meanings: [] }
+    expect replace_piece("cusco", cusco_si, each(guessed, unmarked)).status() == 204
+    apart = ask_folded("wasis")
+    expect folded_splits(apart) == ["ayacucho wasi-s []", "cusco wasi-s []"]
+    expect apart.text_at("differences.0.distinction") == "evidence"
+    expect apart.json_at("differences") == ask("wasis").json_at("differences")
+    expect apart.json_at("agreed") == "[]"
+
+    set_distinction("evidence", is_important: false)
+    expect folded_splits(ask_folded("wasis")) == ["ayacucho wasi-s [cusco]"]
+  })
+}
+
+test "a confirmed reading stays first when it's folded, and lends its mark to no other" {
+  with_server(() => {
+    add_sample_rules()
+    cusco = confirm_split("wasipis", "cusco wasi-pi-s")
+    folded = ask_folded("wasipis")
+    expect folded_splits(folded) == ["cusco wasi-pi-s [ayacucho]", "cusco wasi-pis []"]
+    expect folded.text_at("readings.0.id") == cusco
+    expect folded.json_at("readings.0.is_confirmed") == "true"
+    expect folded.body.count(`"is_confirmed":true`) == 1 and in_effect() == [cusco]
+
+    // A reading can be confirmed by the id that `also_in` gives.
+    ayacucho = folded.text_at("readings.0.also_in.0.id")
+    expect confirm(admin(), "wasipis", ayacucho).status() == 204
+    both = ask_folded("wasipis")
+    expect folded_splits(both) == ["ayacucho wasi-pi-s [cusco]", "cusco wasi-pis []"]
+    expect both.json_at("readings.0.is_confirmed") == "true"
+    expect in_effect().sorted() == [ayacucho, cusco].sorted()
+  })
+}
+
+// Each -pi then has two senses in both varieties, and may follow another.
+fn add_pi_again() {
+  for variety in ["ayacucho", "cusco"] {
+    add_class(variety, "case", after: ["case"])
+    _ = add_piece(variety, suffix("pi", "case").explained("again"))
+  }
+}
+
+test "a word's limit counts its readings before they're folded" {
+  with_server(() => {
+    add_sample_rules()
+    add_pi_again()
+    word = "wasi" + "pi".repeat(8)
+    expect ask(word).int_at("readings.size") == 512
+
+    folded = ask_folded(word).body
+    expect folded.count(`"variety":"ayacucho","is_confirmed"`) == 256
+    expect folded.count(`"also_in":[{"variety":"cusco",`) == 256
+      and folded.count(`"variety"`) == 512
+
+    refused = ask_folded(word + "pi")
+    expect refused.status() == 422 and refused.body == ask(word + "pi").body
+  })
+}
+
+test "a word's fold is true or false, and nothing else" {
+  with_server(() => {
+    for wrong in ["=yes", "=", "", "=1", "=0", "=on", "=TRUE", "=true%20", "=true&fold=false"] {
+      expect refusal(admin().get("/readings?word=wasi&fold{wrong}")) == "fold "
+    }
   })
 }
 

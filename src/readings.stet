@@ -25,7 +25,16 @@ pub data Part is Json {
 }
 
 // One that has a name has no id, so it can't be confirmed.
-pub data Reading is Json { id: Text?, variety: Text, is_confirmed: Bool, pieces: List<Part> }
+pub data Reading is Json {
+  id: Text?,
+  variety: Text,
+  is_confirmed: Bool,
+  pieces: List<Part>,
+  also_in: List<Repeat>? = none,  // Only a folded answer's readings have this.
+}
+
+// A reading that was folded into another.
+pub data Repeat is Json { variety: Text, id: Text? }
 
 // ## What a right reading is
 

@@ -5,19 +5,26 @@ import server/http { SignedIn }
 import server/verbs { Verbs }
 import ./answers { Answer, Rules }
 import ./chains { TooManyReadings }
+import ./folding
 import ./letters
 import ./rules
 
 pub fn add_routes(edit router: http.Router<Text>) { router.read("GET /readings", read_word) }
 
-data Asked is http.Query { word: Text }
+// A Bool in a query would also take spellings such as "yes".
+type Flag = Text where it == "true" or it == "false", "must be true or false"
+
+data Asked is http.Query { word: Text, fold: Flag = "false" }
 
 fn read_word(_: SignedIn<Text>, request: http.Request, asked: Asked) -> Answer {
   word = letters.read_field("word", asked.word)
 
   // One snapshot, so that a senior's edit is seen whole or not at all.
   known = db.snapshot(tx => rules.for_words(edit tx, [word]))
-  request.compute(() => answer(word, known))
+  request.compute(() => {
+    long = answer(word, known)
+    if asked.fold == "true" { folding.fold(long, known.distinctions) } else { long }
+  })
 }
 
 pub fn answer(word: Str, known: Rules) -> Answer {
