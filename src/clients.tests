@@ -118,6 +118,11 @@ pub fn send_passage(text: Str, names: List<Text> = []) -> Reply {
   admin().post("/passages", json.object().put("text", text).put("names", names).finish())
 }
 
+pub fn send_folded(text: Str, names: List<Text> = []) -> Reply {
+  body = json.object().put("text", text).put("names", names).put("fold", true).finish()
+  admin().post("/passages", body)
+}
+
 // Returns each reading in the reply's order, as in "cusco wasi-pi". `at` is the path of their list.
 pub fn splits(reply: Reply, at: Str = "readings") -> List<Text> {
   var found = List<Text>()

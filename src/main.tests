@@ -14,7 +14,7 @@ import ./clients {
   Entry, add_account, add_class, add_piece, add_variety, admin, admin_token, ask, confirm, enter,
   replace_piece, root, set_distinction, splits, suffix, with_token, add_sample_rules, evidential,
   cusco_wasi, cusco_kuna, cusco_si, ayacucho_wasi, take_names, send_passage, ask_folded,
-  folded_splits, cusco_pi,
+  folded_splits, cusco_pi, send_folded,
 }
 import ./grammar { Meaning, SpellingChange }
 
@@ -945,7 +945,10 @@ fn of_parts(reply: Reply, field: Str) -> List<Text> {
 
 // Says whether a word's part has its text and its answer from GET /readings, and nothing else.
 fn is_as_alone(reply: Reply, position: Int) -> Bool {
-  alone = ask(reply.text_at("parts.{position}.text"))
+  has_answer(reply, position, ask(reply.text_at("parts.{position}.text")))
+}
+
+fn has_answer(reply: Reply, position: Int, alone: Reply) -> Bool {
   fields = fields_of(alone.body)
   fields_of(reply.json_at("parts.{position}")).sorted() == (fields + [copy "text"]).sorted()
     and fields.all(field => reply.json_at("parts.{position}.{field}") == alone.json_at(field))
@@ -1339,6 +1342,66 @@ test "a word's fold is true or false, and nothing else" {
   with_server(() => {
     for wrong in ["=yes", "=", "", "=1", "=0", "=on", "=TRUE", "=true%20", "=true&fold=false"] {
       expect refusal(admin().get("/readings?word=wasi&fold{wrong}")) == "fold "
+    }
+  })
+}
+
+test "each word of a passage is folded as it is alone, and a name's repeat has no id" {
+  with_server(() => {
+    add_sample_rules()
+    for variety in ["ayacucho", "cusco"] { take_names(variety, "noun") }
+    reply = send_folded("Juansi wasipis", ["Juan"])
+    expect splits(reply, "parts.0.readings") == ["ayacucho juan-si"]
+    expect reply.json_at("parts.0.readings.0.also_in") == `[{"variety":"cusco"}]`
+    expect has_answer(reply, 2, ask_folded("wasipis")) and reply.json_at("to_check") == "[2]"
+
+    take_names("cusco", "person")
+    long = send_passage("Juan", ["Juan"])
+    expect splits(long, "parts.0.readings") == ["ayacucho juan", "cusco juan", "cusco juan"]
+    folded = send_folded("Juan", ["Juan"])
+    expect folded_splits(folded, "parts.0.readings") == ["ayacucho juan [cusco]", "cusco juan []"]
+    expect folded.json_at("parts.0.readings.1.pieces") == long.json_at("parts.0.readings.2.pieces")
+  })
+}
+
+test "folding leaves a passage's other parts alone, and a word that differs is still to check" {
+  with_server(() => {
+    add_sample_rules()
+    add_pi_again()
+    no_readings = "¿llaqta, 1990 wasi{"pi".repeat(9)}?"
+    expect send_folded(no_readings).json_at("to_check") == "[1,3,5]"
+    expect send_folded(no_readings).body == send_passage(no_readings).body
+
+    guessed = evidential("si", "s", "guessed").explained("the speaker was told it")
+    expect replace_piece("cusco", cusco_si, guessed).status() == 204
+    reply = send_folded("wasis")
+    expect reply.int_at("parts.0.readings.size") == 2 and reply.json_at("to_check") == "[0]"
+    expect has_answer(reply, 0, ask_folded("wasis"))
+  })
+}
+
+test "a passage's limit counts its readings before they're folded" {
+  with_server(() => {
+    add_sample_rules()
+    add_pi_again()
+    word = "wasi" + "pi".repeat(8) + " "
+    expect send_folded(word.repeat(6)).int_at("parts.10.readings.size") == 256
+    refused = send_folded(word.repeat(7))
+    expect refused.status() == 422 and refused.body == send_passage(word.repeat(7)).body
+  })
+}
+
+fn send_with_fold(value: Str) -> Reply {
+  admin().post("/passages", `{"text":"wasipi","fold":` + value + "}")
+}
+
+test "a passage's fold is true or false, and nothing else" {
+  with_server(() => {
+    add_sample_rules()
+    long = send_passage("wasipi")
+    expect send_with_fold("false").body == long.body and not long.contains("also_in")
+    for wrong in [`"true"`, `""`, "1", "null", "[true]"] {
+      expect refusal(send_with_fold(wrong)) == "fold "
     }
   })
 }

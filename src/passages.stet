@@ -22,7 +22,7 @@ pub fn add_routes(edit router: http.Router<Text>) {
 type PassageText = Text where 1 <= it.char_count() <= 5000, "must have 1 to 5,000 characters"
 type Names = List<Text> where it.size <= 50, "must have at most 50 items"
 
-data Asked is Json { text: PassageText, names: Names = [] }
+data Asked is Json { text: PassageText, names: Names = [], fold: Bool = false }
 
 fn read_passage(_: SignedIn<Text>, request: http.Request, asked: Asked) -> http.Response {
   typed = segments.split(asked.text).filter(segment => not segment.is_gap)
@@ -38,7 +38,10 @@ fn read_passage(_: SignedIn<Text>, request: http.Request, asked: Asked) -> http.
   known = db.snapshot(tx => rules.for_words(edit tx, words, has_names: not names.is_empty()))
 
   // The JSON is written there too, since a large answer would hold up other requests.
-  http.json(200, request.compute(() => json.encode(answer(asked.text, names, known))))
+  http.json(200, request.compute(() => {
+    long = answer(asked.text, names, known)
+    json.encode(if asked.fold { testimony.fold(long, known.distinctions) } else { long })
+  }))
 }
 
 fn answer(text: Str, names: Set<Text>, known: Rules) -> Passage {

@@ -3,8 +3,9 @@ import format
 import json { Json }
 import ./answers { Answer, Rules }
 import ./chains { TooManyReadings }
-import ./differences { Agreement, Difference }
+import ./differences { Agreement, Difference, Distinction }
 import ./errors
+import ./folding
 import ./given_names { is_built_on_name }
 import ./letters
 import ./readings { Reading, has_all, is_allowed, pieces_in }
@@ -133,6 +134,10 @@ fn outcome_of(segment: Segment, rules: Rules) -> Outcome {
     return :too_many_readings(Refusal { error: errors.message_of(refused) })
   }
 
+  outcome_from(answer)
+}
+
+fn outcome_from(take answer: Answer) -> Outcome {
   Answer { word, status, differences: differing, agreed, readings: found } = take answer
   findings = Findings { word, differences: differing, agreed, readings: found }
   match status {
@@ -154,6 +159,33 @@ fn Outcome.needs_check(self) -> Bool {
     :gap => false
     :known(found) => not found.differences.is_empty()
     :unknown(_) | :unreadable(_) | :too_many_readings(_) => true
+  }
+}
+
+// Folds each word's answer. The limits have been applied by then, so they count every reading.
+pub fn fold(long: Passage, distinctions: [Distinction]) -> Passage {
+  parts = long.parts.map(part => Part {
+    text: part.text,
+    outcome: format.Flat(part.outcome.value.folded(distinctions)),
+  })
+
+  Passage { parts, to_check: long.to_check }
+}
+
+fn Outcome.folded(self, distinctions: [Distinction]) -> Outcome {
+  match self {
+    :known(found) => outcome_from(folding.fold(found.as_known(), distinctions))
+    :gap | :unknown(_) | :unreadable(_) | :too_many_readings(_) => self
+  }
+}
+
+fn Findings.as_known(self) -> Answer {
+  Answer {
+    word: @word,
+    status: :known,
+    differences: @differences,
+    agreed: @agreed,
+    readings: @readings,
   }
 }
 
