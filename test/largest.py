@@ -19,8 +19,8 @@ def add_variety(variety):
     call("PUT", f"/varieties/{variety}/links/any/any", None, 204)
 
 
-def add_piece(variety, kind, form, explanation="x", meanings=(), changes=()):
-    piece = {"kind": kind, "form": form, "class": "any", "explanation": explanation,
+def add_piece(variety, kind, form, explanation="x", meanings=(), changes=(), class_name="any"):
+    piece = {"kind": kind, "form": form, "class": class_name, "explanation": explanation,
              "meanings": list(meanings), "spelling_changes": list(changes)}
     return call("POST", f"/varieties/{variety}/pieces", piece, 201)["id"], piece
 
@@ -64,6 +64,12 @@ def largest_answer():
     parts = timed("largest passage", lambda: send_passage(f"{word} {word} {word}"))["parts"]
     assert parts[::2] == [{"text": word, **answer}] * 3
     timed("a passage far past that", lambda: send_passage(" ".join([word] * 49), expect=422))
+
+    # Folding takes the most room when nothing repeats.
+    folded = {**answer, "readings": [{**reading, "also_in": []} for reading in answer["readings"]]}
+    assert timed("largest answer, folded", lambda: ask(word, fold=True)) == folded
+    parts = timed("largest passage, folded", lambda: send_passage(f"{word} {word} {word}", fold=True))["parts"]
+    assert parts[::2] == [{"text": word, **folded}] * 3
 
     last = answer["readings"][-1]["id"]
     timed("confirming in it", lambda: call("POST", "/confirmations", {"word": word, "reading_id": last}, 204))
@@ -131,11 +137,33 @@ def most_names():
     names = ["".join(letters).ljust(100, "ệ") for letters in itertools.product("ḅḍḥḳḷ", "ṃṇṛṣṭṿẉẓạị")]
     parts = timed("a passage of names", lambda: send_passage(" ".join(names[:49]), names))["parts"]
     assert [len(part["readings"]) for part in parts[::2]] == [600] * 49
+    parts = timed("a passage of names, folded", lambda: send_passage(" ".join(names[:49]), names, fold=True))["parts"]
+    assert [[len(reading["also_in"]) for reading in part["readings"]] for part in parts[::2]] == [[5] * 100] * 49
 
     # No body is larger than this one, in which each letter is taken apart and then escaped.
     separate = [unicodedata.normalize("NFD", "ệ" * 100)] * 50
     parts = send_passage(WIDE * 5000, separate, is_escaped=True)["parts"]
     assert [(part["text"], part["status"]) for part in parts] == [(WIDE * 5000, "unreadable")]
+
+
+def most_repeats():
+    """5,000 readings that are all alike, half in each of two varieties."""
+    for variety in ["alike-1", "alike-2"]:
+        add_variety(variety)
+        for number in range(50):
+            for name, kind, form in [(f"r{number}", "root", "q"), (f"s{number}", "suffix", "u")]:
+                call("PUT", f"/varieties/{variety}/classes/{name}", {"may_end_word": True}, 204)
+                add_piece(variety, kind, form, WIDE * 300, class_name=name)
+        links = [f"/varieties/{variety}/links/r{root}/s{suffix}" for root in range(50) for suffix in range(50)]
+        with ThreadPoolExecutor(4) as seniors:
+            list(seniors.map(lambda link: call("PUT", link, None, 204), links))
+
+    long = timed("most repeats", lambda: ask("qu"))["readings"]
+    folded = [{**first, "also_in": [{"variety": "alike-2", "id": second["id"]}]}
+              for first, second in zip(long[:2500], long[2500:], strict=True)]
+    assert timed("most repeats, folded", lambda: ask("qu", fold=True))["readings"] == folded
+    parts = timed("a passage of them, folded", lambda: send_passage("qu qu qu", fold=True))["parts"]
+    assert [part["readings"] for part in parts[::2]] == [folded] * 3
 
 
 def large_dictionary():
@@ -157,3 +185,4 @@ with running():
     large_dictionary()
     narrowly_refused()
     most_names()
+    most_repeats()

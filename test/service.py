@@ -48,12 +48,13 @@ def call(method, path, body=None, expect=200, token=ADMIN_TOKEN, is_escaped=Fals
     return json.loads(text) if text else None
 
 
-def ask(word, expect=200):
-    return call("GET", "/readings?word=" + urllib.parse.quote(word), expect=expect)
+def ask(word, expect=200, fold=False):
+    return call("GET", "/readings?word=" + urllib.parse.quote(word) + ("&fold=true" if fold else ""), expect=expect)
 
 
-def send_passage(text, names=(), expect=200, is_escaped=False):
-    return call("POST", "/passages", {"text": text, "names": list(names)}, expect, is_escaped=is_escaped)
+def send_passage(text, names=(), expect=200, is_escaped=False, fold=False):
+    body = {"text": text, "names": list(names), **({"fold": True} if fold else {})}
+    return call("POST", "/passages", body, expect, is_escaped=is_escaped)
 
 
 def list_all(path):

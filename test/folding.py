@@ -1,0 +1,98 @@
+#!/usr/bin/env python3
+"""Compares folded answers with what a slow model makes of the long ones.
+
+The rules have few letters and explanations, so that readings often repeat or nearly do.
+An argument gives another seed.
+"""
+from history import CLASSES, SEED, Variety, expected_agreed, expected_differences, rng, seen
+from service import ask, call, running, send_passage
+
+DISTINCTIONS = {"evidence": {"description": "How they know", "is_important": True},
+                "number": {"description": "How many", "is_important": False}}
+WORDS = ["a", "aa", "aaa", "an", "ana", "na", "naa"]
+
+
+# ## The model
+
+def looks(reading):
+    return [(piece["written"], piece["form"], piece["explanation"]) for piece in reading["pieces"]]
+
+
+def says(reading, distinction):
+    return [meaning["value"] for piece in reading["pieces"] for meaning in piece["meanings"]
+            if meaning["distinction"] == distinction]
+
+
+def repeats(reading, earlier):
+    if looks(reading) != looks(earlier):
+        return False
+    agrees = says(reading, "evidence") == says(earlier, "evidence")
+    seen["kept apart by an important meaning"] += not agrees
+    seen["alike despite another meaning"] += agrees and says(reading, "number") != says(earlier, "number")
+    return agrees
+
+
+def folded(long):
+    """Takes a word's answer, or any part of a passage."""
+    if "readings" not in long:
+        return long
+
+    shown = []
+    for reading in long["readings"]:
+        repeated = [earlier for earlier in shown if repeats(reading, earlier)]
+        free = [earlier for earlier in repeated
+                if reading["variety"] not in [each["variety"] for each in [earlier] + earlier["also_in"]]]
+        if free:
+            free[0]["also_in"].append({field: reading[field] for field in ["variety", "id"] if field in reading})
+            seen["folded past a place that was taken"] += free[0] is not repeated[0]
+            seen["folded with a choice of places"] += len(free) > 1
+            seen["folded with a name"] += "id" not in reading
+            seen["folded into a confirmed reading"] += free[0]["is_confirmed"]
+        else:
+            shown.append({**reading, "also_in": []})
+            seen["left with no place"] += bool(repeated)
+
+    return {**long, "readings": shown, "differences": expected_differences(shown, DISTINCTIONS),
+            "agreed": expected_agreed(shown, DISTINCTIONS)}
+
+
+# ## Random rules
+
+def random_piece():
+    change = {"written": "a", "after": [], "is_optional": True, "explanation": rng.choice(["Short", "Clipped"])}
+    return {"kind": rng.choice(["root", "suffix"]), "form": rng.choice(["a", "a", "aa", "n"]),
+            "class": rng.choice(CLASSES), "explanation": rng.choice(["one", "one", "other"]),
+            "meanings": [{"distinction": name, "value": rng.choice("pq")} for name in DISTINCTIONS if rng.random() < 0.2],
+            "spelling_changes": [change] if rng.random() < 0.3 else []}
+
+
+def enter_anew(variety):
+    for piece_id in list(variety.pieces):
+        variety.remove(piece_id)
+    pieces = [random_piece() for _ in range(10)]
+    for piece in {(each["kind"], each["form"], each["class"], each["explanation"]): each for each in pieces}.values():
+        variety.add(piece)
+
+    variety.name_classes = set(rng.sample(CLASSES, rng.randint(0, 2)))
+    for name in CLASSES:
+        variety.set_ending(name, rng.random() < 0.8)
+
+
+with running():
+    for name, marked in DISTINCTIONS.items():
+        call("PUT", f"/distinctions/{name}", marked, 204)
+    varieties = [Variety(name) for name in ["east", "north", "south", "west"]]
+
+    for _ in range(60):
+        enter_anew(rng.choice(varieties))
+        for word in WORDS:
+            for reading in rng.sample(readings := ask(word)["readings"], min(len(readings), rng.randint(0, 2))):
+                call("POST", "/confirmations", {"word": word, "reading_id": reading["id"]}, 204)
+            assert ask(word, fold=True) == folded(ask(word)), word
+
+        text, names = ", ".join(rng.sample(WORDS + ["1990"], 4)), rng.sample(WORDS, 2)
+        long = send_passage(text, names)
+        assert send_passage(text, names, fold=True) == {**long, "parts": [folded(part) for part in long["parts"]]}, (text, names)
+
+print(f"seed {SEED}, reached:", dict(seen))
+assert min(seen.values()) >= 10, "the random rules seldom reach one of those cases"
