@@ -21,14 +21,20 @@ pub fn fold(long: Answer, distinctions: [Distinction]) -> Answer {
 // difference that would change the testimony.
 data Likeness {
   pieces: List<(Text, Text, Text)>,  // Each one's letters, form and explanation.
-  values: List<List<Text>>,          // What it says on each of the word's differences.
+  values: List<(Text, List<Text>)>,  // The word's differences that it speaks on, and what it says.
 }
 
 fn likeness_of(reading: Reading, differing: [Difference]) -> Likeness {
   Likeness {
     pieces: reading.pieces.map(piece => (piece.written, piece.form, piece.explanation)),
-    values: differing.map(difference => values_of(reading, difference.distinction)),
+    values: differing.filter_map(difference => said_on(reading, difference.distinction)),
   }
+}
+
+// Silence is left out, since a word with many differences would run out of memory on it.
+fn said_on(reading: Reading, distinction: Text) -> (Text, List<Text>)? {
+  values = values_of(reading, distinction)
+  if values.is_empty() { none } else { (distinction, values) }
 }
 
 // Returns the positions of the readings that are shown as one, with the one that stays first.

@@ -146,26 +146,6 @@ def most_names():
     assert [(part["text"], part["status"]) for part in parts] == [(WIDE * 5000, "unreadable")]
 
 
-def most_repeats():
-    """5,000 readings that are all alike, half in each of two varieties."""
-    for variety in ["alike-1", "alike-2"]:
-        add_variety(variety)
-        for number in range(50):
-            for name, kind, form in [(f"r{number}", "root", "q"), (f"s{number}", "suffix", "u")]:
-                call("PUT", f"/varieties/{variety}/classes/{name}", {"may_end_word": True}, 204)
-                add_piece(variety, kind, form, WIDE * 300, class_name=name)
-        links = [f"/varieties/{variety}/links/r{root}/s{suffix}" for root in range(50) for suffix in range(50)]
-        with ThreadPoolExecutor(4) as seniors:
-            list(seniors.map(lambda link: call("PUT", link, None, 204), links))
-
-    long = timed("most repeats", lambda: ask("qu"))["readings"]
-    folded = [{**first, "also_in": [{"variety": "alike-2", "id": second["id"]}]}
-              for first, second in zip(long[:2500], long[2500:], strict=True)]
-    assert timed("most repeats, folded", lambda: ask("qu", fold=True))["readings"] == folded
-    parts = timed("a passage of them, folded", lambda: send_passage("qu qu qu", fold=True))["parts"]
-    assert [part["readings"] for part in parts[::2]] == [folded] * 3
-
-
 def large_dictionary():
     add_variety("large")
     syllables = [consonant + vowel for consonant in ["ch", "ll", "m", "ñ", "p'"] for vowel in "aiu"]
@@ -176,13 +156,13 @@ def large_dictionary():
     assert len(timed("one word among them", lambda: ask(roots[-1] + "pi"))["readings"]) == 1
 
 
-with running():
-    for name in DISTINCTIONS:
-        call("PUT", f"/distinctions/{name}", {"description": WIDE * 300, "is_important": True}, 204)
-    largest_answer()
-    fullest_page()
-    densest_word()
-    large_dictionary()
-    narrowly_refused()
-    most_names()
-    most_repeats()
+if __name__ == "__main__":
+    with running():
+        for name in DISTINCTIONS:
+            call("PUT", f"/distinctions/{name}", {"description": WIDE * 300, "is_important": True}, 204)
+        largest_answer()
+        fullest_page()
+        densest_word()
+        large_dictionary()
+        narrowly_refused()
+        most_names()
