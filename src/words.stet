@@ -1,5 +1,6 @@
 // The route that takes a word apart.
 import error
+import json
 import server/db
 import server/http { SignedIn }
 import server/verbs { Verbs }
@@ -16,15 +17,19 @@ type Flag = Text where it == "true" or it == "false", "must be true or false"
 
 data Asked is http.Query { word: Text, fold: Flag = "false" }
 
-fn read_word(_: SignedIn<Text>, request: http.Request, asked: Asked) -> Answer {
+fn read_word(_: SignedIn<Text>, request: http.Request, asked: Asked) -> http.Response {
   word = letters.read_field("word", asked.word)
 
   // One snapshot, so that a senior's edit is seen whole or not at all.
   known = db.snapshot(tx => rules.for_words(edit tx, [word]))
-  request.compute(() => {
-    long = answer(word, known)
-    if asked.fold == "true" { folding.fold(long, known.distinctions) } else { long }
-  })
+
+  // The JSON is written there too, since a large answer could pass the limit on CPU time.
+  http.json(200, request.compute(() => json.encode(answer_as_asked(word, known, asked.fold))))
+}
+
+fn answer_as_asked(word: Str, known: Rules, fold: Flag) -> Answer {
+  long = answer(word, known)
+  if fold == "true" { folding.fold(long, known.distinctions) } else { long }
 }
 
 pub fn answer(word: Str, known: Rules) -> Answer {
