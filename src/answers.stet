@@ -78,6 +78,11 @@ pub fn for_word(word: Str, rules: Rules) -> Answer {
 
   claim if succeeds { has_confirmed_first(result.readings) }
 
+  // Nothing is folded.
+  claim if succeeds {
+    every reading in result.readings { reading.also_in is none }
+  }
+
   found = confirmed_first(readings.find(rules.grammars, word, rules.confirmed))
   Answer {
     word,

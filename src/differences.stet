@@ -18,7 +18,7 @@ pub data Agreement is Json { distinction: Text, description: Text, values: List<
 // ## What a right highlight is
 
 // What the reading's pieces say on a distinction, in their order.
-spec fn says(reading: Reading, distinction: Text) -> [Text] {
+pub spec fn says(reading: Reading, distinction: Text) -> [Text] {
   reading.pieces.flat_map(
     piece => piece.meanings
       .filter(meaning => meaning.distinction == distinction)
@@ -39,7 +39,7 @@ pub spec fn misses_none(
   }
 }
 
-spec fn disagree(readings: [Reading], distinction: Text) -> Bool {
+pub spec fn disagree(readings: [Reading], distinction: Text) -> Bool {
   any one in readings {
     any other in readings { says(one, distinction) != says(other, distinction) }
   }

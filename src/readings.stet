@@ -147,6 +147,7 @@ pub spec fn is_right(
   spells(reading, word)
     and is_allowed(reading, grammars, word)
     and is_rightly_marked(reading, confirmed)
+    and reading.also_in is none
 }
 
 // ## Finding them
@@ -224,6 +225,7 @@ fn explain_all(grammar: Grammar, word: Str, found: [Chain], confirmed: Set<Text>
       and spells(reading, word)
       and reading.id == id_of(reading.pieces)
       and is_rightly_marked(reading, confirmed)
+      and reading.also_in is none
   }
 
   claim pieces_in(result) == spans_in(found)
@@ -238,7 +240,9 @@ fn explain(grammar: Grammar, word: Str, chain: Chain, confirmed: Set<Text>) -> R
   proved require is_chain(grammar, word, chain)
   claim shows(result, grammar, word, chain)
   claim spells(result, word) by { rebuilds(result, grammar, word, chain, chain.size) }
-  claim result.id == id_of(result.pieces), is_rightly_marked(result, confirmed)
+  claim result.id == id_of(result.pieces),
+    is_rightly_marked(result, confirmed),
+    result.also_in is none
 
   pieces = List.filled_by(chain.size, i => explain_span(grammar, word, chain[i], chain.get(i + 1)))
   id = id_of(pieces)

@@ -164,6 +164,12 @@ fn Outcome.needs_check(self) -> Bool {
 
 // Folds each word's answer. The limits have been applied by then, so they count every reading.
 pub fn fold(long: Passage, distinctions: [Distinction]) -> Passage {
+  claim result.to_check == long.to_check
+  claim result.parts.size == long.parts.size and every i, part in long.parts {
+    result.parts[i].text == part.text
+      and result.parts[i].outcome.value == part.outcome.value.folded(distinctions)
+  }
+
   parts = long.parts.map(part => Part {
     text: part.text,
     outcome: format.Flat(part.outcome.value.folded(distinctions)),
@@ -173,6 +179,14 @@ pub fn fold(long: Passage, distinctions: [Distinction]) -> Passage {
 }
 
 fn Outcome.folded(self, distinctions: [Distinction]) -> Outcome {
+  // A known word is folded just as it is alone, and any other part is left as it was.
+  claim if self is :known(long) {
+    alone = folding.fold(long.as_known(), distinctions)
+    result is :known(short) and short.as_known() == alone
+  } else {
+    result == self
+  }
+
   match self {
     :known(found) => outcome_from(folding.fold(found.as_known(), distinctions))
     :gap | :unknown(_) | :unreadable(_) | :too_many_readings(_) => self
@@ -180,6 +194,9 @@ fn Outcome.folded(self, distinctions: [Distinction]) -> Outcome {
 }
 
 fn Findings.as_known(self) -> Answer {
+  claim result.word == @word, result.differences == @differences, result.agreed == @agreed
+  claim result.readings == @readings
+
   Answer {
     word: @word,
     status: :known,
