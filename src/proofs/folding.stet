@@ -26,10 +26,7 @@ proof fn alike_is_repeat(
   require is_likeness_of(its, one, distinctions), is_likeness_of(others, other, distinctions)
   claim (its == others) == repeats(one, other, distinctions)
 
-  if repeats(one, other, distinctions) {
-    prove its.pieces == others.pieces
-    speak_alike(one, other, distinctions)
-  }
+  if repeats(one, other, distinctions) { speak_alike(one, other, distinctions) }
 }
 
 proof fn speak_alike(one: Reading, other: Reading, distinctions: [Distinction]) {
@@ -152,6 +149,7 @@ proof fn earlier_is_taken(
       has_lower_rank(ranks, likenesses, varieties, first, ranks[at])
     }
 
+    // Otherwise the earlier group's variety would have begun this reading's group before its own.
     prove ranks[first] < ranks[at]
     has_lower_rank(ranks, likenesses, varieties, at, ranks[first])
   }
