@@ -89,6 +89,39 @@ values, if they give any. So for *wasis* it has `evidence`, with its `descriptio
 - Nothing of a passage is saved or logged. Its words are looked up in Postgres, as a single word is, so
   keep Postgres from logging the parameters of statements.
 
+## Folding repeated readings
+
+Neighboring varieties often read a word the same way. To see such a reading once, add `fold=true` to
+`GET /readings`, or `"fold": true` to a passage. It's false if left out, and any other value gets 400.
+
+    curl "$url/readings?word=wasipis&fold=true" -H "Authorization: Bearer $token"
+
+```
+{"word": "wasipis", "status": "known",
+ "differences": [
+   {"distinction": "evidence", "description": "Whether the witness saw it or was told it",
+    "sides": [{"values": ["reported"], "readings": [0]}, {"values": [], "readings": [1]}]}],
+ "agreed": [],
+ "readings": [
+   {"id": "f863…", "variety": "ayacucho", "is_confirmed": false,
+    "pieces": [{"written": "wasi", …}, {"written": "pi", …}, {"written": "s", …}],
+    "also_in": [{"variety": "cusco", "id": "a33a…"}]},
+   {"id": "97bd…", "variety": "cusco", "is_confirmed": false,
+    "pieces": [{"written": "wasi", …}, {"written": "pis", …}],
+    "also_in": []}]}
+```
+
+- A reading repeats an earlier one if it cuts the word at the same places, and gives each piece the
+  same form and explanation. Ids, classes and notes on spelling needn't match.
+- **Readings that differ in an important meaning both stay,** however alike they look. Other meanings
+  needn't match.
+- A repeat goes into the first reading that it repeats and that doesn't have its variety yet. If
+  there's none, it stays.
+- `also_in` lists what was folded into a reading, in the old order. One that has a name has no `id`.
+  The reading's other fields, including `is_confirmed`, are its own, and say nothing of those.
+- Positions in `differences` refer to the shorter list.
+- The limits of 10,000 and 30,000 pieces count the readings before they're folded.
+
 ## How rules are entered
 
 - A **piece** is a root or a suffix of one variety. A word is one root, and then any suffixes.
@@ -103,8 +136,8 @@ values, if they give any. So for *wasis* it has `evidence`, with its `descriptio
 
 | Route | Body | Who writes |
 |-|-|-|
-| `GET /readings?word=` | | |
-| `POST /passages` | `text`, `names` | |
+| `GET /readings?word=&fold=` | | |
+| `POST /passages` | `text`, `names`, `fold` | |
 | `PUT`, `DELETE /varieties/:variety` | `description` | Seniors |
 | `PUT`, `DELETE /varieties/:variety/classes/:class` | `may_end_word`, and `takes_names`, which is false if left out | Seniors |
 | `PUT`, `DELETE /varieties/:variety/links/:class/:next_class` | | Seniors |
@@ -146,7 +179,8 @@ meanings that each had when it was confirmed. While any of those differs it has 
 reading has another `id`, by which a senior can confirm it again.
 
 Each item of `GET /confirmations` has `is_in_effect`, which is true exactly when asking about its word
-now would show that reading as confirmed. So it's false for a word that has too many readings.
+now, without `fold`, would show that reading as confirmed. So it's false for a word that has too many
+readings.
 
 **After an upgrade** from a release in which a confirmation outlasted a new class or explanation,
 confirm those readings again. The confirmations that it saved stay in the list and can be withdrawn,
@@ -176,6 +210,7 @@ src/answers.stet):
 - A reading's id is worked out from the pieces that are shown. The text that's written for it differs
   whenever the pieces do, or their letters, forms, classes, explanations or meanings. That the id is
   that text's SHA-256 is only tested. A reading has no id exactly when it has a name.
+- No reading has `also_in`. This list and the next are about answers before they're folded.
 
 These are proved for any text, names and rules that a passage's answer is worked out from
 (`for_passage` in src/testimony.stet):
@@ -187,6 +222,19 @@ These are proved for any text, names and rules that a passage's answer is worked
   one of the names as its root, marked as a name, and then only suffixes that were entered.
 - `to_check` has, in order, just the words that aren't known or have differences.
 - The passage is refused exactly when it would show over 30,000 pieces.
+
+These are proved of folding any answer (`fold` in src/folding.stet):
+
+- Each reading of the long answer is in the folded one exactly once, either shown or in an `also_in`.
+- A reading is folded only into one that it repeats, and that agrees with it on every important
+  distinction. It goes into the first of those that doesn't have its variety yet, and stays only if
+  there's none.
+- The readings that stay keep their order and their other fields. Each `also_in` is in the old order,
+  with each reading's own variety and id.
+- Every important distinction on which the long answer's readings disagree is still highlighted, and
+  its sides are right for the shorter list. The word, its status and `agreed` stay as they were.
+- In a passage, each known word is folded in just that way. Its other parts, its texts and `to_check`
+  stay as they were (`fold` in src/testimony.stet).
 
 Three more are proved of the code around it:
 
@@ -208,6 +256,10 @@ These are only tested:
 - Fetching the rules for a passage, so that a word has the same readings in the same order as alone.
   That a repeated name counts once, and what a refused word's `error` says. test/passages.py compares
   whole passages with a model while the rules change.
+- That the routes fold only when they're asked to, by the distinctions that they fetched, and after the
+  limits are applied. test/folding.py compares folded words and passages with a model, and
+  test/largest.py and test/hardest_folds.py run the largest, which can take two or three times as long
+  when they're folded.
 - That other edits leave a reading's id as it was, and so does the upgrade that added names. That the
   ids from before they covered classes and explanations match no reading.
 - That the first spelling change is named if several fit, and that readings are grouped by variety.

@@ -22,5 +22,11 @@ with running():
         {"values": ["reported"], "readings": [0, 2]},
         {"values": [], "readings": [1]},
     ]
+
+    folded = ask("wasipis", fold=True)
+    assert splits(folded) == ["ayacucho wasi-pi-s", "cusco wasi-pis"], splits(folded)
+    assert [[repeat["variety"] for repeat in reading["also_in"]] for reading in folded["readings"]] == [["cusco"], []]
+    assert [side["readings"] for side in folded["differences"][0]["sides"]] == [[0], [1]]
+
     assert splits(ask("wasipim")) == ["ayacucho wasi-pi-m"]
     assert ask("wasipispim")["status"] == "unknown"
