@@ -188,66 +188,71 @@ but have no effect, since nobody can tell what the senior saw.
 
 ## What's proved, and what's tested
 
-These are proved for any word and any rules that its answer is worked out from (`for_word` in
-src/answers.stet):
+The proofs are about working out an answer from the rules and confirmations that were fetched, with
+words and names already in standard form. **Reading the request, fetching from Postgres and writing
+the reply are only tested,** so each rule below relies on those tests too.
 
-- The word gets an answer unless its readings have over 10,000 pieces between them, and then it's
-  refused. Working that out always ends and never crashes, given enough memory and time.
+**A word,** before any folding (`for_word` in src/answers.stet):
+
+- It gets an answer unless its readings have over 10,000 pieces between them, and then it's refused.
+  Working that out always ends and never crashes, given enough memory and time.
 - Each reading's pieces spell the word, letter for letter.
-- Each reading is a root and suffixes of a single variety, shown with the explanations and meanings
-  that were entered, and obeys that variety's links, endings and spelling changes.
-- A piece that isn't written as its form is names one of its own spelling changes, which applies at
-  that place and gives those letters. Any other piece names none.
-- No such reading is left out, so those that differ are always together. The word is unknown exactly
-  when there's none.
+- Each reading is a root and suffixes of a single variety, and obeys that variety's links, endings and
+  spelling changes. Its pieces have the explanations and meanings that were entered.
+- No reading that the rules allow is left out, so those that differ are always together. The word is
+  unknown exactly when there's none.
+- A piece whose letters differ from its form names one of its own spelling changes, which applies at
+  that place and gives those letters. No other piece names one.
 - An important distinction is highlighted, with its description, exactly when two readings disagree
-  on it. Each reading is on the side that has its values, and on no other.
-- `agreed` has, in name order, exactly the important distinctions to which every reading gives the same
-  values, and not none. Each has its description and those values.
-- No reading is listed twice and no distinction is highlighted twice, provided that no variety, piece
-  or distinction was fetched twice.
-- A reading is marked as confirmed exactly when its id was, and those come before the rest.
-- A reading's id is worked out from the pieces that are shown. The text that's written for it differs
-  whenever the pieces do, or their letters, forms, classes, explanations or meanings. That the id is
-  that text's SHA-256 is only tested. A reading has no id exactly when it has a name.
-- No reading has `also_in`. This list and the next are about answers before they're folded.
+  on it. Each reading is on the side that has its values, and on no other. Readings agree if they give
+  the same values in the same order, on whichever pieces.
+- `agreed` has just the important distinctions on which every reading says something, and all say the
+  same. They're in name order, each with its description and values.
+- No reading or highlight is listed twice, unless a variety, piece or distinction was fetched twice.
+- A reading is marked as confirmed exactly when its `id` was confirmed, and those come first.
+- A reading's `id` depends only on the pieces that are shown, and it has none exactly when it has a name.
+- No reading has `also_in`.
 
-These are proved for any text, names and rules that a passage's answer is worked out from
-(`for_passage` in src/testimony.stet):
+**A passage,** before any folding (`for_passage` in src/testimony.stet):
 
 - The parts give back the text exactly. Which characters make a gap is only tested.
-- The rules gain each name in each class that takes names, and nothing else. Each word is then
-  answered or refused just as `for_word` would by those rules, so all of the above holds for it.
+- Each name counts as a root in each class that takes names, and the rules are otherwise unchanged.
+- Each readable word is answered or refused by those rules as a single word is, so the list above holds
+  for it. That a name's readings aren't listed twice is only tested.
 - A word that isn't refused has every reading that it has without the names. Any other reading has
-  one of the names as its root, marked as a name, and then only suffixes that were entered.
-- `to_check` has, in order, just the words that aren't known or have differences.
-- The passage is refused exactly when it would show over 30,000 pieces.
+  one of the names as its root, marked as a name, and then only suffixes that were entered. A name's
+  readings count toward the 10,000 pieces, so they can get a word refused.
+- `to_check` lists, in order, each word that has differences or isn't `known`, and nothing else.
+- The passage is refused exactly when it would show over 30,000 pieces. That the work around its words
+  never crashes is only tested.
 
-These are proved of folding any answer (`fold` in src/folding.stet):
+**Folding** (`fold` in src/folding.stet and in src/testimony.stet):
 
 - Each reading of the long answer is in the folded one exactly once, either shown or in an `also_in`.
 - A reading is folded only into one that it repeats, and that agrees with it on every important
   distinction. It goes into the first of those that doesn't have its variety yet, and stays only if
   there's none.
 - The readings that stay keep their order and their other fields. Each `also_in` is in the old order,
-  with each reading's own variety and id.
-- Every important distinction on which the long answer's readings disagree is still highlighted, and
-  its sides are right for the shorter list. The word, its status and `agreed` stay as they were.
-- In a passage, each known word is folded in just that way. Its other parts, its texts and `to_check`
-  stay as they were (`fold` in src/testimony.stet).
+  with each reading's own variety and `id`.
+- Every important difference of the long answer is still highlighted, and its sides are right for the
+  shorter list. The word, its status and `agreed` stay as they were.
+- In a passage, each known word is folded in the same way, and nothing else changes.
 
-Three more are proved of the code around it:
+**Confirmations, fetching and who may write:**
 
-- From the same rules, the list of confirmations counts as in effect just the readings that the word's
-  answer shows as confirmed, and none if the word is refused (`shown_as_confirmed` in src/answers.stet).
-  Fetching the rules for a whole page of words, and marking each item, are only tested.
-- It's enough to fetch the pieces that have a spelling somewhere in the word, with their classes'
-  links and endings. The rest of a variety's rules can't give the word another reading
-  (`loses_no_reading` in src/rules.stet). That the SQL does fetch those is only tested.
+- A confirmation doesn't pass to other pieces, or to ones with other letters, forms, classes,
+  explanations or meanings. This is proved in part: any such change alters the text that the `id` is
+  made from (`vouches_for_no_other` in src/readings.stet). That it then alters the `id`, which is that
+  text's SHA-256, is only tested.
+- The confirmations that are in effect for a word are just those that its answer shows as confirmed, and
+  none if it's refused (`shown_as_confirmed` in src/answers.stet). Marking each item of the list from
+  that is only tested.
+- No reading is lost by fetching just the pieces that have a spelling somewhere in the word, with their
+  classes' links and endings (`loses_no_reading` in src/rules.stet).
 - Every route that can save something requires the staff role (src/main.stet). That seniors have it
   and interpreters don't is only tested.
 
-These are only tested:
+**These are only tested:**
 
 - Saving and fetching rules and confirmations, and writing the answer as JSON. test/model.py compares
   every short word with an independent model. test/history.py compares whole answers while rules with
@@ -270,8 +275,9 @@ These are only tested:
 - That a page of confirmations fits those limits too. It takes each of its words apart, which for 200
   ordinary words in 20 varieties takes about 1 s, and for 200 full answers up to 20 s. A page fails if
   it takes over 30 s, so then ask for a shorter one with `?limit=`.
-- That a passage fits them. The largest answer takes about 2 s, so that route may use 768 MiB. A passage
-  costs what its words cost, and gets 504 past 30 s, which two of those slowest words could reach.
+- That a passage fits them. Its route may use 768 MiB. The largest answer takes about 2 s, or 7 s with
+  thousands of senses or over a thousand differences. A passage costs what its words cost, and gets 504
+  past 30 s, which two of those slowest words could reach.
 - Putting a word's case, accents and apostrophes in standard form, before it's taken apart, and
   refusing other letters. Every character of Unicode is tried.
 - Signing in, what only the admin may do, and the limits on what's entered.
