@@ -4,12 +4,35 @@ import os
 import subprocess
 from pathlib import Path
 
-from service import ADMIN_TOKEN, ask, running
+from service import ADMIN_TOKEN, ask, call, running, send_passage
 
 
 def splits(answer):
     return [reading["variety"] + " " + "-".join(piece["written"] for piece in reading["pieces"])
             for reading in answer["readings"]]
+
+
+def take_names(variety):
+    call("PUT", f"/varieties/{variety}/classes/noun", {"may_end_word": True, "takes_names": True}, 204)
+
+
+def last_pieces(part):
+    return sorted((reading["variety"], reading["pieces"][-1]["explanation"]) for reading in part["readings"])
+
+
+def check_names():
+    owned, firsthand = ("cusco", "his or her"), ("cusco", "the speaker knows it firsthand")
+    passage = send_passage("Pedron Josén Rosan Pedros Pedrosi Juansi", ["Pedro", "José", "Rosa", "Juan"])
+    pedron, josen, rosan, pedros, pedrosi, juansi = passage["parts"][::2]
+    for part in [pedron, josen, rosan]:
+        assert last_pieces(part) == [owned, firsthand], part
+        assert [difference["distinction"] for difference in part["differences"]] == ["evidence"], part
+    for part in [pedros, juansi]:
+        assert len(part["readings"]) == 1 and [each["values"] for each in part["agreed"]] == [["reported"]], part
+    assert pedrosi["status"] == "unknown" and passage["to_check"] == [0, 2, 4, 8], passage
+
+    assert send_passage("Jose\u0301n", ["José"])["parts"][0]["readings"] == josen["readings"]
+    assert last_pieces(send_passage("Nancyn", ["Nancy"])["parts"][0]) == [owned]
 
 
 with running():
@@ -30,3 +53,6 @@ with running():
 
     assert splits(ask("wasipim")) == ["ayacucho wasi-pi-m"]
     assert ask("wasipispim")["status"] == "unknown"
+
+    take_names("cusco")
+    check_names()
