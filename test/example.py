@@ -1,7 +1,9 @@
 #!/usr/bin/env python3
 """Enters the sample rules, and checks what README.md says of them."""
 import os
+import string
 import subprocess
+import unicodedata
 from pathlib import Path
 
 from service import ADMIN_TOKEN, ask, call, running, send_passage
@@ -35,6 +37,24 @@ def check_names():
     assert last_pieces(send_passage("Nancyn", ["Nancy"])["parts"][0]) == [owned]
 
 
+def check_evidence_after(letter):
+    """Whatever a name ends in, each variety has one way to say that it's firsthand, and one that it's hearsay."""
+    name = "Ros" + letter
+    if letter in "aeiouáéíóú":
+        expected = {("cusco", "n", "firsthand"), ("ayacucho", "m", "firsthand"),
+                    ("cusco", "s", "reported"), ("ayacucho", "s", "reported")}
+    else:
+        expected = {(variety, written, value) for variety in ["cusco", "ayacucho"]
+                    for written, value in [("mi", "firsthand"), ("si", "reported")]}
+
+    text = " ".join(name + ending for ending in ["mi", "m", "n", "si", "s"])
+    for typed in [text, text.upper(), unicodedata.normalize("NFD", text)]:
+        found = {(reading["variety"], piece["written"], meaning["value"])
+                 for part in send_passage(typed, [name])["parts"][::2] for reading in part["readings"]
+                 for piece in reading["pieces"] for meaning in piece["meanings"]}
+        assert found == expected, (typed, found)
+
+
 with running():
     sample = Path(__file__).resolve().parent.parent / "examples" / "nouns.sh"
     subprocess.run([sample, os.environ["URL"], ADMIN_TOKEN], check=True)
@@ -56,3 +76,7 @@ with running():
 
     take_names("cusco")
     check_names()
+
+    take_names("ayacucho")
+    for letter in string.ascii_lowercase + "áéíóúýàüñ'":
+        check_evidence_after(letter)
