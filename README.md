@@ -131,6 +131,10 @@ Neighboring varieties often read a word the same way. To see such a reading once
 - A **spelling change** gives a piece other letters, `after` any of some letters, before a piece of
   its `before_class`, or where both hold. With neither it applies everywhere. Where it applies, the
   piece's own form is wrong, unless the change `is_optional`.
+- **List the vowels that names bring, too.** An `after` matches only the letters that it lists, so *e*
+  doesn't match *é*. With just a, i and u, *Pedron* would lose its "firsthand" reading without warning.
+  The sample lists a, e, i, o, u, á, é, í, ó and ú, and doesn't count y as a vowel, so *Nancyn* is only
+  "his or her". Saved rules never change by themselves, so check any that came from an earlier sample.
 - A **distinction** is a point of meaning that all varieties share, such as `evidence`. A piece's
   **meanings** give its value for some of them. Those that are marked important get highlighted.
 

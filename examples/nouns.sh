@@ -12,7 +12,9 @@ piece() {
     \"explanation\": \"$4\", \"meanings\": [${5:-}], \"spelling_changes\": [${6:-}]}"
 }
 
-after_vowel() { echo "{\"written\": \"$1\", \"after\": [\"a\", \"i\", \"u\"], \"explanation\": \"Shortened after a vowel\"}"; }
+# Names bring vowels that Quechua's own words lack, as in Pedro and José.
+vowels='["a", "e", "i", "o", "u", "á", "é", "í", "ó", "ú"]'
+after_vowel() { echo "{\"written\": \"$1\", \"after\": $vowels, \"explanation\": \"Shortened after a vowel\"}"; }
 
 # enter VARIETY DESCRIPTION SHORT_FORM_OF_MI SUFFIX_FOR_TOO
 enter() {

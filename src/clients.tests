@@ -104,7 +104,8 @@ pub fn evidential(
   value: Str,
   note: Str = "Shortened after a vowel",
 ) -> Entry {
-  change = SpellingChange { written: short, after: ["a", "i", "u"], explanation: note }
+  vowels: List<Text> = ["a", "e", "i", "o", "u", "á", "é", "í", "ó", "ú"]
+  change = SpellingChange { written: short, after: vowels, explanation: note }
   Entry { ..suffix(form, "evidential"), spelling_changes: [change] }.meaning("evidence", value)
 }
 
