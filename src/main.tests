@@ -1026,6 +1026,29 @@ test "an unreadable word has its own error, and doesn't fail the passage" {
   })
 }
 
+// Returns the passage's `to_check`, which has to be the same when it's folded.
+fn to_check_in(text: Str, names: List<Text> = []) -> Text {
+  positions = send_passage(text, names).json_at("to_check")
+  expect send_folded(text, names).json_at("to_check") == positions
+  positions
+}
+
+test "a word that ends in a colon is to check, even if it's confirmed" {
+  with_server(() => {
+    add_sample_rules()
+    take_names("cusco", "noun")
+    _ = add_piece("cusco", suffix(":", "owner").explained("my"))
+    text = "wasi: wasi:pi wasi llaqta:"
+    reply = send_passage(text)
+    expect of_parts(reply, "status") == ["known", "gap", "known", "gap", "known", "gap", "unknown"]
+    expect splits(reply, "parts.0.readings") == ["cusco wasi-:"] and is_as_alone(reply, 0)
+    expect to_check_in(text) == "[0,6]"
+
+    _ = confirm_split("wasi:", "cusco wasi-:")
+    expect marks("wasi:") == [true] and to_check_in(text) == "[0,6]"
+  })
+}
+
 // Each -pi of Ayacucho's then has two senses, and may follow another.
 fn add_second_pi() {
   add_class("ayacucho", "case", after: ["case"])
