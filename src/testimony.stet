@@ -221,11 +221,13 @@ spec fn has_right_readings(outcome: Outcome, entered: Rules, names: Set<Text>) -
 spec fn lists_what_to_check(to_check: [Size], parts: [Part]) -> Bool {
   (every i in 1..to_check.size { to_check[i - 1] < to_check[i] })
     and (every position in to_check { position < parts.size })
-    and every position, part in parts {
-      is_settled = part.outcome.value is :gap
-        or (part.outcome.value is :known(found) and found.differences.size == 0)
-      to_check.has(position) == not is_settled
-    }
+    and every position, part in parts { to_check.has(position) == not is_settled(part) }
+}
+
+// It's a gap, or a known word that leaves no doubt.
+spec fn is_settled(part: Part) -> Bool {
+  :known(found) = part.outcome.value else return part.outcome.value is :gap
+  found.differences.size == 0 and part.text.bytes.last() != some(':')
 }
 
 spec fn pieces_shown(outcome: Outcome) -> Int {

@@ -39,6 +39,20 @@ def some_gap():
     return "".join(rng.choices(SEPARATORS, k=rng.randint(1, 3)))
 
 
+def needs_check(part):
+    if part["status"] != "known":
+        return part["status"] != "gap"
+
+    doubts = [doubt for doubt, applies in [
+        ("differences", part["differences"]),
+        ("a final colon", part["word"].endswith(":")),
+    ] if applies]
+    if len(doubts) == 1:
+        seen[f"to check just for {doubts[0]}"] += 1
+    seen["not to check, with a colon inside"] += not doubts and ":" in part["word"]
+    return bool(doubts)
+
+
 class Hearing(History):
     def toggle_names(self):
         variety, name = rng.choice(self.varieties), rng.choice(CLASSES)
@@ -94,8 +108,7 @@ class Hearing(History):
             else:
                 self.check_word(part, word, expected[word])
 
-        assert passage["to_check"] == [position for position, part in enumerate(passage["parts"])
-                                       if part["status"] not in ["gap", "known"] or part.get("differences")], passage
+        assert passage["to_check"] == [position for position, part in enumerate(passage["parts"]) if needs_check(part)], passage
 
     def run(self, count):
         steps = [self.mark, self.add_piece, self.toggle_link, self.set_ending, self.correct_piece]
@@ -116,6 +129,6 @@ with running():
     for number in range(6):
         Hearing(number, seniors).run(40)
 
-reached = {case: count for case, count in seen.items() if "name" in case}
+reached = {case: count for case, count in seen.items() if "name" in case or "to check" in case}
 print(f"seed {SEED}, reached:", reached)
 assert min(reached.values()) >= 10, "the random passages seldom reach one of those cases"
