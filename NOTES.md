@@ -32,6 +32,7 @@
 15. Unless I ask for `fold`, nothing is folded and no reading has `also_in`.
 16. Each reading of the long answer is in the folded one exactly once, either shown or in an `also_in`.
 17. Two readings of one variety are never folded together.
+18. `to_check` has just the words that aren't known, have differences or end in a colon.
 
 ## Other rules
 - Capitals, composed or separate accents, and the apostrophes ' ’ ʼ count as the same letters. The

@@ -76,11 +76,13 @@ values, if they give any. So for *wasis* it has `evidence`, with its `descriptio
 - The text has 1 to 5,000 characters and at most 200 words. `parts` has its words and gaps in order,
   exactly as typed. A gap is a run of white space and `. , ; ! ? ¿ ¡ " “ ” « » ( ) [ ] … – —`.
 - **A colon or an apostrophe always belongs to a word.** So *wasi:* and *'wasi'* aren't read as *wasi*.
-  Take out any that are only punctuation, and quote with “ ” or « ».
+  Take out any that are only punctuation, and quote with “ ” or « ». A word that ends in a colon is
+  always in `to_check`, but a colon inside a word, as in *wasi:pi*, isn't flagged.
 - A word's part has its answer from `GET /readings`. If it would be refused there, its status is
   `unreadable` or `too_many_readings`, and it has that `error` instead.
-- `to_check` lists the positions in `parts` of the words that aren't `known` or have `differences`,
-  even if a reading is confirmed. A word that's plainly hearsay isn't among them, so read `agreed` too.
+- `to_check` lists the positions in `parts` of the words that aren't `known`, have `differences` or
+  end in a colon, even if a reading is confirmed. A word that's plainly hearsay isn't among them, so
+  read `agreed` too.
 - If the readings to be shown have over 30,000 pieces between them, the passage gets 422
   `too_many_readings`.
 - `names` has up to 50 items, each with a word's letters, so give *Juan Carlos* as two. For that request
@@ -226,7 +228,8 @@ the reply are only tested,** so each rule below relies on those tests too.
 - A word that isn't refused has every reading that it has without the names. Any other reading has
   one of the names as its root, marked as a name, and then only suffixes that were entered. A name's
   readings count toward the 10,000 pieces, so they can get a word refused.
-- `to_check` lists, in order, each word that has differences or isn't `known`, and nothing else.
+- `to_check` lists, in order, each word that isn't `known`, has differences or ends in a colon, and
+  nothing else.
 - The passage is refused exactly when it would show over 30,000 pieces. That the work around its words
   never crashes is only tested.
 

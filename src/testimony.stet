@@ -101,7 +101,7 @@ pub fn for_passage(text: Str, names: Set<Text>, entered: Rules) -> Passage {
     prove piece_count == typed[..position + 1].sum(each => pieces_shown(outcome_of(each, rules)))
     if piece_count > max_pieces { fail TooManyReadings {} }
 
-    if outcome.needs_check() { to_check.push(position) }
+    if outcome.needs_check(segment.text) { to_check.push(position) }
     parts.push(Part { text: segment.text, outcome: format.Flat(outcome) })
   }
 
@@ -154,13 +154,16 @@ fn Outcome.piece_count(self) -> Int {
 }
 
 // A confirmation doesn't settle which reading the witness meant.
-fn Outcome.needs_check(self) -> Bool {
+fn Outcome.needs_check(self, typed: Str) -> Bool {
   match self {
     :gap => false
-    :known(found) => not found.differences.is_empty()
+    :known(found) => not found.differences.is_empty() or may_end_in_punctuation(typed)
     :unknown(_) | :unreadable(_) | :too_many_readings(_) => true
   }
 }
+
+// A colon is read as a letter, and the text can't settle whether it was meant as one.
+fn may_end_in_punctuation(typed: Str) -> Bool { typed.ends_with(":") }
 
 // Folds each word's answer. The limits have been applied by then, so they count every reading.
 pub fn fold(long: Passage, distinctions: [Distinction]) -> Passage {
