@@ -1151,6 +1151,28 @@ test "a name's readings join the word's others, and leave its confirmation as it
   })
 }
 
+test "a word with no capital is to check while only a name makes it known" {
+  with_server(() => {
+    add_sample_rules()
+    take_names("cusco", "noun")
+    text = "killapi Killapi KILLA wasipi"
+    reply = send_passage(text, ["Killa", "Wasi"])
+    expect of_parts(reply, "status") == ["known", "gap", "known", "gap", "known", "gap", "known"]
+    for (position, count) in [(0, 1), (2, 1), (4, 1), (6, 3)] {
+      expect reply.int_at("parts.{position}.readings.size") == count
+      expect reply.json_at("parts.{position}").count(`"kind":"name"`) == 1
+    }
+
+    expect to_check_in(text, ["Killa", "Wasi"]) == "[0]"
+    expect to_check_in(text, ["killa", "wasi"]) == "[0]"
+    expect to_check_in("ñustapi Ñustapi", ["Ñusta"]) == "[0]"
+
+    _ = add_piece("cusco", root("killa", "noun").explained("month"))
+    expect send_passage(text, ["Killa", "Wasi"]).int_at("parts.0.readings.size") == 2
+    expect to_check_in(text, ["Killa", "Wasi"]) == "[]"
+  })
+}
+
 test "a name's readings count toward the word's limit" {
   with_server(() => {
     add_sample_rules()
