@@ -1,6 +1,7 @@
 // What a colleague is told about a passage.
 import format
 import json { Json }
+import unicode
 import ./answers { Answer, Rules }
 import ./chains { TooManyReadings }
 import ./differences { Agreement, Difference, Distinction }
@@ -60,6 +61,17 @@ pub fn for_passage(text: Str, names: Set<Text>, entered: Rules) -> Passage {
 
   // The words to check are listed in order, and no others are.
   claim if succeeds { lists_what_to_check(result.to_check, result.parts) }
+
+  // No name hides a word that has no capital. Unless it's to check, the seniors' rules alone give
+  // it a reading.
+  claim if succeeds {
+    every position, part in result.parts {
+      if part.outcome.value is :known(found) and not result.to_check.has(position) {
+        is_capitalized(part.text)
+          or any reading in found.readings { is_allowed(reading, entered.grammars, found.word) }
+      }
+    }
+  }
 
   // A passage is refused just when it would show over 30,000 pieces.
   claim if succeeds {
@@ -230,7 +242,15 @@ spec fn lists_what_to_check(to_check: [Size], parts: [Part]) -> Bool {
 // It's a gap, or a known word that leaves no doubt.
 spec fn is_settled(part: Part) -> Bool {
   :known(found) = part.outcome.value else return part.outcome.value is :gap
-  found.differences.size == 0 and part.text.bytes.last() != some(':')
+  found.differences.size == 0
+    and part.text.bytes.last() != some(':')
+    and (is_capitalized(part.text) or any reading in found.readings {
+      every piece in reading.pieces { piece.kind is not :name }
+    })
+}
+
+spec fn is_capitalized(typed: Str) -> Bool {
+  any char in typed.char_list() { unicode.is_upper(char) }
 }
 
 spec fn pieces_shown(outcome: Outcome) -> Int {

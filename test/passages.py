@@ -39,17 +39,28 @@ def some_gap():
     return "".join(rng.choices(SEPARATORS, k=rng.randint(1, 3)))
 
 
+def typed_in_passage(word):
+    """It may have just one capital, anywhere."""
+    at = rng.randrange(len(word))
+    return rng.choice([typed(word), typed(word), word[:at] + word[at].upper() + word[at + 1:]])
+
+
 def needs_check(part):
     if part["status"] != "known":
         return part["status"] != "gap"
 
+    has_capital = part["text"] != part["text"].lower()
+    named = [reading["pieces"][0]["kind"] == "name" for reading in part["readings"]]
     doubts = [doubt for doubt, applies in [
         ("differences", part["differences"]),
         ("a final colon", part["word"].endswith(":")),
+        ("a name", all(named) and not has_capital),
     ] if applies]
     if len(doubts) == 1:
         seen[f"to check just for {doubts[0]}"] += 1
     seen["not to check, with a colon inside"] += not doubts and ":" in part["word"]
+    seen["not to check, with a name and a capital"] += not doubts and all(named)
+    seen["not to check, with a name and another reading"] += not doubts and any(named) and not has_capital
     return bool(doubts)
 
 
@@ -92,7 +103,7 @@ class Hearing(History):
         # Each has its text, and then its standard form unless it's a gap.
         segments = [(some_gap(), None)]
         for word in words:
-            segments += [(word if word in UNREADABLE else typed(word), word), (some_gap(), None)]
+            segments += [(word if word in UNREADABLE else typed_in_passage(word), word), (some_gap(), None)]
         segments = segments[rng.randint(0, 1):len(segments) - rng.randint(0, 1)]
         expected = {word: [(variety.name, [as_shown(part) for part in parts])
                            for variety in varieties for parts in variety.build(word)]
