@@ -32,7 +32,8 @@
 15. Unless I ask for `fold`, nothing is folded and no reading has `also_in`.
 16. Each reading of the long answer is in the folded one exactly once, either shown or in an `also_in`.
 17. Two readings of one variety are never folded together.
-18. `to_check` has just the words that aren't known, have differences or end in a colon.
+18. `to_check` has just the words that aren't known, have differences, end in a colon, or have no capital
+    and only readings with a name.
 
 ## Other rules
 - Capitals, composed or separate accents, and the apostrophes ' ’ ʼ count as the same letters. The
@@ -79,6 +80,8 @@
 - A word's readings come in the same order in a passage as alone, whatever the other words are.
 - `names` may be left out or empty, but not null. A 400 says which name is wrong, as in `names[1]`.
 - A name that's also an entered root gives its own readings, beside the root's.
+- For `to_check`, a capital counts anywhere in the word, with or without accents. The capitals in `names`
+  make no difference.
 - `PUT` replaces a class whole, so one that leaves out `takes_names` turns it off.
 - `agreed` is in the order of its names' bytes, so - comes before 0, and 9 before a.
 - `fold` is exactly `true` or `false`. So `1`, `TRUE`, an empty value and a body's null get 400.

@@ -80,14 +80,17 @@ values, if they give any. So for *wasis* it has `evidence`, with its `descriptio
   always in `to_check`, but a colon inside a word, as in *wasi:pi*, isn't flagged.
 - A word's part has its answer from `GET /readings`. If it would be refused there, its status is
   `unreadable` or `too_many_readings`, and it has that `error` instead.
-- `to_check` lists the positions in `parts` of the words that aren't `known`, have `differences` or
-  end in a colon, even if a reading is confirmed. A word that's plainly hearsay isn't among them, so
-  read `agreed` too.
+- `to_check` lists the positions in `parts` of the words that aren't `known`, have `differences`, end
+  in a colon, or have no capital and only readings with a name. A confirmation takes none of them off
+  the list. A word isn't listed just for being plainly hearsay, so read `agreed` too.
 - If the readings to be shown have over 30,000 pieces between them, the passage gets 422
   `too_many_readings`.
 - `names` has up to 50 items, each with a word's letters, so give *Juan Carlos* as two. For that request
   alone, each is a root in every class that takes names, in every variety. Its readings are added to
   the word's others, whatever capitals the text has. They have no `id`, and can't be confirmed.
+- **A word with a capital passes as the name,** as at the start of a sentence. Say that you give *Killa*,
+  and nobody has entered *killa*, "month". Then *killapi* is in `to_check`, but *Killapi* isn't, though
+  it too may mean "in the month".
 - Nothing of a passage is saved or logged. Its words are looked up in Postgres, as a single word is, so
   keep Postgres from logging the parameters of statements.
 
@@ -228,8 +231,9 @@ the reply are only tested,** so each rule below relies on those tests too.
 - A word that isn't refused has every reading that it has without the names. Any other reading has
   one of the names as its root, marked as a name, and then only suffixes that were entered. A name's
   readings count toward the 10,000 pieces, so they can get a word refused.
-- `to_check` lists, in order, each word that isn't `known`, has differences or ends in a colon, and
-  nothing else.
+- `to_check` lists, in order, each word that isn't `known`, has differences, ends in a colon, or has no
+  capital and only readings with a name, and nothing else. So a word with no capital that isn't listed
+  has a reading by the seniors' rules alone. Which characters are capitals is only tested.
 - The passage is refused exactly when it would show over 30,000 pieces. That the work around its words
   never crashes is only tested.
 

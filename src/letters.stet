@@ -46,6 +46,8 @@ fn is_accent(char: Char) -> Bool {
   char is '\u{300}'..='\u{36f}' and not unicode.is_default_ignorable(char)
 }
 
+pub fn has_capital(text: Str) -> Bool { text.char_list().any(char => unicode.is_upper(char)) }
+
 // Returns each run of consecutive letters in the word, once.
 pub fn runs(word: Str) -> List<Text> {
   claim has_every_run(result, word)

@@ -49,6 +49,15 @@ test "of all of Unicode, only a to z, accents, the apostrophe and the colon get 
   expect accepted == 542 + 111 + 4
 }
 
+test "of all that gets into a word, only A to Z are capitals, with any accents" {
+  set_time_limit(120s)
+  for code in 0..0x110000 {
+    typed = "a{Char.of(u32(code)) else continue}"
+    if standardize(typed) is none { continue }
+    expect has_capital(typed) == bare(typed).bytes.any(byte => byte is 'A'..='Z')
+  }
+}
+
 test "only a to z take accents" {
   expect standardize(each("t'\u{303}a", "t’\u{303}a", "tʼ\u{303}a", "ka:\u{301}")) is none
   expect standardize("q\u{308}\u{301}a") == "q\u{308}\u{301}a"

@@ -169,13 +169,21 @@ fn Outcome.piece_count(self) -> Int {
 fn Outcome.needs_check(self, typed: Str) -> Bool {
   match self {
     :gap => false
-    :known(found) => not found.differences.is_empty() or may_end_in_punctuation(typed)
+    :known(found) => not found.differences.is_empty()
+      or may_end_in_punctuation(typed)
+      or may_be_hidden_by_name(typed, found.readings)
     :unknown(_) | :unreadable(_) | :too_many_readings(_) => true
   }
 }
 
 // A colon is read as a letter, and the text can't settle whether it was meant as one.
 fn may_end_in_punctuation(typed: Str) -> Bool { typed.ends_with(":") }
+
+// With the name Killa, "killapi" is known even if nobody has entered the word for "month".
+fn may_be_hidden_by_name(typed: Str, found: [Reading]) -> Bool {
+  not letters.has_capital(typed)
+    and found.all(reading => reading.pieces.any(piece => piece.kind is :name))
+}
 
 // Folds each word's answer. The limits have been applied by then, so they count every reading.
 pub fn fold(long: Passage, distinctions: [Distinction]) -> Passage {

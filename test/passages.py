@@ -96,8 +96,11 @@ class Hearing(History):
     def check_passage(self):
         confirmed = [word for word, _ in self.confirmed.values()][-2:]
         names = [some_letters() for _ in range(rng.randint(0, 4))] + confirmed[:rng.randint(0, 1)]
+        roots = [piece["form"] for variety in self.varieties for piece in variety.pieces.values() if piece["kind"] == "root"]
+        namesake = rng.choice(roots or [some_letters()])  # So that a word often has readings of both kinds.
+        names.append(namesake)
         varieties = [with_names(variety, names) for variety in self.varieties]
-        words = [rng.choice(varieties).random_word() for _ in range(4)] + confirmed + [rng.choice(UNREADABLE)]
+        words = [rng.choice(varieties).random_word() for _ in range(4)] + confirmed + [namesake, rng.choice(UNREADABLE)]
         rng.shuffle(words)
 
         # Each has its text, and then its standard form unless it's a gap.
