@@ -48,6 +48,7 @@ pub data Entry is Json {
   explanation: Text = "Explained",
   meanings: List<Meaning> = [],
   spelling_changes: List<SpellingChange> = [],
+  version: Int? = none,
 }
 
 pub fn root(form: Str, class: Str) -> Entry { Entry { kind: "root", form, class } }
@@ -55,6 +56,8 @@ pub fn root(form: Str, class: Str) -> Entry { Entry { kind: "root", form, class 
 pub fn suffix(form: Str, class: Str) -> Entry { Entry { kind: "suffix", form, class } }
 
 pub fn Entry.explained(self, explanation: Str) -> Entry { Entry { ..self, explanation } }
+
+pub fn Entry.correcting(self, version: Int) -> Entry { Entry { ..self, version } }
 
 pub fn Entry.meaning(self, distinction: Str, value: Str) -> Entry {
   Entry { ..self, meanings: @meanings + [Meaning { distinction, value }] }

@@ -936,6 +936,68 @@ test "when seniors confirm at once, each reading is confirmed once" {
   })
 }
 
+// ## Versions
+
+fn listed_pi() -> Reply { admin().get("/varieties/cusco/pieces?form=pi") }
+
+fn outcome(reply: Reply) -> Text {
+  if reply.status() == 409 { "409 {reply.text_at("code")}" } else { "{reply.status()}" }
+}
+
+fn correct_pi(entry: Entry) -> Text { outcome(replace_piece("cusco", cusco_pi, entry)) }
+
+// Adds a `version` to the entry's body, as any JSON.
+fn with_version(entry: Entry, version: Str) -> Text {
+  json.encode(entry).trim_suffix("}") + `,"version":` + version + "}"
+}
+
+test "a correction is refused if another was saved since its version" {
+  with_server(() => {
+    add_sample_rules()
+    first = suffix("pi", "case").explained("in, at").meaning("evidence", "firsthand")
+    second = suffix("pi", "case").explained("in")
+    expect listed_pi().int_at("items.0.version") == 1
+    expect correct_pi(first.correcting(1)) == "204"
+    expect correct_pi(second.correcting(1)) == "409 piece_changed"
+
+    kept = listed_pi()
+    expect kept.int_at("items.0.version") == 2 and kept.text_at("items.0.explanation") == "in, at"
+    expect kept.json_at("items.0.meanings") == `[{"distinction":"evidence","value":"firsthand"}]`
+
+    for version in [3, 0, -1, Int.max_value()] {
+      expect correct_pi(second.correcting(version)) == "409 piece_changed"
+    }
+
+    for wrong in [`"2"`, "null", "2.5", "true", "[2]"] {
+      expect refusal(admin().put("/varieties/cusco/pieces/{cusco_pi}", with_version(second, wrong)))
+        == "version "
+    }
+
+    expect listed_pi().body == kept.body
+    expect correct_pi(second.correcting(2)) == "204" and listed_pi().int_at("items.0.version") == 3
+    expect correct_pi(second) == "204" and listed_pi().int_at("items.0.version") == 4
+  })
+}
+
+test "when eight seniors correct one version at once, just one of them is saved" {
+  with_server(() => {
+    add_sample_rules()
+    seniors = List.filled_by(8, i => add_account("senior-{i}", "senior"))
+    outcomes = tasks.map_index(8, i => {
+      body = json.encode(suffix("pi", "case").explained("Sense {i}").correcting(1))
+      loop {
+        reply = seniors[i].put("/varieties/cusco/pieces/{cusco_pi}", body)
+        if reply.status() != 503 { return outcome(reply) }
+      }
+    })
+
+    expect outcomes.count(each => each == "409 piece_changed") == 7
+    saved = outcomes.find("204") else panic("one of them is saved")
+    expect listed_pi().int_at("items.0.version") == 2
+    expect listed_pi().text_at("items.0.explanation") == "Sense {saved}"
+  })
+}
+
 // ## Passages
 
 // Returns this field of each of a passage's parts.
