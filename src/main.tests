@@ -998,6 +998,71 @@ test "when eight seniors correct one version at once, just one of them is saved"
   })
 }
 
+type Senior = Int where 0 <= it < 2
+
+type Edit =
+  | fetch(Senior)
+  | correct(Senior)
+  | correct_wrongly(Senior)
+  | correct_without_version
+  | correct_by_earlier_release  // Its copies go on serving during an upgrade.
+  | correct_another_piece
+
+type Edits = List<Edit> where it.size <= 12
+
+test "a correction is saved just if nothing was saved since its senior fetched the piece" (
+  edits: Edits,
+) {
+  with_server(() => {
+    add_nouns("cusco")
+    id = add_piece("cusco", suffix("pi", "noun").explained("At first"))
+    first = listed_pi().int_at("items.0.version")
+    var fetched = [first, first], is_fresh = [true, true], saved: List<Text> = ["At first"]
+    for step, each in edits {
+      entry = suffix("pi", "noun").explained("Step {step}")
+      var is_saved_now = false
+      match each {
+        :fetch(senior) => {
+          fetched[senior] = listed_pi().int_at("items.0.version")
+          is_fresh[senior] = true
+        }
+        :correct(senior) => {
+          is_saved_now = is_fresh[senior]
+          expect outcome(replace_piece("cusco", id, entry.correcting(fetched[senior])))
+            == if is_fresh[senior] { "204" } else { "409 piece_changed" }
+        }
+        :correct_wrongly(senior) => {
+          wrong = entry.meaning("no-such-point", "any").correcting(fetched[senior])
+          expect outcome(replace_piece("cusco", id, wrong))
+            == if is_fresh[senior] { "400" } else { "409 piece_changed" }
+        }
+        :correct_without_version => {
+          is_saved_now = true
+          expect replace_piece("cusco", id, entry).status() == 204
+        }
+        :correct_by_earlier_release => {
+          is_saved_now = true
+          with db.Pool = db.new_pool(), db.Db = test_db.of_scene() {
+            expect is_saved("update piece set explanation = {entry.explanation} where id = {id}")
+          }
+        }
+        :correct_another_piece => {
+          expect replace_piece("cusco", 1, root("wasi", "noun")).status() == 204
+        }
+      }
+
+      if is_saved_now {
+        saved.push(entry.explanation)
+        is_fresh = [false, false]
+      }
+
+      listed = listed_pi()
+      expect listed.text_at("items.0.explanation") == saved[saved.size - 1]
+      expect listed.int_at("items.0.version") == saved.size
+    }
+  })
+}
+
 // ## Passages
 
 // Returns this field of each of a passage's parts.

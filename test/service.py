@@ -32,7 +32,8 @@ def is_up():
         return False
 
 
-def call(method, path, body=None, expect=200, token=ADMIN_TOKEN, is_escaped=False):
+def send(method, path, body=None, token=ADMIN_TOKEN, is_escaped=False):
+    """Returns the reply's status and its text."""
     request = urllib.request.Request(
         os.environ["URL"] + path,
         data=None if body is None else json.dumps(body, ensure_ascii=is_escaped).encode(),
@@ -43,8 +44,12 @@ def call(method, path, body=None, expect=200, token=ADMIN_TOKEN, is_escaped=Fals
         reply = urllib.request.urlopen(request)
     except urllib.error.HTTPError as refusal:
         reply = refusal
-    text = reply.read()
-    assert reply.status == expect, (method, path, reply.status, text[:300])
+    return reply.status, reply.read()
+
+
+def call(method, path, body=None, expect=200, token=ADMIN_TOKEN, is_escaped=False):
+    status, text = send(method, path, body, token, is_escaped)
+    assert status == expect, (method, path, status, text[:300])
     return json.loads(text) if text else None
 
 
