@@ -34,6 +34,8 @@
 17. Two readings of one variety are never folded together.
 18. `to_check` has just the words that aren't known, have differences, end in a colon, or have no capital
     and only readings with a name.
+19. A correction that sends its version never overwrites one that was saved since, even when two arrive
+    together.
 
 ## Other rules
 - Capitals, composed or separate accents, and the apostrophes ' ’ ʼ count as the same letters. The
@@ -62,8 +64,15 @@
 - A listed confirmation's `is_in_effect` is true exactly when asking about its word without `fold`
   would show that reading as confirmed. So it's false for a word that has too many readings, and the
   list still answers.
-- `PUT` replaces a piece whole, and the last one wins. A second piece with the same kind, form, class
-  and explanation in a variety gets 409.
+- `PUT` replaces a piece whole. A second piece with the same kind, form, class and explanation in a
+  variety gets 409.
+- A piece's version rises even if its `PUT` alters nothing, or is saved by a copy of an earlier release.
+  A `PUT` that's repeated with its `idempotency-key` gets its first reply, and counts once.
+- A `version` that isn't current gets 409, even if it's 0 or negative, and before the piece's class,
+  letters and meanings are checked. If there's no such piece it's 404. `2.0` counts as 2, and a number
+  that has an exponent or doesn't fit in 64 bits gets 400.
+- Only pieces have versions. For a variety, a class or a distinction, the last `PUT` wins, and a piece's
+  `DELETE` removes whichever version there is.
 - A variety, class or distinction can't be removed while a rule names it (409).
 - Names and meanings' values have up to 60 of a-z, 0-9 and -, and a path with any other gets 404.
   Descriptions and explanations have up to 300 characters. A piece has up to 10 meanings, one for each

@@ -150,7 +150,7 @@ Neighboring varieties often read a word the same way. To see such a reading once
 | `PUT`, `DELETE /varieties/:variety` | `description` | Seniors |
 | `PUT`, `DELETE /varieties/:variety/classes/:class` | `may_end_word`, and `takes_names`, which is false if left out | Seniors |
 | `PUT`, `DELETE /varieties/:variety/links/:class/:next_class` | | Seniors |
-| `POST /varieties/:variety/pieces`, and `PUT`, `DELETE …/:id` | `kind`, `form`, `class`, `explanation`, `meanings`, `spelling_changes` | Seniors |
+| `POST /varieties/:variety/pieces`, and `PUT`, `DELETE …/:id` | `kind`, `form`, `class`, `explanation`, `meanings`, `spelling_changes`, and in a `PUT`, `version` | Seniors |
 | `PUT`, `DELETE /distinctions/:name` | `description`, `is_important` | Seniors |
 | `POST /confirmations`, `DELETE /confirmations/:reading_id` | `word`, `reading_id` | Seniors |
 | `POST /accounts` | `name`, `role` (`interpreter` or `senior`) | The admin |
@@ -164,6 +164,18 @@ reply's `next` as `?after=`. Pieces also take `?form=`. Only seniors list confir
 the admin lists accounts.
 
 `/healthz` tells only that the service is running, and nothing of its database.
+
+## Correcting a piece
+
+Each listed piece has a `version`. It starts at 1, even for a piece that an earlier release saved, and
+each `PUT` that succeeds adds 1.
+
+**Send the `version` that you fetched with each `PUT` of a piece.** If that's no longer the current one,
+you get 409 `piece_changed`, and nothing changes. Fetch the piece again, and make your correction on
+that. Without `version` the last `PUT` wins, and may undo a colleague's correction with no warning.
+
+Anything but an integer there gets 400, and so does a `version` on a new piece. Readings don't show
+versions, and their ids and confirmations don't depend on them.
 
 ## Letters
 
@@ -276,8 +288,8 @@ the reply are only tested,** so each rule below relies on those tests too.
   limits are applied. test/folding.py compares folded words and passages with a model, and
   test/largest.py and test/hardest_folds.py run the largest, which can take two or three times as long
   when they're folded.
-- That other edits leave a reading's id as it was, and so does the upgrade that added names. That the
-  ids from before they covered classes and explanations match no reading.
+- That other edits leave a reading's id as it was, and so do the upgrades that added names and
+  versions. That the ids from before they covered classes and explanations match no reading.
 - That the first spelling change is named if several fit, and that readings are grouped by variety.
 - That an answer fits the server's limits on time and memory. test/largest.py runs the longest words
   and a full answer, which take about half a second. Nothing limits how many pieces sound alike, and
@@ -291,6 +303,8 @@ the reply are only tested,** so each rule below relies on those tests too.
   past 30 s, which two of those slowest words could reach.
 - Putting a word's case, accents and apostrophes in standard form, before it's taken apart, and
   refusing other letters. Every character of Unicode is tried.
+- That a correction that sends its version never overwrites one that was saved since. src/main.tests
+  tries generated orders of fetches and corrections, and test/corrections.py races eight seniors.
 - Signing in, what only the admin may do, and the limits on what's entered.
 - That a token, a passage, its names or a word that's only asked about isn't saved or written to the
   service's log, and that one request's names never reach another.

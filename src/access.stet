@@ -112,6 +112,7 @@ pub data PieceRow is Row {
   form: Text,
   class: Text,
   explanation: Text,
+  version: Int,
 }
 
 Pieces is tables.Unowned {

@@ -108,5 +108,17 @@ pub Migrations is db.Schema {
       "add_takes_names",
       "alter table class add column takes_names boolean not null default false",
     ),
+    // The database does the counting, so that no correction goes uncounted, even one by an earlier
+    // release that's still serving. So a correction has to update the piece's row exactly once.
+    db.step(
+      "add_piece_version",
+      """
+        alter table piece add column version bigint not null default 1;
+        create function next_version() returns trigger language plpgsql
+          as 'begin new.version := old.version + 1; return new; end';
+        create trigger count_corrections before update on piece
+          for each row execute function next_version()
+        """,
+    ),
   ]
 }

@@ -979,6 +979,68 @@ test "a correction is refused if another was saved since its version" {
   })
 }
 
+test "a new piece can't be given a version, and a missing one isn't said to have changed" {
+  with_server(() => {
+    add_sample_rules()
+    entry = suffix("ta", "case")
+    for version in ["1", "null"] {
+      expect admin().post("/varieties/cusco/pieces", with_version(entry, version)).status() == 400
+    }
+
+    expect admin().get("/varieties/cusco/pieces").int_at("items.size") == 7
+    for version in [1, 2] {
+      expect replace_piece("cusco", 99, entry.correcting(version)).status() == 404
+      expect replace_piece("ayacucho", cusco_pi, entry.correcting(version)).status() == 404
+    }
+  })
+}
+
+test "a correction that's sent again after a lost reply counts once" {
+  with_server(() => {
+    add_sample_rules()
+    rosa = add_account("rosa", "senior").with_header("idempotency-key", "k")
+    path = "/varieties/cusco/pieces/{cusco_pi}"
+    body = json.encode(suffix("pi", "case").correcting(1))
+    _ = simulate(only: [:lost_reply], () => rosa.put(path, body))
+    expect rosa.put(path, body).status() == 204 and listed_pi().int_at("items.0.version") == 2
+  })
+}
+
+// Part of the sample as the last release before versions saved it, with Cusco's wasi-s confirmed.
+const rows_before_versions: Sql = """
+  insert into distinction values ('evidence', 'Whether the witness saw it or was told it', true);
+  insert into variety values ('cusco', 'Cusco-Collao');
+  insert into class values ('cusco', 'noun', true, true), ('cusco', 'evidential', true, false);
+  insert into link values ('cusco', 'noun', 'evidential');
+  insert into piece values
+    (1, 'cusco', 'root', 'wasi', 'noun', 'house'),
+    (7, 'cusco', 'suffix', 'si', 'evidential', 'the speaker was told it');
+  insert into meaning values (7, 'evidence', 'reported');
+  insert into spelling_change
+  values ('cusco', 7, 0, 's', array['a', 'i', 'u'], null, false, 'Shortened after a vowel');
+  insert into confirmation
+  values ('ac9bf31b5091b4185ea60f18b69be8ede8d9e5311e261d10d2ff7c14c4ae9efb', 'wasis', 1)
+  """
+
+test "a database from before versions keeps its rules and confirmations, with each piece at 1" {
+  test_db.run(main, database.Migrations.steps[..10], inserts: [rows_before_versions], () => {
+    listed = admin().get("/varieties/cusco/pieces")
+    for i in 0..2 { expect listed.int_at("items.{i}.version") == 1 }
+    expect listed.json_at("items.1.spelling_changes.0.after") == `["a","i","u"]`
+    expect send_passage("Pedros", ["Pedro"]).text_at("parts.0.status") == "unknown"
+    before = ask("wasis")
+    expect marks("wasis") == [true] and not before.body.contains("version")
+
+    widened = evidential("si", "s", "reported").explained("the speaker was told it")
+    expect replace_piece("cusco", cusco_si, widened.correcting(1)).status() == 204
+    expect ask("wasis").body == before.body and in_effect() == [before.text_at("readings.0.id")]
+    expect send_passage("Pedros", ["Pedro"]).text_at("parts.0.status") == "known"
+
+    corrected = admin().get("/varieties/cusco/pieces")
+    expect corrected.int_at("items.0.version") == 1 and corrected.int_at("items.1.version") == 2
+  })
+}
+
 test "when eight seniors correct one version at once, just one of them is saved" {
   with_server(() => {
     add_sample_rules()

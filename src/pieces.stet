@@ -1,5 +1,6 @@
 // The routes for a variety's roots and suffixes.
 import error
+import format
 import json { Json }
 import sql { Row }
 import server/db { Page, Tx }
@@ -47,13 +48,15 @@ pub fn from_rows(edit tx: Tx, rows: [PieceRow]) -> List<Piece> {
 
 data Filter is http.Query { form: Text? = none }
 
+data Listed is Json { piece: format.Flat<Piece>, version: Int }
+
 fn list_pieces(
   _: SignedIn<Text>,
   edit tx: Tx,
   variety: Name,
   filter: Filter,
   paging: owned.Wanted<200>,
-) -> Page<Piece> {
+) -> Page<Listed> {
   varieties.must_exist(edit tx, variety)
   var rows = access.pieces().where("variety = {variety}")
   if filter.form is some(form) {
@@ -61,7 +64,13 @@ fn list_pieces(
   }
 
   page = tx.page<PieceRow>(rows, "id", paging.page())
-  Page { items: from_rows(edit tx, page.items), next: page.next }
+  found = from_rows(edit tx, page.items)
+  items = List.filled_by(found.size, i => Listed {
+    piece: format.Flat(found[i]),
+    version: page.items[i].version,
+  })
+
+  Page { items, next: page.next }
 }
 
 // Seniors can't enter a name.
@@ -111,8 +120,15 @@ fn add_piece(senior: Staff<Text>, edit tx: Tx, variety: Name, new: NewPiece) -> 
   Created(added)
 }
 
-fn replace_piece(senior: Staff<Text>, edit tx: Tx, variety: Name, id: Int, new: NewPiece) {
+// `version` is the one that the senior corrected. Without it, the last correction wins.
+data Correction { piece: format.Flat<NewPiece>, version: Int? = none }
+Correction is Json { null_is_none = false }
+
+fn replace_piece(senior: Staff<Text>, edit tx: Tx, variety: Name, id: Int, sent: Correction) {
   varieties.must_exist(edit tx, variety)
+  if sent.version is some(version) { require_version(edit tx, variety, id, version) }
+
+  new = sent.piece.value
   require_class(edit tx, variety, "class", new.class)
   form = letters.read_field("form", new.form)
   tx.must_change("""
@@ -177,6 +193,17 @@ fn add_changes(senior: Staff<Text>, edit tx: Tx, variety: Str, piece_id: Int, pi
 
 fn remove_piece(senior: Staff<Text>, edit tx: Tx, variety: Name, id: Int) {
   tx.must_change("delete from {access.pieces_for(senior)} where variety = {variety} and id = {id}")
+}
+
+// Transactions are serializable, so the piece still has that version when this one commits.
+fn require_version(edit tx: Tx, variety: Str, id: Int, version: Int) {
+  current = error.found(
+    tx.one<Int>("select version from {access.pieces()} where variety = {variety} and id = {id}")
+  )
+
+  if version != current {
+    fail error.conflict("that isn't the piece's current version", code: "piece_changed")
+  }
 }
 
 fn require_class(edit tx: Tx, variety: Str, field: Str, class: Str) {
