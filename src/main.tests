@@ -1547,6 +1547,35 @@ test "a confirmed reading stays first when it's folded, and lends its mark to no
   })
 }
 
+// The `also_in` of a reading that has just this repeat.
+fn only_repeat(variety: Str, id: Str, is_confirmed: Bool) -> Text {
+  repeat = json.object().put("variety", variety).put("id", id).put("is_confirmed", is_confirmed)
+  "[{repeat.finish()}]"
+}
+
+test "each repeat says whether it's confirmed in its own variety" {
+  with_server(() => {
+    add_sample_rules()
+    take_names("cusco", "noun")
+    cusco = confirm_split("wasis", "cusco wasi-s")
+    ayacucho = ask("wasis").text_at("readings.1.id")
+    one = ask_folded("wasis")
+    expect splits(one) == ["cusco wasi-s"] and one.json_at("readings.0.is_confirmed") == "true"
+    expect one.json_at("readings.0.also_in") == only_repeat("ayacucho", ayacucho, false)
+
+    expect confirm(admin(), "wasis", ayacucho).status() == 204
+    both = ask_folded("wasis")
+    expect splits(both) == ["ayacucho wasi-s"] and both.json_at("readings.0.is_confirmed") == "true"
+    expect both.json_at("readings.0.also_in") == only_repeat("cusco", cusco, true)
+
+    take_names("ayacucho", "noun")
+    named = send_folded("Juansi", ["Juan"])
+    expect splits(named, "parts.0.readings") == ["ayacucho juan-si"]
+    expect named.json_at("parts.0.readings.0.also_in")
+      == `[{"variety":"cusco","is_confirmed":false}]`
+  })
+}
+
 // Each -pi then has two senses in both varieties, and may follow another.
 fn add_pi_again() {
   for variety in ["ayacucho", "cusco"] {
