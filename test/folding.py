@@ -43,11 +43,13 @@ def folded(long):
         free = [earlier for earlier in repeated
                 if reading["variety"] not in [each["variety"] for each in [earlier] + earlier["also_in"]]]
         if free:
-            free[0]["also_in"].append({field: reading[field] for field in ["variety", "id"] if field in reading})
+            free[0]["also_in"].append({field: reading[field] for field in ["variety", "id", "is_confirmed"] if field in reading})
             seen["folded past a place that was taken"] += free[0] is not repeated[0]
             seen["folded with a choice of places"] += len(free) > 1
             seen["folded with a name"] += "id" not in reading
             seen["folded into a confirmed reading"] += free[0]["is_confirmed"]
+            seen["confirmed and folded"] += reading["is_confirmed"]
+            seen["not confirmed, and folded into one that is"] += free[0]["is_confirmed"] and not reading["is_confirmed"]
         else:
             shown.append({**reading, "also_in": []})
             seen["left with no place"] += bool(repeated)
