@@ -1,14 +1,7 @@
 # Notes
 
 ## Open questions about the spec
-1. May a repeat be folded away if its important meanings differ? The ticket compares only cuts, forms
-   and explanations, so it would fold Cusco's *wasi-s* into Ayacucho's even if only one were marked as
-   hearsay. Rules 3 and 4 forbid that, so such readings both stay. A meaning that isn't important
-   doesn't keep them apart, and only the first reading's is shown.
-2. Should an item of `also_in` say whether it's confirmed? The ticket gives it only `variety` and `id`,
-   so a folded reading's `is_confirmed` speaks for its own variety alone. I take a reading in `also_in`
-   as neither hidden nor pushed out (rules 3, 6, 8 and 13), and as telling nothing of its confirmation
-   (rules 10 and 11).
+None.
 
 ## Rules that must always hold
 1. Every reading I'm shown spells my word, letter for letter.
@@ -36,6 +29,8 @@
     and only readings with a name.
 19. A correction that sends its version never overwrites one that was saved since, even when two arrive
     together.
+20. A folded answer tells me of each reading, shown or in an `also_in`, whether it's confirmed, just as
+    the long answer does.
 
 ## Other rules
 - Capitals, composed or separate accents, and the apostrophes ' ’ ʼ count as the same letters. The
@@ -94,6 +89,8 @@
 - `PUT` replaces a class whole, so one that leaves out `takes_names` turns it off.
 - `agreed` is in the order of its names' bytes, so - comes before 0, and 9 before a.
 - `fold` is exactly `true` or `false`. So `1`, `TRUE`, an empty value and a body's null get 400.
+- A meaning that isn't important doesn't keep readings apart in folding, and only the first reading's is
+  shown.
 - Confirmed readings come first before folding too. So a confirmed reading is only ever folded into
   another that's confirmed, and confirming a repeat may change which variety's reading is shown.
 - Whether a piece is a name doesn't count in folding. A name's reading repeats an entered root's only

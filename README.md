@@ -110,7 +110,7 @@ Neighboring varieties often read a word the same way. To see such a reading once
  "readings": [
    {"id": "f863…", "variety": "ayacucho", "is_confirmed": false,
     "pieces": [{"written": "wasi", …}, {"written": "pi", …}, {"written": "s", …}],
-    "also_in": [{"variety": "cusco", "id": "a33a…"}]},
+    "also_in": [{"variety": "cusco", "id": "a33a…", "is_confirmed": false}]},
    {"id": "97bd…", "variety": "cusco", "is_confirmed": false,
     "pieces": [{"written": "wasi", …}, {"written": "pis", …}],
     "also_in": []}]}
@@ -122,8 +122,9 @@ Neighboring varieties often read a word the same way. To see such a reading once
   needn't match.
 - A repeat goes into the first reading that it repeats and that doesn't have its variety yet. If
   there's none, it stays.
-- `also_in` lists what was folded into a reading, in the old order. One that has a name has no `id`.
-  The reading's other fields, including `is_confirmed`, are its own, and say nothing of those.
+- `also_in` lists what was folded into a reading, in the old order. Each item has its own
+  `is_confirmed`, as in the long answer. One that has a name has no `id`, and is never confirmed. The
+  reading's other fields, including its `is_confirmed`, are its own, and say nothing of those.
 - Positions in `differences` refer to the shorter list.
 - The limits of 10,000 and 30,000 pieces count the readings before they're folded.
 
@@ -256,7 +257,7 @@ the reply are only tested,** so each rule below relies on those tests too.
   distinction. It goes into the first of those that doesn't have its variety yet, and stays only if
   there's none.
 - The readings that stay keep their order and their other fields. Each `also_in` is in the old order,
-  with each reading's own variety and `id`.
+  with each reading's own variety, `id` and `is_confirmed`.
 - Every important difference of the long answer is still highlighted, and its sides are right for the
   shorter list. The word, its status and `agreed` stay as they were.
 - In a passage, each known word is folded in the same way, and nothing else changes.

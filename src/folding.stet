@@ -76,7 +76,10 @@ spec fn stands_for(shown: Reading, group: [Size], long: [Reading]) -> Bool {
   shown == Reading { ..first, also_in: shown.also_in }
     and also_in.size == group.size - 1
     and every i, repeat in also_in {
-      long.get(group[i + 1]) is some(own) and repeat.variety == own.variety and repeat.id == own.id
+      long.get(group[i + 1]) is some(own)
+        and repeat.variety == own.variety
+        and repeat.id == own.id
+        and repeat.is_confirmed == own.is_confirmed
     }
 }
 
@@ -195,6 +198,11 @@ fn shown_for(group: [Size], long: [Reading]) -> Reading {
   proved require group.size > 0, every at in group { at < long.size }
   claim stands_for(result, group, long)
 
-  also_in = group[1..].map(at => Repeat { variety: long[at].variety, id: long[at].id })
+  also_in = group[1..].map(at => Repeat {
+    variety: long[at].variety,
+    id: long[at].id,
+    is_confirmed: long[at].is_confirmed,
+  })
+
   Reading { ..long[group[0]], also_in }
 }

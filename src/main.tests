@@ -1443,8 +1443,8 @@ test "a repeated reading is folded into the first, and only if that's asked for"
     expect admin().get("/readings?word=wasipi&fold=false").body == long.body
 
     expect splits(folded) == ["ayacucho wasi-pi"]
-    repeat = json.object().put("variety", "cusco").put("id", long.text_at("readings.1.id")).finish()
-    expect folded.json_at("readings.0.also_in") == "[{repeat}]"
+    expect folded.json_at("readings.0.also_in")
+      == only_repeat("cusco", long.text_at("readings.1.id"), false)
     for field in fields_of(long.json_at("readings.0")) {
       expect folded.json_at("readings.0.{field}") == long.json_at("readings.0.{field}")
     }
@@ -1615,7 +1615,8 @@ test "each word of a passage is folded as it is alone, and a name's repeat has n
     for variety in ["ayacucho", "cusco"] { take_names(variety, "noun") }
     reply = send_folded("Juansi wasipis", ["Juan"])
     expect splits(reply, "parts.0.readings") == ["ayacucho juan-si"]
-    expect reply.json_at("parts.0.readings.0.also_in") == `[{"variety":"cusco"}]`
+    expect reply.json_at("parts.0.readings.0.also_in")
+      == `[{"variety":"cusco","is_confirmed":false}]`
     expect has_answer(reply, 2, ask_folded("wasipis")) and reply.json_at("to_check") == "[2]"
 
     take_names("cusco", "person")

@@ -34,7 +34,7 @@ pub data Reading is Json {
 }
 
 // A reading that was folded into another.
-pub data Repeat is Json { variety: Text, id: Text? }
+pub data Repeat is Json { variety: Text, id: Text?, is_confirmed: Bool }
 
 // ## What a right reading is
 

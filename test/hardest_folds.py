@@ -19,7 +19,7 @@ def most_repeats():
             list(seniors.map(lambda link: call("PUT", link, None, 204), links))
 
     long = timed("most repeats", lambda: ask("qu"))["readings"]
-    folded = [{**first, "also_in": [{"variety": "alike-2", "id": second["id"]}]}
+    folded = [{**first, "also_in": [{"variety": "alike-2", "id": second["id"], "is_confirmed": False}]}
               for first, second in zip(long[:2500], long[2500:], strict=True)]
     assert timed("most repeats, folded", lambda: ask("qu", fold=True))["readings"] == folded
     parts = timed("a passage of them, folded", lambda: send_passage("qu qu qu", fold=True))["parts"]
