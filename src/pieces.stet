@@ -65,10 +65,10 @@ fn list_pieces(
 
   page = tx.page<PieceRow>(rows, "id", paging.page())
   found = from_rows(edit tx, page.items)
-  items = List.filled_by(found.size, i => Listed {
-    piece: format.Flat(found[i]),
-    version: page.items[i].version,
-  })
+  var items = List<Listed>()
+  for i, piece in take found {
+    items.push(Listed { piece: format.Flat(piece), version: page.items[i].version })
+  }
 
   Page { items, next: page.next }
 }
