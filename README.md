@@ -169,7 +169,7 @@ the admin lists accounts.
 ## Correcting a piece
 
 Each listed piece has a `version`. It starts at 1, even for a piece that an earlier release saved, and
-each `PUT` that succeeds adds 1.
+each `PUT` that succeeds adds 1, even if it alters nothing or is saved by a copy of an earlier release.
 
 **Send the `version` that you fetched with each `PUT` of a piece.** If that's no longer the current one,
 you get 409 `piece_changed`, and nothing changes. Fetch the piece again, and make your correction on
@@ -177,6 +177,9 @@ that. Without `version` the last `PUT` wins, and may undo a colleague's correcti
 
 Anything but an integer there gets 400, and so does a `version` on a new piece. Readings don't show
 versions, and their ids and confirmations don't depend on them.
+
+Only pieces have versions. For a variety, a class or a distinction, the last `PUT` wins, and a piece's
+`DELETE` removes whichever version there is.
 
 ## Letters
 
