@@ -1,5 +1,4 @@
 // These tests run the real server beside an empty database, on a simulated network and clock.
-import error
 import json
 import keys { FakeKeys }
 import sql
@@ -10,13 +9,20 @@ import server/scenarios {
   Reply, anonymous, checkpoint, kill, run_command, send_sigterm, set_peer, start,
 }
 import server/test_db
-import ./clients {
-  Entry, add_account, add_class, add_piece, add_variety, admin, admin_token, ask, confirm, enter,
-  replace_piece, root, set_distinction, splits, suffix, with_token, add_sample_rules, evidential,
-  cusco_wasi, cusco_kuna, cusco_si, ayacucho_wasi, take_names, send_passage, ask_folded,
-  folded_splits, cusco_pi, send_folded,
-}
 import ./grammar { Meaning, SpellingChange }
+import ./scenes/helpers/replies {
+  confirmations, fields_of, folded_splits, has_answer, in_effect, is_as_alone, marks, of_parts,
+  refusal, splits, to_check_in,
+}
+import ./scenes/helpers/requests {
+  Entry, add_account, add_class, add_piece, add_variety, admin, admin_token, ask, ask_folded,
+  confirm, confirm_split, enter, is_saved, replace_piece, root, send_folded, send_passage,
+  set_distinction, suffix, take_names, with_token,
+}
+import ./scenes/helpers/samples {
+  add_nouns, add_pi_again, add_sample_rules, add_second_pi, add_wasin, ayacucho_wasi, cusco_kuna,
+  cusco_pi, cusco_si, cusco_wasi, evidential,
+}
 
 with scenarios
 
@@ -203,12 +209,6 @@ test "when two seniors enter a piece at once, it's kept once" {
 
 // ## Readings
 
-fn add_nouns(variety: Str) {
-  add_variety(variety)
-  add_class(variety, "noun")
-  _ = add_piece(variety, Entry { ..root("wasi", "noun"), explanation: "house" })
-}
-
 test "a word is taken apart, and each piece is explained" {
   with_server(() => {
     add_nouns("cusco")
@@ -253,13 +253,6 @@ test "a character that can't be seen is refused in a word, a form and a spelling
       }
     }
   })
-}
-
-// Returns the field that a 400 is for, and the code that its message names, as in "form U+02BB".
-fn refusal(reply: Reply) -> Text {
-  expect reply.status() == 400
-  codes = reply.text_at("error").words().filter(word => word.starts_with("U+"))
-  "{reply.text_at("field")} {codes.join(" ")}"
 }
 
 test "a letter that only looks like one of ours is refused by its code, wherever letters are given" {
@@ -319,11 +312,9 @@ test "a piece that an earlier release saved with another letter can be corrected
   with_server(() => {
     add_sample_rules()
     (bread, other) = (add_piece("cusco", root("a", "noun")), add_piece("cusco", root("b", "noun")))
-    with db.Pool = db.new_pool(), db.Db = test_db.of_scene() {
-      expect is_saved("update piece set form = 'tʻanta' where id = {bread}")
-      expect is_saved("update piece set form = 'ŋa' where id = {other}")
-      expect is_saved("insert into confirmation values ('earlier', 'tʻanta', 1)")
-    }
+    expect is_saved("update piece set form = 'tʻanta' where id = {bread}")
+    expect is_saved("update piece set form = 'ŋa' where id = {other}")
+    expect is_saved("insert into confirmation values ('earlier', 'tʻanta', 1)")
 
     expect admin().get("/varieties/cusco/pieces").text_at("items.7.form") == "tʻanta"
     expect confirmations() == ["tʻanta earlier 1"] and in_effect().is_empty()
@@ -518,37 +509,20 @@ test "the database refuses a rule that names another variety's class" {
     add_class("cusco", "case")
     add_variety("ancash")
     add_class("ancash", "plural")
-    with db.Pool = db.new_pool(), db.Db = test_db.of_scene() {
-      for (class, is_own) in [("plural", false), ("case", true)] {
-        expect is_saved("insert into link values ('cusco', 'noun', {class})") == is_own
-        expect is_saved("insert into link values ('cusco', {class}, 'noun')") == is_own
-        expect is_saved("update piece set class = {class}") == is_own
-        expect is_saved(
-          "insert into spelling_change values ('cusco', 1, 0, 'was', array[]::text[], {class}, false, 'Short')"
-        ) == is_own
-      }
-
-      expect not is_saved("update spelling_change set variety = 'ancash', before_class = 'plural'")
+    for (class, is_own) in [("plural", false), ("case", true)] {
+      expect is_saved("insert into link values ('cusco', 'noun', {class})") == is_own
+      expect is_saved("insert into link values ('cusco', {class}, 'noun')") == is_own
+      expect is_saved("update piece set class = {class}") == is_own
+      expect is_saved(
+        "insert into spelling_change values ('cusco', 1, 0, 'was', array[]::text[], {class}, false, 'Short')"
+      ) == is_own
     }
+
+    expect not is_saved("update spelling_change set variety = 'ancash', before_class = 'plural'")
   })
 }
 
-fn is_saved(statement: sql.Statement) -> Bool {
-  db.transaction(tx => tx.execute(statement)) catch error.Error { status: 409, .. } { return false }
-  true
-}
-
 // ## Differences
-
-// In Cusco, "wasin" is "their house", or "it's a house, as I know firsthand".
-fn add_wasin() {
-  add_nouns("cusco")
-  set_distinction("evidence", is_important: true)
-  add_class("cusco", "owner", after: ["noun"])
-  add_class("cusco", "evidence", after: ["noun"])
-  _ = add_piece("cusco", suffix("n", "owner"))
-  _ = add_piece("cusco", suffix("n", "evidence").meaning("evidence", "firsthand"))
-}
 
 test "a difference is highlighted for as long as it's marked important" {
   with_server(() => {
@@ -639,38 +613,6 @@ test "only a reading that the rules give can be confirmed, and it lasts only whi
   })
 }
 
-// Lists each confirmation as "word id account".
-fn confirmations() -> List<Text> {
-  reply = admin().get("/confirmations")
-  List.filled_by(reply.int_at("items.size"), i => {
-    account = reply.int_at("items.{i}.confirmed_by")
-    "{reply.text_at("items.{i}.word")} {reply.text_at("items.{i}.reading_id")} {account}"
-  })
-}
-
-// Returns the ids of the confirmations that the list says are in effect.
-fn in_effect() -> List<Text> {
-  reply = admin().get("/confirmations")
-  var ids = List<Text>()
-  for i in 0..reply.int_at("items.size") {
-    if reply.json_at("items.{i}.is_in_effect") != "false" {
-      expect reply.json_at("items.{i}.is_in_effect") == "true"
-      ids.push(reply.text_at("items.{i}.reading_id"))
-    }
-  }
-
-  ids
-}
-
-// Says whether each of the word's readings is confirmed, in the order that they're shown.
-fn marks(word: Str) -> List<Bool> {
-  reply = ask(word)
-  List.filled_by(
-    reply.int_at("readings.size"),
-    i => reply.json_at("readings.{i}.is_confirmed") == "true",
-  )
-}
-
 // Each of these leaves "wasin" with both of its readings, and alters the one in which -n is the
 // owner.
 fn altered_owners() -> List<Entry> {
@@ -699,15 +641,6 @@ test "a confirmation has no effect while a form or a meaning is different, but s
       expect marks("wasin") == [true, false] and ask("wasin").body == confirmed
     }
   })
-}
-
-// Confirms one of the word's readings, given as in "cusco wasi-pi", and returns its id.
-fn confirm_split(word: Str, split: Str) -> Text {
-  reply = ask(word)
-  position = splits(reply).find(split) else panic("the word has that reading")
-  id = reply.text_at("readings.{position}.id")
-  expect confirm(admin(), word, id).status() == 204
-  id
 }
 
 test "a confirmation has no effect while an explanation is different, even by a comma" {
@@ -778,9 +711,7 @@ const earlier_id: Str = "6bd80a9ea48c13b4508ed666b09efb56b874d1fb52d723b401dbe9b
 test "a confirmation that an earlier release saved has no effect, and can be withdrawn" {
   with_server(() => {
     add_sample_rules()
-    with db.Pool = db.new_pool(), db.Db = test_db.of_scene() {
-      expect is_saved("insert into confirmation values ({earlier_id}, 'wasipi', 1)")
-    }
+    expect is_saved("insert into confirmation values ({earlier_id}, 'wasipi', 1)")
 
     expect confirmations() == ["wasipi {earlier_id} 1"] and marks("wasipi") == [false, false]
     expect in_effect().is_empty()
@@ -1104,9 +1035,7 @@ test "a correction is saved just if nothing was saved since its senior fetched t
         }
         :correct_by_earlier_release => {
           is_saved_now = true
-          with db.Pool = db.new_pool(), db.Db = test_db.of_scene() {
-            expect is_saved("update piece set explanation = {entry.explanation} where id = {id}")
-          }
+          expect is_saved("update piece set explanation = {entry.explanation} where id = {id}")
         }
         :correct_another_piece => {
           expect replace_piece("cusco", 1, root("wasi", "noun")).status() == 204
@@ -1126,24 +1055,6 @@ test "a correction is saved just if nothing was saved since its senior fetched t
 }
 
 // ## Passages
-
-// Returns this field of each of a passage's parts.
-fn of_parts(reply: Reply, field: Str) -> List<Text> {
-  List.filled_by(reply.int_at("parts.size"), i => reply.text_at("parts.{i}.{field}"))
-}
-
-// Says whether a word's part has its text and its answer from GET /readings, and nothing else.
-fn is_as_alone(reply: Reply, position: Int) -> Bool {
-  has_answer(reply, position, ask(reply.text_at("parts.{position}.text")))
-}
-
-fn has_answer(reply: Reply, position: Int, alone: Reply) -> Bool {
-  fields = fields_of(alone.body)
-  fields_of(reply.json_at("parts.{position}")).sorted() == (fields + [copy "text"]).sorted()
-    and fields.all(field => reply.json_at("parts.{position}.{field}") == alone.json_at(field))
-}
-
-fn fields_of(object: Str) -> List<Text> { json.decode<Map<Text, json.RawJson>>(object).keys() }
 
 test "a passage has its gaps and words in order, and each word has its own answer" {
   with_server(() => {
@@ -1215,13 +1126,6 @@ test "an unreadable word has its own error, and doesn't fail the passage" {
   })
 }
 
-// Returns the passage's `to_check`, which has to be the same when it's folded.
-fn to_check_in(text: Str, names: List<Text> = []) -> Text {
-  positions = send_passage(text, names).json_at("to_check")
-  expect send_folded(text, names).json_at("to_check") == positions
-  positions
-}
-
 test "a word that ends in a colon is to check, even if it's confirmed" {
   with_server(() => {
     add_sample_rules()
@@ -1236,12 +1140,6 @@ test "a word that ends in a colon is to check, even if it's confirmed" {
     _ = confirm_split("wasi:", "cusco wasi-:")
     expect marks("wasi:") == [true] and to_check_in(text) == "[0,6]"
   })
-}
-
-// Each -pi of Ayacucho's then has two senses, and may follow another.
-fn add_second_pi() {
-  add_class("ayacucho", "case", after: ["case"])
-  _ = add_piece("ayacucho", suffix("pi", "case"))
 }
 
 test "a word with too many readings is refused by itself, and a passage with too many is refused whole" {
@@ -1574,14 +1472,6 @@ test "each repeat says whether it's confirmed in its own variety" {
     expect named.json_at("parts.0.readings.0.also_in")
       == `[{"variety":"cusco","is_confirmed":false}]`
   })
-}
-
-// Each -pi then has two senses in both varieties, and may follow another.
-fn add_pi_again() {
-  for variety in ["ayacucho", "cusco"] {
-    add_class(variety, "case", after: ["case"])
-    _ = add_piece(variety, suffix("pi", "case").explained("again"))
-  }
 }
 
 test "a word's limit counts its readings before they're folded" {

@@ -1,7 +1,14 @@
-// Helpers for the tests that call the real server.
+// The calls that scenes make to the server.
+import error
 import json { Json }
+import sql
+import server/db
 import server/scenarios { Reply, TestClient, as_user }
-import ./grammar { Meaning, SpellingChange }
+import server/test_db
+import /src/grammar { Meaning, SpellingChange }
+import ./replies { splits }
+
+// ## Accounts
 
 pub const admin_token: Str = "the admin's token for tests"
 
@@ -17,6 +24,8 @@ pub fn add_account(name: Str, role: Str) -> TestClient {
     .int_at("id")
   with_token(name, admin().post("/accounts/{id}/token", "").text_at("token"))
 }
+
+// ## Entering rules
 
 pub fn add_variety(variety: Str) {
   expect admin().put("/varieties/{variety}", `{"description":"For a test"}`).status() == 204
@@ -73,44 +82,7 @@ pub fn replace_piece(variety: Str, id: Int, entry: Entry) -> Reply {
   admin().put("/varieties/{variety}/pieces/{id}", json.encode(entry))
 }
 
-// The ids that `add_sample_rules` gives to some of its pieces.
-pub const cusco_wasi = 1
-pub const cusco_kuna = 3
-pub const cusco_pi = 4
-pub const cusco_si = 7
-pub const ayacucho_wasi = 8
-
-// Enters the rules of examples/nouns.sh.
-pub fn add_sample_rules() {
-  set_distinction("evidence", is_important: true)
-  classes = ["noun", "owner", "plural", "case", "additive", "evidential"]
-  for (variety, short_mi, too) in [("cusco", "n", "pis"), ("ayacucho", "m", "pas")] {
-    add_variety(variety)
-    for i, class in classes { add_class(variety, class, after: classes[..i]) }
-    for entry in [
-      root("wasi", "noun").explained("house"),
-      suffix("n", "owner").explained("his or her"),
-      suffix("kuna", "plural").explained("more than one"),
-      suffix("pi", "case").explained("in, at"),
-      suffix(too, "additive").explained("too, even"),
-      evidential("mi", short_mi, "firsthand").explained("the speaker knows it firsthand"),
-      evidential("si", "s", "reported").explained("the speaker was told it"),
-    ] {
-      _ = add_piece(variety, entry)
-    }
-  }
-}
-
-pub fn evidential(
-  form: Str,
-  short: Str,
-  value: Str,
-  note: Str = "Shortened after a vowel",
-) -> Entry {
-  vowels: List<Text> = ["a", "e", "i", "o", "u", "á", "é", "í", "ó", "ú"]
-  change = SpellingChange { written: short, after: vowels, explanation: note }
-  Entry { ..suffix(form, "evidential"), spelling_changes: [change] }.meaning("evidence", value)
-}
+// ## Asking and confirming
 
 pub fn ask(word: Str) -> Reply { admin().get("/readings?word={word.percent_encode()}") }
 
@@ -127,33 +99,31 @@ pub fn send_folded(text: Str, names: List<Text> = []) -> Reply {
   admin().post("/passages", body)
 }
 
-// Returns each reading in the reply's order, as in "cusco wasi-pi". `at` is the path of their list.
-pub fn splits(reply: Reply, at: Str = "readings") -> List<Text> {
-  var found = List<Text>()
-  for i in 0..reply.int_at("{at}.size") {
-    count = reply.int_at("{at}.{i}.pieces.size")
-    written = List.filled_by(count, j => reply.text_at("{at}.{i}.pieces.{j}.written"))
-    found.push("{reply.text_at("{at}.{i}.variety")} {written.join("-")}")
-  }
-
-  found
-}
-
-// Returns each reading of a folded answer with its `also_in`, as in "ayacucho wasi-pi [cusco]".
-pub fn folded_splits(reply: Reply, at: Str = "readings") -> List<Text> {
-  var found = List<Text>()
-  for i, split in splits(reply, at) {
-    count = reply.int_at("{at}.{i}.also_in.size")
-    varieties = List.filled_by(count, j => reply.text_at("{at}.{i}.also_in.{j}.variety"))
-    found.push("{split} [{varieties.join(" ")}]")
-  }
-
-  found
-}
-
 pub fn confirm(client: TestClient, word: Str, reading_id: Str) -> Reply {
   client.post(
     "/confirmations",
     json.object().put("word", word).put("reading_id", reading_id).finish(),
   )
+}
+
+// Confirms one of the word's readings, given as in "cusco wasi-pi", and returns its id.
+pub fn confirm_split(word: Str, split: Str) -> Text {
+  reply = ask(word)
+  position = splits(reply).find(split) else panic("the word has that reading")
+  id = reply.text_at("readings.{position}.id")
+  expect confirm(admin(), word, id).status() == 204
+  id
+}
+
+// ## Going around the routes
+
+// Sends a statement straight to the server's database, and says whether its constraints allow it.
+pub fn is_saved(statement: sql.Statement) -> Bool {
+  with db.Pool = db.new_pool(), db.Db = test_db.of_scene() {
+    db.transaction(tx => tx.execute(statement)) catch error.Error { status: 409, .. } {
+      return false
+    }
+  }
+
+  true
 }
