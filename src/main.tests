@@ -15,13 +15,13 @@ import ./scenes/helpers/replies {
   refusal, splits, to_check_in,
 }
 import ./scenes/helpers/requests {
-  Entry, add_account, add_class, add_piece, add_variety, admin, admin_token, ask, ask_folded,
-  confirm, confirm_split, enter, is_saved, replace_piece, root, send_folded, send_passage,
-  set_distinction, suffix, take_names, with_token,
+  Entry, add_account, add_class, add_piece, add_variety, admin, admin_token, ask, confirm,
+  confirm_split, enter, is_saved, replace_piece, root, send_passage, set_distinction, suffix,
+  take_names, with_member, with_token,
 }
 import ./scenes/helpers/samples {
-  add_nouns, add_pi_again, add_sample_rules, add_second_pi, add_wasin, ayacucho_wasi, cusco_kuna,
-  cusco_pi, cusco_si, cusco_wasi, evidential,
+  add_nouns, add_sample_rules, add_second_pi, add_wasin, ayacucho_wasi, cusco_kuna, cusco_pi,
+  cusco_si, cusco_wasi, evidential,
 }
 
 with scenarios
@@ -815,27 +815,6 @@ test "the list shows a word's confirmations as lapsed while it has too many read
   })
 }
 
-test "a list that's read during a correction sees all of it or none" {
-  with_server(() => {
-    add_wasin()
-    ids = [confirm_split("wasi", "cusco wasi"), confirm_split("wasin", "cusco wasi-n")]
-    before = admin().get("/confirmations").body
-    expect in_effect() == ids
-
-    bodies = simulate(only: [], () => tasks.map_index(3, i => {
-      if i == 1 {
-        replace_piece("cusco", 1, root("wasi", "noun").meaning("evidence", "guessed")).body
-      } else {
-        admin().get("/confirmations").body
-      }
-    }))
-
-    after = admin().get("/confirmations").body
-    expect in_effect().is_empty()
-    for i in [0, 2] { expect bodies[i] == before or bodies[i] == after }
-  })
-}
-
 test "a confirmation that races a correction never passes to the corrected reading" {
   with_server(() => {
     add_wasin()
@@ -877,11 +856,6 @@ fn outcome(reply: Reply) -> Text {
 
 fn correct_pi(entry: Entry) -> Text { outcome(replace_piece("cusco", cusco_pi, entry)) }
 
-// Adds a `version` to the entry's body, as any JSON.
-fn with_version(entry: Entry, version: Str) -> Text {
-  json.encode(entry).trim_suffix("}") + `,"version":` + version + "}"
-}
-
 test "a correction is refused if another was saved since its version" {
   with_server(() => {
     add_sample_rules()
@@ -900,8 +874,8 @@ test "a correction is refused if another was saved since its version" {
     }
 
     for wrong in [`"2"`, "null", "2.5", "true", "[2]"] {
-      expect refusal(admin().put("/varieties/cusco/pieces/{cusco_pi}", with_version(second, wrong)))
-        == "version "
+      body = with_member(json.encode(second), "version", wrong)
+      expect refusal(admin().put("/varieties/cusco/pieces/{cusco_pi}", body)) == "version "
     }
 
     expect listed_pi().body == kept.body
@@ -915,7 +889,8 @@ test "a new piece can't be given a version, and a missing one isn't said to have
     add_sample_rules()
     entry = suffix("ta", "case")
     for version in ["1", "null"] {
-      expect admin().post("/varieties/cusco/pieces", with_version(entry, version)).status() == 400
+      body = with_member(json.encode(entry), "version", version)
+      expect admin().post("/varieties/cusco/pieces", body).status() == 400
     }
 
     expect admin().get("/varieties/cusco/pieces").int_at("items.size") == 7
@@ -1145,7 +1120,7 @@ test "a word that ends in a colon is to check, even if it's confirmed" {
 test "a word with too many readings is refused by itself, and a passage with too many is refused whole" {
   with_server(() => {
     add_sample_rules()
-    add_second_pi()
+    add_second_pi(["ayacucho"])
     too_long = "wasi" + "pi".repeat(10)
     reply = send_passage("{too_long} wasipi")
     expect reply.json_at("parts.0") == refused_part(too_long, "too_many_readings")
@@ -1263,7 +1238,7 @@ test "a word with no capital is to check while only a name makes it known" {
 test "a name's readings count toward the word's limit" {
   with_server(() => {
     add_sample_rules()
-    add_second_pi()
+    add_second_pi(["ayacucho"])
     take_names("ayacucho", "noun")
     long = "wasi" + "pi".repeat(9)
     expect send_passage(long).text_at("parts.0.status") == "known"
@@ -1297,7 +1272,7 @@ test "colleagues who send passages at once each get their own names, and nobody 
 test "nothing of a passage or its names is saved or logged, however that ends" {
   with_server(() => {
     add_sample_rules()
-    add_second_pi()
+    add_second_pi(["ayacucho"])
     take_names("ayacucho", "noun")
     (since, rows) = (checkpoint(), test_db.read_rows())
 
@@ -1336,7 +1311,7 @@ test "nothing of a passage or its names is saved or logged, however that ends" {
 test "a repeated reading is folded into the first, and only if that's asked for" {
   with_server(() => {
     add_sample_rules()
-    (long, folded) = (ask("wasipi"), ask_folded("wasipi"))
+    (long, folded) = (ask("wasipi"), ask("wasipi", fold: true))
     expect splits(long) == ["ayacucho wasi-pi", "cusco wasi-pi"] and not long.contains("also_in")
     expect admin().get("/readings?word=wasipi&fold=false").body == long.body
 
@@ -1347,26 +1322,26 @@ test "a repeated reading is folded into the first, and only if that's asked for"
       expect folded.json_at("readings.0.{field}") == long.json_at("readings.0.{field}")
     }
 
-    expect folded_splits(ask_folded("wasim")) == ["ayacucho wasi-m []"]
-    expect ask_folded("llaqta").text_at("status") == "unknown"
-    expect ask_folded("llaqta").body == ask("llaqta").body
+    expect folded_splits(ask("wasim", fold: true)) == ["ayacucho wasi-m []"]
+    expect ask("llaqta", fold: true).text_at("status") == "unknown"
+    expect ask("llaqta", fold: true).body == ask("llaqta").body
   })
 }
 
 test "a folded answer's differences refer to its shorter list" {
   with_server(() => {
     add_sample_rules()
-    too = ask_folded("wasipis")
+    too = ask("wasipis", fold: true)
     expect folded_splits(too) == ["ayacucho wasi-pi-s [cusco]", "cusco wasi-pis []"]
     expect too.json_at("differences.0.sides")
       == `[{"values":["reported"],"readings":[0]},{"values":[],"readings":[1]}]`
 
-    owned = ask_folded("wasin")
+    owned = ask("wasin", fold: true)
     expect folded_splits(owned) == ["ayacucho wasi-n [cusco]", "cusco wasi-n []"]
     expect owned.text_at("readings.0.pieces.1.explanation") == "his or her"
     expect owned.text_at("readings.1.pieces.1.explanation") == "the speaker knows it firsthand"
 
-    heard = ask_folded("wasis")
+    heard = ask("wasis", fold: true)
     expect folded_splits(heard) == ["ayacucho wasi-s [cusco]"]
     expect heard.text_at("agreed.0.distinction") == "evidence"
     expect heard.json_at("agreed.0.values") == `["reported"]`
@@ -1377,13 +1352,13 @@ test "a repeat needs the same explanations, and not the same classes" {
   with_server(() => {
     add_sample_rules()
     expect replace_piece("cusco", cusco_pi, suffix("pi", "case").explained("in")).status() == 204
-    expect folded_splits(ask_folded("wasipi")) == ["ayacucho wasi-pi []", "cusco wasi-pi []"]
+    expect folded_splits(ask("wasipi", fold: true)) == ["ayacucho wasi-pi []", "cusco wasi-pi []"]
 
     add_class("cusco", "place", after: ["noun"])
     moved = suffix("pi", "place").explained("in, at")
     expect replace_piece("cusco", cusco_pi, moved).status() == 204
-    expect folded_splits(ask_folded("wasipi")) == ["ayacucho wasi-pi [cusco]"]
-    expect ask_folded("wasipi").text_at("readings.0.pieces.1.class") == "case"
+    expect folded_splits(ask("wasipi", fold: true)) == ["ayacucho wasi-pi [cusco]"]
+    expect ask("wasipi", fold: true).text_at("readings.0.pieces.1.class") == "case"
   })
 }
 
@@ -1393,7 +1368,7 @@ test "a repeat needs the same forms, and not the same notes on spelling" {
     for (form, expected) in [("si", 1), ("shi", 2)] {
       entry = evidential(form, "s", "reported", "Cut short").explained("the speaker was told it")
       expect replace_piece("cusco", cusco_si, entry).status() == 204
-      expect ask_folded("wasis").int_at("readings.size") == expected
+      expect ask("wasis", fold: true).int_at("readings.size") == expected
     }
   })
 }
@@ -1404,7 +1379,7 @@ test "a reading lists its repeats in their old order" {
     add_variety("puno")
     add_class("puno", "noun")
     _ = add_piece("puno", root("wasi", "noun").explained("house"))
-    expect folded_splits(ask_folded("wasi")) == ["ayacucho wasi [cusco puno]"]
+    expect folded_splits(ask("wasi", fold: true)) == ["ayacucho wasi [cusco puno]"]
   })
 }
 
@@ -1414,14 +1389,14 @@ test "readings stay apart while they differ in a meaning that's marked important
     guessed = evidential("si", "s", "guessed").explained("the speaker was told it")
     unmarked = Entry { ..guessed, meanings: [] }
     expect replace_piece("cusco", cusco_si, each(guessed, unmarked)).status() == 204
-    apart = ask_folded("wasis")
+    apart = ask("wasis", fold: true)
     expect folded_splits(apart) == ["ayacucho wasi-s []", "cusco wasi-s []"]
     expect apart.text_at("differences.0.distinction") == "evidence"
     expect apart.json_at("differences") == ask("wasis").json_at("differences")
     expect apart.json_at("agreed") == "[]"
 
     set_distinction("evidence", is_important: false)
-    expect folded_splits(ask_folded("wasis")) == ["ayacucho wasi-s [cusco]"]
+    expect folded_splits(ask("wasis", fold: true)) == ["ayacucho wasi-s [cusco]"]
   })
 }
 
@@ -1429,7 +1404,7 @@ test "a confirmed reading stays first when it's folded, and lends its mark to no
   with_server(() => {
     add_sample_rules()
     cusco = confirm_split("wasipis", "cusco wasi-pi-s")
-    folded = ask_folded("wasipis")
+    folded = ask("wasipis", fold: true)
     expect folded_splits(folded) == ["cusco wasi-pi-s [ayacucho]", "cusco wasi-pis []"]
     expect folded.text_at("readings.0.id") == cusco
     expect folded.json_at("readings.0.is_confirmed") == "true"
@@ -1438,7 +1413,7 @@ test "a confirmed reading stays first when it's folded, and lends its mark to no
     // A reading can be confirmed by the id that `also_in` gives.
     ayacucho = folded.text_at("readings.0.also_in.0.id")
     expect confirm(admin(), "wasipis", ayacucho).status() == 204
-    both = ask_folded("wasipis")
+    both = ask("wasipis", fold: true)
     expect folded_splits(both) == ["ayacucho wasi-pi-s [cusco]", "cusco wasi-pis []"]
     expect both.json_at("readings.0.is_confirmed") == "true"
     expect in_effect().sorted() == [ayacucho, cusco].sorted()
@@ -1457,17 +1432,17 @@ test "each repeat says whether it's confirmed in its own variety" {
     take_names("cusco", "noun")
     cusco = confirm_split("wasis", "cusco wasi-s")
     ayacucho = ask("wasis").text_at("readings.1.id")
-    one = ask_folded("wasis")
+    one = ask("wasis", fold: true)
     expect splits(one) == ["cusco wasi-s"] and one.json_at("readings.0.is_confirmed") == "true"
     expect one.json_at("readings.0.also_in") == only_repeat("ayacucho", ayacucho, false)
 
     expect confirm(admin(), "wasis", ayacucho).status() == 204
-    both = ask_folded("wasis")
+    both = ask("wasis", fold: true)
     expect splits(both) == ["ayacucho wasi-s"] and both.json_at("readings.0.is_confirmed") == "true"
     expect both.json_at("readings.0.also_in") == only_repeat("cusco", cusco, true)
 
     take_names("ayacucho", "noun")
-    named = send_folded("Juansi", ["Juan"])
+    named = send_passage("Juansi", ["Juan"], fold: true)
     expect splits(named, "parts.0.readings") == ["ayacucho juan-si"]
     expect named.json_at("parts.0.readings.0.also_in")
       == `[{"variety":"cusco","is_confirmed":false}]`
@@ -1477,16 +1452,16 @@ test "each repeat says whether it's confirmed in its own variety" {
 test "a word's limit counts its readings before they're folded" {
   with_server(() => {
     add_sample_rules()
-    add_pi_again()
+    add_second_pi(["ayacucho", "cusco"])
     word = "wasi" + "pi".repeat(8)
     expect ask(word).int_at("readings.size") == 512
 
-    folded = ask_folded(word).body
+    folded = ask(word, fold: true).body
     expect folded.count(`"variety":"ayacucho","is_confirmed"`) == 256
     expect folded.count(`"also_in":[{"variety":"cusco",`) == 256
       and folded.count(`"variety"`) == 512
 
-    refused = ask_folded(word + "pi")
+    refused = ask(word + "pi", fold: true)
     expect refused.status() == 422 and refused.body == ask(word + "pi").body
   })
 }
@@ -1503,16 +1478,16 @@ test "each word of a passage is folded as it is alone, and a name's repeat has n
   with_server(() => {
     add_sample_rules()
     for variety in ["ayacucho", "cusco"] { take_names(variety, "noun") }
-    reply = send_folded("Juansi wasipis", ["Juan"])
+    reply = send_passage("Juansi wasipis", ["Juan"], fold: true)
     expect splits(reply, "parts.0.readings") == ["ayacucho juan-si"]
     expect reply.json_at("parts.0.readings.0.also_in")
       == `[{"variety":"cusco","is_confirmed":false}]`
-    expect has_answer(reply, 2, ask_folded("wasipis")) and reply.json_at("to_check") == "[2]"
+    expect has_answer(reply, 2, ask("wasipis", fold: true)) and reply.json_at("to_check") == "[2]"
 
     take_names("cusco", "person")
     long = send_passage("Juan", ["Juan"])
     expect splits(long, "parts.0.readings") == ["ayacucho juan", "cusco juan", "cusco juan"]
-    folded = send_folded("Juan", ["Juan"])
+    folded = send_passage("Juan", ["Juan"], fold: true)
     expect folded_splits(folded, "parts.0.readings") == ["ayacucho juan [cusco]", "cusco juan []"]
     expect folded.json_at("parts.0.readings.1.pieces") == long.json_at("parts.0.readings.2.pieces")
   })
@@ -1521,82 +1496,84 @@ test "each word of a passage is folded as it is alone, and a name's repeat has n
 test "folding leaves a passage's other parts alone, and a word that differs is still to check" {
   with_server(() => {
     add_sample_rules()
-    add_pi_again()
+    add_second_pi(["ayacucho", "cusco"])
     no_readings = "¿llaqta, 1990 wasi{"pi".repeat(9)}?"
-    expect send_folded(no_readings).json_at("to_check") == "[1,3,5]"
-    expect send_folded(no_readings).body == send_passage(no_readings).body
+    expect send_passage(no_readings, fold: true).json_at("to_check") == "[1,3,5]"
+    expect send_passage(no_readings, fold: true).body == send_passage(no_readings).body
 
     guessed = evidential("si", "s", "guessed").explained("the speaker was told it")
     expect replace_piece("cusco", cusco_si, guessed).status() == 204
-    reply = send_folded("wasis")
+    reply = send_passage("wasis", fold: true)
     expect reply.int_at("parts.0.readings.size") == 2 and reply.json_at("to_check") == "[0]"
-    expect has_answer(reply, 0, ask_folded("wasis"))
+    expect has_answer(reply, 0, ask("wasis", fold: true))
   })
 }
 
 test "a passage's limit counts its readings before they're folded" {
   with_server(() => {
     add_sample_rules()
-    add_pi_again()
+    add_second_pi(["ayacucho", "cusco"])
     word = "wasi" + "pi".repeat(8) + " "
-    expect send_folded(word.repeat(6)).int_at("parts.10.readings.size") == 256
-    refused = send_folded(word.repeat(7))
+    expect send_passage(word.repeat(6), fold: true).int_at("parts.10.readings.size") == 256
+    refused = send_passage(word.repeat(7), fold: true)
     expect refused.status() == 422 and refused.body == send_passage(word.repeat(7)).body
   })
-}
-
-fn send_with_fold(value: Str) -> Reply {
-  admin().post("/passages", `{"text":"wasipi","fold":` + value + "}")
 }
 
 test "a passage's fold is true or false, and nothing else" {
   with_server(() => {
     add_sample_rules()
     long = send_passage("wasipi")
-    expect send_with_fold("false").body == long.body and not long.contains("also_in")
+    body = `{"text":"wasipi"}`
+    expect admin().post("/passages", with_member(body, "fold", "false")).body == long.body
+    expect not long.contains("also_in")
     for wrong in [`"true"`, `""`, "1", "null", "[true]"] {
-      expect refusal(send_with_fold(wrong)) == "fold "
+      expect refusal(admin().post("/passages", with_member(body, "fold", wrong))) == "fold "
     }
   })
 }
 
 // ## Races, failures and roles
 
+// Calls `fetch` three times while one of Cusco's pieces is corrected, in many orders. Each reply
+// has to be the one from before the correction, or the one from after it.
+fn expect_all_or_none(piece: Int, corrected: Entry, fetch: concurrent fn() -> Reply) {
+  before = fetch().body
+  bodies = simulate(only: [], () => tasks.map_index(4, i => {
+    if i == 1 { replace_piece("cusco", piece, corrected).body } else { fetch().body }
+  }))
+
+  after = fetch().body
+  expect after != before
+  for i in [0, 2, 3] { expect bodies[i] == before or bodies[i] == after }
+}
+
 test "a word that's read during a correction sees all of it or none" {
   with_server(() => {
     add_wasin()
-    before = ask("wasin").body
     change = SpellingChange { written: "n", after: ["i"], explanation: "Short after a vowel" }
-    corrected = Entry { ..suffix("mi", "evidence"), spelling_changes: [change] }.meaning(
-      "evidence",
-      "guessed",
-    )
-
-    bodies = simulate(only: [], () => tasks.map_index(4, i => {
-      if i == 1 { replace_piece("cusco", 3, corrected).body } else { ask("wasin").body }
-    }))
-
-    after = ask("wasin").body
-    expect after != before
-    for i in [0, 2, 3] { expect bodies[i] == before or bodies[i] == after }
+    mi = Entry { ..suffix("mi", "evidence"), spelling_changes: [change] }
+    expect_all_or_none(3, mi.meaning("evidence", "guessed"), () => ask("wasin"))
   })
 }
 
 test "a passage that's read during a correction has every word by the same rules" {
   with_server(() => {
     add_wasin()
-    before = send_passage("wasi wasin").body
-    bodies = simulate(only: [], () => tasks.map_index(3, i => {
-      if i == 1 {
-        replace_piece("cusco", 1, root("wasi", "noun").meaning("evidence", "guessed")).body
-      } else {
-        send_passage("wasi wasin").body
-      }
-    }))
+    corrected = root("wasi", "noun").meaning("evidence", "guessed")
+    expect_all_or_none(cusco_wasi, corrected, () => send_passage("wasi wasin"))
+  })
+}
 
-    after = send_passage("wasi wasin").body
-    expect after != before
-    for i in [0, 2] { expect bodies[i] == before or bodies[i] == after }
+test "a list that's read during a correction sees all of it or none" {
+  with_server(() => {
+    add_wasin()
+    ids = [confirm_split("wasi", "cusco wasi"), confirm_split("wasin", "cusco wasi-n")]
+    expect in_effect() == ids
+
+    corrected = root("wasi", "noun").meaning("evidence", "guessed")
+    expect_all_or_none(cusco_wasi, corrected, () => admin().get("/confirmations"))
+    expect in_effect().is_empty()
   })
 }
 

@@ -1,7 +1,7 @@
 // What scenes read in the server's replies.
 import json
 import server/scenarios { Reply }
-import ./requests { admin, ask, send_folded, send_passage }
+import ./requests { admin, ask, send_passage }
 
 // Returns the field that a 400 is for, and the code that its message names, as in "form U+02BB".
 pub fn refusal(reply: Reply) -> Text {
@@ -80,7 +80,7 @@ pub fn of_parts(reply: Reply, field: Str) -> List<Text> {
 // Returns the passage's `to_check`, which has to be the same when it's folded.
 pub fn to_check_in(text: Str, names: List<Text> = []) -> Text {
   positions = send_passage(text, names).json_at("to_check")
-  expect send_folded(text, names).json_at("to_check") == positions
+  expect send_passage(text, names, fold: true).json_at("to_check") == positions
   positions
 }
 

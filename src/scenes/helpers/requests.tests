@@ -84,19 +84,20 @@ pub fn replace_piece(variety: Str, id: Int, entry: Entry) -> Reply {
 
 // ## Asking and confirming
 
-pub fn ask(word: Str) -> Reply { admin().get("/readings?word={word.percent_encode()}") }
-
-pub fn ask_folded(word: Str) -> Reply {
-  admin().get("/readings?word={word.percent_encode()}&fold=true")
+// A `fold` that's false is left out of the request, here and in `send_passage`.
+pub fn ask(word: Str, fold: Bool = false) -> Reply {
+  path = "/readings?word={word.percent_encode()}"
+  admin().get(if fold { "{path}&fold=true" } else { path })
 }
 
-pub fn send_passage(text: Str, names: List<Text> = []) -> Reply {
-  admin().post("/passages", json.object().put("text", text).put("names", names).finish())
+pub fn send_passage(text: Str, names: List<Text> = [], fold: Bool = false) -> Reply {
+  body = json.object().put("text", text).put("names", names).finish()
+  admin().post("/passages", if fold { with_member(body, "fold", "true") } else { body })
 }
 
-pub fn send_folded(text: Str, names: List<Text> = []) -> Reply {
-  body = json.object().put("text", text).put("names", names).put("fold", true).finish()
-  admin().post("/passages", body)
+// Adds a member to a JSON object. Its value is written as JSON, so that it can be of any type.
+pub fn with_member(object: Str, name: Str, value: Str) -> Text {
+  "{object.trim_suffix("}")},{json.quote(name)}:{value}}"
 }
 
 pub fn confirm(client: TestClient, word: Str, reading_id: Str) -> Reply {

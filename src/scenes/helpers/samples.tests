@@ -57,15 +57,9 @@ pub fn add_wasin() {
   _ = add_piece("cusco", suffix("n", "evidence").meaning("evidence", "firsthand"))
 }
 
-// Each -pi of Ayacucho's then has two senses, and may follow another.
-pub fn add_second_pi() {
-  add_class("ayacucho", "case", after: ["case"])
-  _ = add_piece("ayacucho", suffix("pi", "case"))
-}
-
-// Each -pi then has two senses in both varieties, and may follow another.
-pub fn add_pi_again() {
-  for variety in ["ayacucho", "cusco"] {
+// In each of these varieties of the sample, -pi then has two senses, and may follow another.
+pub fn add_second_pi(varieties: [Str]) {
+  for variety in varieties {
     add_class(variety, "case", after: ["case"])
     _ = add_piece(variety, suffix("pi", "case").explained("again"))
   }
