@@ -1,6 +1,5 @@
 // These tests run the real server beside an empty database, on a simulated network and clock.
 import json
-import keys { FakeKeys }
 import sql
 import tasks
 import server/access_test { Customer }
@@ -21,16 +20,26 @@ import ./scenes/helpers/requests {
 }
 import ./scenes/helpers/samples {
   add_nouns, add_sample_rules, add_second_pi, add_wasin, ayacucho_wasi, cusco_kuna, cusco_pi,
-  cusco_si, cusco_wasi, evidential,
+  cusco_si, cusco_wasi, evidential, firsthand_n, missing_piece, owner_n,
 }
 
 with scenarios
 
-// The test database accepts any client, so its password is empty.
-with Keys, KeyChecks =
-  FakeKeys.with_keys([("DATABASE_URL", "".bytes), ("ADMIN_TOKEN", admin_token.bytes)])
+pub fn with_server(scene: fn()) {
+  test_db.run(main, database.Migrations.steps, settings: ["ADMIN_TOKEN={admin_token}"], scene)
+}
 
-fn with_server(scene: fn()) { test_db.run(main, database.Migrations.steps, scene) }
+// Starts the server on a database that has these rows, and no migration from the one that added
+// this column on.
+pub fn with_database_before(column: Str, rows: [Sql], scene: fn()) {
+  steps = database.Migrations.steps
+  count = steps.find_where(step => adds_column(step, column)) else panic("a migration adds it")
+  test_db.run(main, steps[..count], settings: ["ADMIN_TOKEN={admin_token}"], inserts: rows, scene)
+}
+
+fn adds_column(step: db.Step, column: Str) -> Bool {
+  step.statement().text_if_constant() is some(text) and text.contains("add column {column} ")
+}
 
 // ## Accounts
 
@@ -79,10 +88,9 @@ test "a token is shown once, and is never saved or logged" {
   })
 }
 
-test "the server doesn't start with an admin's token that could be guessed"
-    with Keys, KeyChecks =
-      FakeKeys.with_keys([("DATABASE_URL", "".bytes), ("ADMIN_TOKEN", "fifteen-letters".bytes)]) {
-  test_db.run(main, database.Migrations.steps, autostart: false, () => {
+test "the server doesn't start with an admin's token that could be guessed" {
+  short = "ADMIN_TOKEN=fifteen-letters"
+  test_db.run(main, database.Migrations.steps, autostart: false, settings: [short], () => {
     ended = run_command("")
     expect ended.exit_code == 2 and ended.stderr.contains("ADMIN_TOKEN")
   })
@@ -192,7 +200,7 @@ test "a senior can't enter a name as a piece" {
   with_server(() => {
     add_nouns("cusco")
     entry = Entry { ..root("juan", "noun"), kind: "name" }
-    for reply in [enter("cusco", entry), replace_piece("cusco", 1, entry)] {
+    for reply in [enter("cusco", entry), replace_piece("cusco", cusco_wasi, entry)] {
       expect reply.status() == 400 and reply.text_at("error") == "kind: must be root or suffix"
     }
   })
@@ -413,12 +421,12 @@ test "a piece with a wrong spelling change isn't saved at all" {
     ] {
       entry = Entry { ..root("qucha", "noun"), spelling_changes: [change, wrong] }
       expect enter("cusco", entry).text_at("field") == "spelling_changes[1].{field}"
-      expect replace_piece("cusco", 1, entry).status() == 400
+      expect replace_piece("cusco", cusco_wasi, entry).status() == 400
     }
 
     expect splits(ask("qocha")).is_empty() and splits(ask("wasi")) == ["cusco wasi"]
     entry = Entry { ..root("qucha", "noun"), spelling_changes: [change] }
-    expect replace_piece("cusco", 99, entry).status() == 404
+    expect replace_piece("cusco", missing_piece, entry).status() == 404
   })
 }
 
@@ -490,15 +498,18 @@ test "each field of a piece is taken at its limit, and refused past it" {
   with_server(() => {
     add_nouns("cusco")
     for i in 0..11 { set_distinction("point-{i}", is_important: false) }
-    for (_, entry) in at_limits(0) { expect replace_piece("cusco", 1, entry).status() == 204 }
+    for (_, entry) in at_limits(0) {
+      expect replace_piece("cusco", cusco_wasi, entry).status() == 204
+    }
+
     for (field, entry) in at_limits(1) {
-      reply = replace_piece("cusco", 1, entry)
+      reply = replace_piece("cusco", cusco_wasi, entry)
       expect reply.status() == 400 and reply.text_at("field") == field
     }
 
     body = json.encode(root("wasi", "noun"))
-    expect admin().put("/varieties/cusco/pieces/1", body.pad_end(65_536)).status() == 204
-    expect admin().put("/varieties/cusco/pieces/1", body.pad_end(65_537)).status() == 413
+    expect admin().put("/varieties/cusco/pieces/{cusco_wasi}", body.pad_end(65_536)).status() == 204
+    expect admin().put("/varieties/cusco/pieces/{cusco_wasi}", body.pad_end(65_537)).status() == 413
   })
 }
 
@@ -514,7 +525,7 @@ test "the database refuses a rule that names another variety's class" {
       expect is_saved("insert into link values ('cusco', {class}, 'noun')") == is_own
       expect is_saved("update piece set class = {class}") == is_own
       expect is_saved(
-        "insert into spelling_change values ('cusco', 1, 0, 'was', array[]::text[], {class}, false, 'Short')"
+        "insert into spelling_change values ('cusco', {cusco_wasi}, 0, 'was', array[]::text[], {class}, false, 'Short')"
       ) == is_own
     }
 
@@ -601,10 +612,14 @@ test "only a reading that the rules give can be confirmed, and it lasts only whi
     expect confirm(admin(), "wasin", "made-up").text_at("code") == "no_such_reading"
     expect confirm(admin(), "wasin", firsthand).status() == 204
 
-    _ = replace_piece("cusco", 3, suffix("n", "evidence").meaning("evidence", "firsthand"))
+    _ = replace_piece(
+      "cusco",
+      firsthand_n,
+      suffix("n", "evidence").meaning("evidence", "firsthand"),
+    )
     expect ask("wasin").json_at("readings.0.is_confirmed") == "true"
 
-    _ = replace_piece("cusco", 3, suffix("n", "evidence").meaning("evidence", "reported"))
+    _ = replace_piece("cusco", firsthand_n, suffix("n", "evidence").meaning("evidence", "reported"))
     expect not ask("wasin").contains(`"is_confirmed":true`)
     expect confirm(admin(), "wasin", firsthand).text_at("code") == "no_such_reading"
 
@@ -631,13 +646,13 @@ test "a confirmation has no effect while a form or a meaning is different, but s
     confirmed = ask("wasin").body
 
     for altered in altered_owners() {
-      expect replace_piece("cusco", 2, altered).status() == 204
+      expect replace_piece("cusco", owner_n, altered).status() == 204
       expect marks("wasin") == [false, false]
       expect ask("wasin").text_at("readings.1.pieces.1.class") == "owner"
       expect confirm(admin(), "wasin", owned).text_at("code") == "no_such_reading"
       expect confirmations() == ["wasin {owned} 2"]
 
-      expect replace_piece("cusco", 2, suffix("n", "owner")).status() == 204
+      expect replace_piece("cusco", owner_n, suffix("n", "owner")).status() == 204
       expect marks("wasin") == [true, false] and ask("wasin").body == confirmed
     }
   })
@@ -727,18 +742,19 @@ test "a confirmation that an earlier release saved has no effect, and can be wit
 // Cusco's wasi-pi had this id in the last release before names.
 const id_before_names: Str = "6ec33617dbba8aac07cb535dac8878c8fc788a0adc2025c0b6d20867504cacdc"
 
-const rows_before_names: Sql = """
-  insert into variety values ('cusco', 'Cusco-Collao');
-  insert into class values ('cusco', 'noun', true), ('cusco', 'case', true);
-  insert into link values ('cusco', 'noun', 'case');
-  insert into piece values
-    (1, 'cusco', 'root', 'wasi', 'noun', 'house'), (4, 'cusco', 'suffix', 'pi', 'case', 'in, at');
-  insert into confirmation
-  values ('6ec33617dbba8aac07cb535dac8878c8fc788a0adc2025c0b6d20867504cacdc', 'wasipi', 1)
-  """
+fn rows_before_names() -> List<Sql> {
+  [
+    "insert into variety values ('cusco', 'Cusco-Collao')",
+    "insert into class values ('cusco', 'noun', true), ('cusco', 'case', true)",
+    "insert into link values ('cusco', 'noun', 'case')",
+    "insert into piece values ({cusco_wasi}, 'cusco', 'root', 'wasi', 'noun', 'house')",
+    "insert into piece values ({cusco_pi}, 'cusco', 'suffix', 'pi', 'case', 'in, at')",
+    "insert into confirmation values ({id_before_names}, 'wasipi', 1)",
+  ]
+}
 
 test "a database from before names keeps its confirmations, and no class of it takes names" {
-  test_db.run(main, database.Migrations.steps[..9], inserts: [rows_before_names], () => {
+  with_database_before("takes_names", rows_before_names(), () => {
     classes = admin().get("/varieties/cusco/classes")
     for i in 0..2 { expect classes.json_at("items.{i}.takes_names") == "false" }
 
@@ -757,14 +773,14 @@ test "any senior may withdraw a confirmation that has no effect, and it doesn't 
     (firsthand, owned) =
       (ask("wasin").text_at("readings.0.id"), ask("wasin").text_at("readings.1.id"))
     for id in [firsthand, owned] { expect confirm(rosa, "wasin", id).status() == 204 }
-    expect replace_piece("cusco", 2, altered_owners()[0]).status() == 204
+    expect replace_piece("cusco", owner_n, altered_owners()[0]).status() == 204
 
     expect add_account("ana", "interpreter").delete("/confirmations/{owned}").status() == 403
     expect confirmations().size == 2
     expect inti.delete("/confirmations/{owned}").status() == 204
     expect confirmations() == ["wasin {firsthand} 2"]
 
-    expect replace_piece("cusco", 2, suffix("n", "owner")).status() == 204
+    expect replace_piece("cusco", owner_n, suffix("n", "owner")).status() == 204
     expect marks("wasin") == [true, false] and ask("wasin").text_at("readings.1.id") == owned
   })
 }
@@ -780,7 +796,7 @@ test "a confirmation comes back with a link, but doesn't pass to a piece that's 
     add_class("cusco", "owner", after: ["noun"])
     expect marks("wasin") == [true, false]
 
-    expect admin().delete("/varieties/cusco/pieces/2").status() == 204
+    expect admin().delete("/varieties/cusco/pieces/{owner_n}").status() == 204
     _ = add_piece("cusco", suffix("n", "owner"))
     expect marks("wasin") == [false, false]
     expect confirmations() == ["wasin {owned} 1"]
@@ -823,7 +839,7 @@ test "a confirmation that races a correction never passes to the corrected readi
       reply = if i == 0 {
         confirm(admin(), "wasin", owned)
       } else {
-        replace_piece("cusco", 2, altered_owners()[1])
+        replace_piece("cusco", owner_n, altered_owners()[1])
       }
 
       reply.status()
@@ -875,7 +891,7 @@ test "a correction is refused if another was saved since its version" {
 
     for wrong in [`"2"`, "null", "2.5", "true", "[2]"] {
       body = with_member(json.encode(second), "version", wrong)
-      expect refusal(admin().put("/varieties/cusco/pieces/{cusco_pi}", body)) == "version "
+      expect refusal(admin().put("/varieties/cusco/pieces/{cusco_pi}", body)) == "version"
     }
 
     expect listed_pi().body == kept.body
@@ -895,7 +911,7 @@ test "a new piece can't be given a version, and a missing one isn't said to have
 
     expect admin().get("/varieties/cusco/pieces").int_at("items.size") == 7
     for version in [1, 2] {
-      expect replace_piece("cusco", 99, entry.correcting(version)).status() == 404
+      expect replace_piece("cusco", missing_piece, entry.correcting(version)).status() == 404
       expect replace_piece("ayacucho", cusco_pi, entry.correcting(version)).status() == 404
     }
   })
@@ -929,7 +945,7 @@ const rows_before_versions: Sql = """
   """
 
 test "a database from before versions keeps its rules and confirmations, with each piece at 1" {
-  test_db.run(main, database.Migrations.steps[..10], inserts: [rows_before_versions], () => {
+  with_database_before("version", [rows_before_versions], () => {
     listed = admin().get("/varieties/cusco/pieces")
     for i in 0..2 { expect listed.int_at("items.{i}.version") == 1 }
     expect listed.json_at("items.1.spelling_changes.0.after") == `["a","i","u"]`
@@ -1013,7 +1029,7 @@ test "a correction is saved just if nothing was saved since its senior fetched t
           expect is_saved("update piece set explanation = {entry.explanation} where id = {id}")
         }
         :correct_another_piece => {
-          expect replace_piece("cusco", 1, root("wasi", "noun")).status() == 204
+          expect replace_piece("cusco", cusco_wasi, root("wasi", "noun")).status() == 204
         }
       }
 
@@ -1142,7 +1158,7 @@ test "a passage is taken at its limits, from anyone who's signed in, and refused
     expect send_passage("…".repeat(5000)).int_at("parts.size") == 1
 
     for text in ["wasi ".repeat(201), "1 ".repeat(201), "", " ".repeat(5001)] {
-      expect refusal(send_passage(text)) == "text "
+      expect refusal(send_passage(text)) == "text"
     }
   })
 }
@@ -1250,12 +1266,10 @@ test "a name's readings count toward the word's limit" {
 test "a name needs a word's letters, and there may be 50" {
   with_server(() => {
     expect refusal(send_passage("wasi", ["Rosa", "Juan Carlos"])) == "names[1] U+0020"
-    for name in ["", "a".repeat(101)] {
-      expect refusal(send_passage("wasi", [name])) == "names[0] "
-    }
+    for name in ["", "a".repeat(101)] { expect refusal(send_passage("wasi", [name])) == "names[0]" }
 
     expect send_passage("wasi", List.filled(50, "ñ".repeat(100))).status() == 200
-    expect refusal(send_passage("wasi", List.filled(51, copy "Juan"))) == "names "
+    expect refusal(send_passage("wasi", List.filled(51, copy "Juan"))) == "names"
   })
 }
 
@@ -1469,7 +1483,7 @@ test "a word's limit counts its readings before they're folded" {
 test "a word's fold is true or false, and nothing else" {
   with_server(() => {
     for wrong in ["=yes", "=", "", "=1", "=0", "=on", "=TRUE", "=true%20", "=true&fold=false"] {
-      expect refusal(admin().get("/readings?word=wasi&fold{wrong}")) == "fold "
+      expect refusal(admin().get("/readings?word=wasi&fold{wrong}")) == "fold"
     }
   })
 }
@@ -1528,7 +1542,7 @@ test "a passage's fold is true or false, and nothing else" {
     expect admin().post("/passages", with_member(body, "fold", "false")).body == long.body
     expect not long.contains("also_in")
     for wrong in [`"true"`, `""`, "1", "null", "[true]"] {
-      expect refusal(admin().post("/passages", with_member(body, "fold", wrong))) == "fold "
+      expect refusal(admin().post("/passages", with_member(body, "fold", wrong))) == "fold"
     }
   })
 }
@@ -1553,7 +1567,7 @@ test "a word that's read during a correction sees all of it or none" {
     add_wasin()
     change = SpellingChange { written: "n", after: ["i"], explanation: "Short after a vowel" }
     mi = Entry { ..suffix("mi", "evidence"), spelling_changes: [change] }
-    expect_all_or_none(3, mi.meaning("evidence", "guessed"), () => ask("wasin"))
+    expect_all_or_none(firsthand_n, mi.meaning("evidence", "guessed"), () => ask("wasin"))
   })
 }
 

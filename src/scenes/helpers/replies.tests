@@ -3,11 +3,13 @@ import json
 import server/scenarios { Reply }
 import ./requests { admin, ask, send_passage }
 
-// Returns the field that a 400 is for, and the code that its message names, as in "form U+02BB".
+// Returns the field that a 400 is for, and any character's code that its message names, as in
+// "fold" or "form U+02BB".
 pub fn refusal(reply: Reply) -> Text {
   expect reply.status() == 400
   codes = reply.text_at("error").words().filter(word => word.starts_with("U+"))
-  "{reply.text_at("field")} {codes.join(" ")}"
+  field = reply.text_at("field")
+  if codes.is_empty() { field } else { "{field} {codes.join(" ")}" }
 }
 
 // ## Words

@@ -3,11 +3,14 @@ import /src/grammar { SpellingChange }
 import ./requests { Entry, add_class, add_piece, add_variety, root, set_distinction, suffix }
 
 // The ids that `add_sample_rules` gives to some of its pieces.
-pub const cusco_wasi = 1
+pub const cusco_wasi = 1  // It has this id after `add_nouns("cusco")` or `add_wasin` too.
 pub const cusco_kuna = 3
 pub const cusco_pi = 4
 pub const cusco_si = 7
 pub const ayacucho_wasi = 8
+
+// No scene enters this many.
+pub const missing_piece = 99
 
 // Enters the rules of examples/nouns.sh.
 pub fn add_sample_rules() {
@@ -41,11 +44,16 @@ pub fn evidential(
   Entry { ..suffix(form, "evidential"), spelling_changes: [change] }.meaning("evidence", value)
 }
 
+// Enters a variety that has just the root "wasi", in the class "noun".
 pub fn add_nouns(variety: Str) {
   add_variety(variety)
   add_class(variety, "noun")
   _ = add_piece(variety, Entry { ..root("wasi", "noun"), explanation: "house" })
 }
+
+// The ids that `add_wasin` gives to its two suffixes.
+pub const owner_n = 2
+pub const firsthand_n = 3
 
 // In Cusco, "wasin" is "their house", or "it's a house, as I know firsthand".
 pub fn add_wasin() {
