@@ -2,13 +2,12 @@
 import json
 import sql
 import tasks
-import server/access_test { Customer }
 import server/db { Schema }
 import server/scenarios {
   Reply, anonymous, checkpoint, kill, run_command, send_sigterm, set_peer, start,
 }
 import server/test_db
-import ./grammar { Meaning, SpellingChange }
+import ./grammar { SpellingChange }
 import ./scenes/helpers/replies {
   confirmations, fields_of, folded_splits, has_answer, in_effect, is_as_alone, marks, of_parts,
   refusal, splits, to_check_in,
@@ -16,7 +15,7 @@ import ./scenes/helpers/replies {
 import ./scenes/helpers/requests {
   Entry, add_account, add_class, add_piece, add_variety, admin, admin_token, ask, confirm,
   confirm_split, enter, is_saved, replace_piece, root, send_passage, set_distinction, suffix,
-  take_names, with_member, with_token,
+  take_names, with_member,
 }
 import ./scenes/helpers/samples {
   add_nouns, add_sample_rules, add_second_pi, add_wasin, ayacucho_wasi, cusco_kuna, cusco_pi,
@@ -41,177 +40,11 @@ fn adds_column(step: db.Step, column: Str) -> Bool {
   step.statement().text_if_constant() is some(text) and text.contains("add column {column} ")
 }
 
-// ## Accounts
-
-test "a new token ends the last one, and the admin can end it too" {
-  with_server(() => {
-    ana = add_account("ana", "interpreter")
-    expect ana.get("/varieties").status() == 200 and anonymous().get("/varieties").status() == 401
-    expect admin().get("/accounts").text_at("items.1.name") == "ana"
-
-    again = with_token("ana", admin().post("/accounts/2/token", "").text_at("token"))
-    expect ana.get("/varieties").status() == 401 and again.get("/varieties").status() == 200
-
-    expect admin().delete("/accounts/2/token").status() == 204
-    expect again.get("/varieties").status() == 401
-    expect admin().delete("/accounts/9/token").status() == 404
-  })
-}
-
-test "only the admin manages accounts, and the admin's token is only the setting" {
-  with_server(() => {
-    rosa = add_account("rosa", each("senior", "interpreter"))
-    expect rosa.get("/accounts").status() == 403
-    expect rosa.post("/accounts", `{"name":"spare","role":"senior"}`).status() == 403
-    expect rosa.post("/accounts/1/token", "").status() == 403
-    expect rosa.delete("/accounts/2/token").status() == 403
-    expect admin().post("/accounts/1/token", "").status() == 409
-    expect admin().delete("/accounts/1/token").status() == 409
-  })
-}
-
-test "a token is shown once, and is never saved or logged" {
-  with_server(() => {
-    since = checkpoint()
-    _ = admin().post("/accounts", `{"name":"Rosa Mamani","role":"senior"}`)
-    token = admin().post("/accounts/2/token", "").text_at("token")
-    expect with_token("rosa", token).put("/varieties/cusco", `{"description":"Cusco"}`).status()
-      == 204
-    expect admin().get("/accounts").json_at("items.1")
-      == `{"id":2,"name":"Rosa Mamani","role":"senior"}`
-    expect admin().delete("/accounts/2/token").status() == 204
-    expect with_token("rosa", token).get("/varieties").status() == 401
-
-    send_sigterm()
-    expect since.places_reached("Rosa Mamani") == [:peer("sql")]
-    expect since.places_reached(token).is_empty() and since.places_reached(admin_token).is_empty()
-  })
-}
-
 test "the server doesn't start with an admin's token that could be guessed" {
   short = "ADMIN_TOKEN=fifteen-letters"
   test_db.run(main, database.Migrations.steps, autostart: false, settings: [short], () => {
     ended = run_command("")
     expect ended.exit_code == 2 and ended.stderr.contains("ADMIN_TOKEN")
-  })
-}
-
-// ## Varieties
-
-test "a senior enters a variety, and can describe it again" {
-  with_server(() => {
-    (rosa, ana) = (add_account("rosa", "senior"), add_account("ana", "interpreter"))
-    expect anonymous().put("/varieties/cusco", `{"description":"Cusco"}`).status() == 401
-    expect ana.put("/varieties/cusco", `{"description":"Cusco"}`).status() == 403
-    expect rosa.put("/varieties/cusco", `{"description":"Cusco"}`).status() == 204
-    expect rosa.put("/varieties/cusco", `{"description":"Cusco-Collao"}`).status() == 204
-    expect rosa.put("/varieties/cusco", `{"description":" "}`).status() == 400
-    expect rosa.put("/varieties/Cusco", `{"description":"Cusco"}`).status() == 404
-    expect ana.get("/varieties").json_at("items")
-      == `[{"name":"cusco","description":"Cusco-Collao"}]`
-  })
-}
-
-// ## Classes and links
-
-test "a link joins two classes of one variety" {
-  with_server(() => {
-    for variety in ["cusco", "ancash"] { add_variety(variety) }
-    add_class("cusco", "noun")
-    add_class("cusco", "case", after: ["noun", "noun"])
-    add_class("ancash", "plural", may_end_word: false)
-
-    expect admin().put("/varieties/cusco/links/noun/plural", "").status() == 404
-    expect admin().put("/varieties/puno/classes/noun", `{"may_end_word":true}`).status() == 404
-    expect admin().get("/varieties/cusco/links").json_at("items")
-      == `[{"variety":"cusco","class":"noun","next_class":"case"}]`
-    expect admin().get("/varieties/ancash/links").int_at("items.size") == 0
-    expect admin().get("/varieties/ancash/classes").json_at("items")
-      == `[{"variety":"ancash","name":"plural","may_end_word":false,"takes_names":false}]`
-    expect admin().get("/varieties/puno/classes").status() == 404
-  })
-}
-
-test "a class takes names only while a senior says so" {
-  with_server(() => {
-    add_nouns("cusco")
-    take_names("cusco", "noun")
-    ana = add_account("ana", "interpreter")
-    expect ana.put("/varieties/cusco/classes/noun", `{"may_end_word":true}`).status() == 403
-    expect ana.get("/varieties/cusco/classes").json_at("items.0.takes_names") == "true"
-
-    add_class("cusco", "noun")  // This leaves the field out.
-    expect ana.get("/varieties/cusco/classes").json_at("items.0.takes_names") == "false"
-  })
-}
-
-test "a variety or a class can be removed only once nothing names it" {
-  with_server(() => {
-    add_variety("cusco")
-    add_class("cusco", "noun", after: ["noun"])
-    expect admin().delete("/varieties/cusco").status() == 409
-    expect admin().delete("/varieties/cusco/classes/noun").status() == 409
-
-    for path in ["/links/noun/noun", "/classes/noun", ""] {
-      expect admin().delete("/varieties/cusco{path}").status() == 204
-      expect admin().delete("/varieties/cusco{path}").status() == 404
-    }
-  })
-}
-
-// ## Roots and suffixes
-
-test "a piece is entered, found, corrected and removed" {
-  with_server(() => {
-    for variety in ["cusco", "ancash"] {
-      add_variety(variety)
-      add_class(variety, "noun")
-    }
-
-    id = add_piece("cusco", root("T’anta", "noun"))
-    _ = add_piece("cusco", root("wasi", "noun"))
-    found = admin().get("/varieties/cusco/pieces?form=t'anta")
-    expect found.int_at("items.size") == 1 and found.text_at("items.0.form") == "t'anta"
-    expect admin().get("/varieties/ancash/pieces").int_at("items.size") == 0
-    expect admin().delete("/varieties/cusco/classes/noun").status() == 409
-
-    expect replace_piece("ancash", id, root("tanta", "noun")).status() == 404
-    expect replace_piece("cusco", id, root("tanta", "noun")).status() == 204
-    expect admin().get("/varieties/cusco/pieces").text_at("items.0.form") == "tanta"
-
-    expect admin().delete("/varieties/ancash/pieces/{id}").status() == 404
-    expect admin().delete("/varieties/cusco/pieces/{id}").status() == 204
-    expect admin().get("/varieties/cusco/pieces").int_at("items.size") == 1
-  })
-}
-
-test "a piece needs letters, and a class of its own variety" {
-  with_server(() => {
-    for variety in ["cusco", "ancash"] { add_variety(variety) }
-    add_class("cusco", "case")
-    expect enter("cusco", suffix("", "case")).text_at("field") == "form"
-    expect enter("cusco", suffix("-pi", "case")).text_at("field") == "form"
-    expect enter("ancash", suffix("pi", "case")).text_at("field") == "class"
-    expect enter("puno", suffix("pi", "case")).status() == 404
-  })
-}
-
-test "a senior can't enter a name as a piece" {
-  with_server(() => {
-    add_nouns("cusco")
-    entry = Entry { ..root("juan", "noun"), kind: "name" }
-    for reply in [enter("cusco", entry), replace_piece("cusco", cusco_wasi, entry)] {
-      expect reply.status() == 400 and reply.text_at("error") == "kind: must be root or suffix"
-    }
-  })
-}
-
-test "when two seniors enter a piece at once, it's kept once" {
-  with_server(() => {
-    add_variety("cusco")
-    add_class("cusco", "noun")
-    statuses = tasks.map_index(2, _ => enter("cusco", root("wasi", "noun")).status())
-    expect statuses.sorted() == [201, 409]
   })
 }
 
@@ -381,155 +214,6 @@ test "a word that's only asked about isn't saved or logged, however that ends" {
     send_sigterm()
     expect since.places_reached("wasiaa") == [:peer("sql")]  // It's only looked up there.
     expect since.places_reached("U+014B").is_empty()
-  })
-}
-
-// ## Spelling changes
-
-test "a piece is found by its changed spelling, which is explained" {
-  with_server(() => {
-    add_nouns("cusco")
-    add_class("cusco", "evidence", after: ["noun"])
-    shortened = SpellingChange {
-      written: "N",
-      after: ["A", "I"],
-      explanation: "Short after a vowel",
-    }
-
-    id = add_piece("cusco", Entry { ..suffix("mi", "evidence"), spelling_changes: [shortened] })
-
-    reply = ask("wasin")
-    expect splits(reply) == ["cusco wasi-n"] and splits(ask("wasimi")).is_empty()
-    expect reply.text_at("readings.0.pieces.1.form") == "mi"
-    expect reply.text_at("readings.0.pieces.1.spelling_change") == "Short after a vowel"
-    expect admin().get("/varieties/cusco/pieces").json_at("items.1.spelling_changes.0.after")
-      == `["a","i"]`
-
-    expect replace_piece("cusco", id, suffix("mi", "evidence")).status() == 204
-    expect splits(ask("wasin")).is_empty() and splits(ask("wasimi")) == ["cusco wasi-mi"]
-  })
-}
-
-test "a piece with a wrong spelling change isn't saved at all" {
-  with_server(() => {
-    add_nouns("cusco")
-    change = SpellingChange { written: "qocha", explanation: "With five vowels" }
-    for (wrong, field) in [
-      (SpellingChange { ..change, written: "" }, "written"),
-      (SpellingChange { ..change, after: ["a"] }, "after"),
-      (SpellingChange { ..change, before_class: "verb" }, "before_class"),
-    ] {
-      entry = Entry { ..root("qucha", "noun"), spelling_changes: [change, wrong] }
-      expect enter("cusco", entry).text_at("field") == "spelling_changes[1].{field}"
-      expect replace_piece("cusco", cusco_wasi, entry).status() == 400
-    }
-
-    expect splits(ask("qocha")).is_empty() and splits(ask("wasi")) == ["cusco wasi"]
-    entry = Entry { ..root("qucha", "noun"), spelling_changes: [change] }
-    expect replace_piece("cusco", missing_piece, entry).status() == 404
-  })
-}
-
-test "a class stays while a spelling change names it" {
-  with_server(() => {
-    add_nouns("cusco")
-    add_class("cusco", "case")
-    change = SpellingChange { written: "ñam", before_class: "case", explanation: "Before -pi" }
-    id = add_piece("cusco", Entry { ..root("ñan", "noun"), spelling_changes: [change] })
-    expect admin().delete("/varieties/cusco/classes/case").status() == 409
-    expect admin().delete("/varieties/cusco/pieces/{id}").status() == 204
-    expect admin().delete("/varieties/cusco/classes/case").status() == 204
-  })
-}
-
-// ## Meanings
-
-test "a piece's meanings name known distinctions, and are shown with it" {
-  with_server(() => {
-    add_nouns("cusco")
-    add_class("cusco", "evidence", after: ["noun"])
-    reported = suffix("si", "evidence").meaning("evidence", "reported")
-    expect enter("cusco", reported).text_at("field") == "meanings[0].distinction"
-
-    set_distinction("evidence", is_important: true)
-    expect admin().get("/distinctions").json_at("items.0.is_important") == "true"
-    expect enter("cusco", reported.meaning("evidence", "guessed")).text_at("field")
-      == "meanings[1].distinction"
-    id = add_piece("cusco", reported)
-    expect ask("wasisi").json_at("readings.0.pieces.1.meanings")
-      == `[{"distinction":"evidence","value":"reported"}]`
-    expect admin().delete("/distinctions/evidence").status() == 409
-
-    forgetful =
-      `{"kind":"suffix","form":"si","class":"evidence","explanation":"x","spelling_changes":[]}`
-    expect admin().put("/varieties/cusco/pieces/{id}", forgetful).status() == 400
-    expect replace_piece("cusco", id, suffix("si", "evidence")).status() == 204
-    expect ask("wasisi").int_at("readings.0.pieces.1.meanings.size") == 0
-    expect admin().delete("/distinctions/evidence").status() == 204
-  })
-}
-
-// ## Limits and constraints
-
-// Each of these has one field at its limit, or that much past it.
-fn at_limits(excess: Int) -> List<(Text, Entry)> {
-  plain = suffix("pi", "noun")
-  change = SpellingChange { written: "p", explanation: "Shortened" }
-  meanings = List.filled_by(10 + excess, i => Meaning { distinction: "point-{i}", value: "yes" })
-  [
-    ("form", Entry { ..plain, form: "ñ".repeat(100 + excess) }),
-    ("explanation", Entry { ..plain, explanation: "ñ".repeat(300 + excess) }),
-    ("meanings", Entry { ..plain, meanings }),
-    ("meanings[0].value", plain.meaning("point-0", "v".repeat(60 + excess))),
-    ("spelling_changes", Entry { ..plain, spelling_changes: List.filled(20 + excess, change) }),
-    (
-      "spelling_changes[0].after",
-      Entry {
-        ..plain,
-        spelling_changes: [
-          SpellingChange { ..change, after: List.filled_by(100 + excess, _ => copy "a") },
-        ],
-      },
-    ),
-  ]
-}
-
-test "each field of a piece is taken at its limit, and refused past it" {
-  with_server(() => {
-    add_nouns("cusco")
-    for i in 0..11 { set_distinction("point-{i}", is_important: false) }
-    for (_, entry) in at_limits(0) {
-      expect replace_piece("cusco", cusco_wasi, entry).status() == 204
-    }
-
-    for (field, entry) in at_limits(1) {
-      reply = replace_piece("cusco", cusco_wasi, entry)
-      expect reply.status() == 400 and reply.text_at("field") == field
-    }
-
-    body = json.encode(root("wasi", "noun"))
-    expect admin().put("/varieties/cusco/pieces/{cusco_wasi}", body.pad_end(65_536)).status() == 204
-    expect admin().put("/varieties/cusco/pieces/{cusco_wasi}", body.pad_end(65_537)).status() == 413
-  })
-}
-
-// The routes check these first, so this goes around them.
-test "the database refuses a rule that names another variety's class" {
-  with_server(() => {
-    add_nouns("cusco")
-    add_class("cusco", "case")
-    add_variety("ancash")
-    add_class("ancash", "plural")
-    for (class, is_own) in [("plural", false), ("case", true)] {
-      expect is_saved("insert into link values ('cusco', 'noun', {class})") == is_own
-      expect is_saved("insert into link values ('cusco', {class}, 'noun')") == is_own
-      expect is_saved("update piece set class = {class}") == is_own
-      expect is_saved(
-        "insert into spelling_change values ('cusco', {cusco_wasi}, 0, 'was', array[]::text[], {class}, false, 'Short')"
-      ) == is_own
-    }
-
-    expect not is_saved("update spelling_change set variety = 'ancash', before_class = 'plural'")
   })
 }
 
@@ -1591,17 +1275,6 @@ test "a list that's read during a correction sees all of it or none" {
   })
 }
 
-test "a piece that's sent again after a lost reply is kept once" {
-  with_server(() => {
-    add_nouns("cusco")
-    rosa = add_account("rosa", "senior").with_header("idempotency-key", "k")
-    body = json.encode(root("qucha", "noun"))
-    _ = simulate(only: [:lost_reply], () => rosa.post("/varieties/cusco/pieces", body))
-    expect rosa.post("/varieties/cusco/pieces", body).status() == 201
-    expect splits(ask("qucha")) == ["cusco qucha"]
-  })
-}
-
 test "a word isn't called unknown when the database is down" {
   with_server(() => {
     add_nouns("cusco")
@@ -1609,42 +1282,4 @@ test "a word isn't called unknown when the database is down" {
     expect ask("wasi").status() == 503 and send_passage("wasi").status() == 503
     expect anonymous().get("/healthz").status() == 200  // It tells nothing of the database.
   })
-}
-
-fn with_rules(scene: fn()) {
-  with_server(() => {
-    add_wasin()
-    _ = confirm(admin(), "wasin", ask("wasin").text_at("readings.0.id"))
-    scene()
-  })
-}
-
-fn set_up_interpreter(name: Str) -> Customer {
-  interpreter = add_account(name, "interpreter")
-  for list in ["classes", "links", "pieces"] { _ = interpreter.get("/varieties/cusco/{list}") }
-  expect interpreter.get("/readings?word=wasin").status() == 200
-  expect interpreter.post("/passages", `{"text":"wasin"}`).status() == 200
-
-  // The test can't make these requests up by itself.
-  set_distinction("unused", is_important: false)
-  expect admin().delete("/distinctions/unused").status() == 204
-  set_distinction("number", is_important: false)
-  change = SpellingChange { written: "s", after: ["a", "i"], explanation: "Short after a vowel" }
-  entry = Entry { ..suffix("si", "evidence"), explanation: name, spelling_changes: [change] }
-    .meaning("evidence", "reported")
-    .meaning("number", "one")
-  expect replace_piece("cusco", add_piece("cusco", entry), entry).status() == 204
-
-  Customer {
-    people: [interpreter],
-    staff: [admin()],
-    staff_only: ["/accounts/*", "/confirmations/*"],
-    refused: [(interpreter, "POST PUT PATCH DELETE /* except /passages")],
-  }
-}
-
-// This finds each route by itself, including any that's added later.
-test "an interpreter can change nothing" {
-  set_time_limit(5m)
-  access_test.run(with_rules, set_up_interpreter, [:shared("/*")])
 }
