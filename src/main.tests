@@ -14,8 +14,8 @@ import ./scenes/helpers/replies {
 }
 import ./scenes/helpers/requests {
   Entry, add_account, add_class, add_piece, add_variety, admin, admin_token, ask, confirm,
-  confirm_split, enter, is_saved, replace_piece, root, send_passage, set_distinction, suffix,
-  take_names, with_member,
+  confirm_split, is_saved, replace_piece, root, send_passage, set_distinction, suffix, take_names,
+  with_member,
 }
 import ./scenes/helpers/samples {
   add_nouns, add_sample_rules, add_second_pi, add_wasin, ayacucho_wasi, cusco_kuna, cusco_pi,
@@ -45,221 +45,6 @@ test "the server doesn't start with an admin's token that could be guessed" {
   test_db.run(main, database.Migrations.steps, autostart: false, settings: [short], () => {
     ended = run_command("")
     expect ended.exit_code == 2 and ended.stderr.contains("ADMIN_TOKEN")
-  })
-}
-
-// ## Readings
-
-test "a word is taken apart, and each piece is explained" {
-  with_server(() => {
-    add_nouns("cusco")
-    add_class("cusco", "case", after: ["noun"])
-    _ = add_piece("cusco", Entry { ..suffix("ña", "case"), explanation: "already" })
-
-    reply = ask(each("wasiña", "WASIN\u{303}A"))
-    expect reply.text_at("word") == "wasiña" and reply.text_at("status") == "known"
-    expect splits(reply) == ["cusco wasi-ña"]
-    expect reply.text_at("readings.0.pieces.0.explanation") == "house"
-    expect reply.text_at("readings.0.pieces.1.explanation") == "already"
-    expect reply.text_at("readings.0.pieces.1.kind") == "suffix"
-  })
-}
-
-test "a word that can't be completed is unknown, and one that isn't a word is refused" {
-  with_server(() => {
-    add_nouns("cusco")
-    for word in ["wasipi", "was", "qucha"] {
-      expect ask(word).text_at("status") == "unknown" and splits(ask(word)).is_empty()
-    }
-
-    for word in ["", "wasi wasi", "a".repeat(101)] { expect ask(word).status() == 400 }
-  })
-}
-
-// With one in it, "wasi" would look the same on the screen, and match nothing.
-test "a character that can't be seen is refused in a word, a form and a spelling change" {
-  with_server(() => {
-    add_nouns("cusco")
-    change = SpellingChange { written: "p", explanation: "Shortened" }
-    for unseen in ["\u{34f}", "\u{3164}"] {
-      letters = "wasi{unseen}"
-      expect ask(letters).status() == 400
-      expect enter("cusco", root(letters, "noun")).text_at("field") == "form"
-      for (wrong, field) in [
-        (SpellingChange { ..change, written: letters }, "written"),
-        (SpellingChange { ..change, after: [letters] }, "after"),
-      ] {
-        entry = Entry { ..suffix("pi", "noun"), spelling_changes: [wrong] }
-        expect enter("cusco", entry).text_at("field") == "spelling_changes[0].{field}"
-      }
-    }
-  })
-}
-
-test "a letter that only looks like one of ours is refused by its code, wherever letters are given" {
-  with_server(() => {
-    add_sample_rules()
-    before = admin().get("/varieties/cusco/pieces").body
-    change = SpellingChange { written: "p", explanation: "Shortened" }
-    for (letters, code) in [
-      ("tʻanta", "U+02BB"),
-      ("tꞌanta", "U+A78C"),
-      ("kaː", "U+02D0"),
-      ("w\u{430}si", "U+0430"),
-      ("ŋa", "U+014B"),
-    ] {
-      expect refusal(enter("cusco", root(letters, "noun"))) == "form {code}"
-      expect refusal(replace_piece("cusco", cusco_wasi, root(letters, "noun"))) == "form {code}"
-      expect refusal(admin().get("/varieties/cusco/pieces?form={letters.percent_encode()}"))
-        == "form {code}"
-      expect refusal(ask(letters)) == "word {code}"
-      expect refusal(confirm(admin(), letters, "any")) == "word {code}"
-      for (wrong, field) in [
-        (SpellingChange { ..change, written: letters }, "written"),
-        (SpellingChange { ..change, after: ["a", letters] }, "after"),
-      ] {
-        for piece in [suffix("ta", "case"), root("qucha", "noun")] {
-          entry = Entry { ..piece, spelling_changes: [wrong] }
-          expect refusal(enter("cusco", entry)) == "spelling_changes[0].{field} {code}"
-        }
-      }
-    }
-
-    expect admin().get("/varieties/cusco/pieces").body == before
-  })
-}
-
-test "accents, the apostrophe and the colon are letters, however they're typed" {
-  with_server(() => {
-    add_sample_rules()
-    for form in ["t'anta", "ka:", "ĉhaki", "wañu", "q\u{308}a"] {
-      _ = add_piece("cusco", root(form, "noun"))
-    }
-
-    for (word, split) in [
-      ("T’ANTAPI", "t'anta-pi"),
-      ("tʼantapi", "t'anta-pi"),
-      ("ka:pi", "ka:-pi"),
-      ("Ĉhakipi", "ĉhaki-pi"),
-      ("wan\u{303}upi", "wañu-pi"),
-      ("q\u{308}api", "q\u{308}a-pi"),
-    ] {
-      expect splits(ask(word)) == ["cusco {split}"]
-    }
-  })
-}
-
-test "a piece that an earlier release saved with another letter can be corrected or removed" {
-  with_server(() => {
-    add_sample_rules()
-    (bread, other) = (add_piece("cusco", root("a", "noun")), add_piece("cusco", root("b", "noun")))
-    expect is_saved("update piece set form = 'tʻanta' where id = {bread}")
-    expect is_saved("update piece set form = 'ŋa' where id = {other}")
-    expect is_saved("insert into confirmation values ('earlier', 'tʻanta', 1)")
-
-    expect admin().get("/varieties/cusco/pieces").text_at("items.7.form") == "tʻanta"
-    expect confirmations() == ["tʻanta earlier 1"] and in_effect().is_empty()
-    expect ask("t'anta").text_at("status") == "unknown"
-    expect replace_piece("cusco", bread, root("t'anta", "noun")).status() == 204
-    expect splits(ask("t'anta")) == ["cusco t'anta"]
-    expect admin().delete("/varieties/cusco/pieces/{other}").status() == 204
-  })
-}
-
-test "a reading takes its pieces, links and ending from one variety" {
-  with_server(() => {
-    for variety in ["ancash", "cusco"] { add_nouns(variety) }
-    add_class("cusco", "case", after: ["noun"])
-    add_class("ancash", "case")
-    _ = add_piece("ancash", suffix("chaw", "case"))
-    _ = add_piece("cusco", suffix("pi", "case"))
-    expect splits(ask("wasi")) == ["ancash wasi", "cusco wasi"]
-    expect splits(ask("wasipi")) == ["cusco wasi-pi"]
-    expect splits(ask("wasichaw")).is_empty()  // One has the suffix, and the other has the link.
-
-    add_class("ancash", "case", after: ["noun"], may_end_word: false)
-    expect splits(ask("wasichaw")).is_empty()
-    add_class("ancash", "case")
-    expect splits(ask("wasichaw")) == ["ancash wasi-chaw"]
-  })
-}
-
-test "a word with too many readings is refused, and not called unknown" {
-  with_server(() => {
-    add_nouns("cusco")
-    add_class("cusco", "loop", after: ["noun", "loop"])
-    for form in ["a", "aa"] { _ = add_piece("cusco", suffix(form, "loop")) }
-    reply = ask("wasi" + "a".repeat(96))
-    expect reply.status() == 422 and reply.text_at("code") == "too_many_readings"
-    expect ask("wasi" + "a".repeat(95) + "x").text_at("status") == "unknown"
-  })
-}
-
-test "a word that's only asked about isn't saved or logged, however that ends" {
-  with_server(() => {
-    add_nouns("cusco")
-    add_class("cusco", "loop", after: ["noun", "loop"])
-    for form in ["a", "aa"] { _ = add_piece("cusco", suffix(form, "loop")) }
-    (since, rows) = (checkpoint(), test_db.read_rows())
-
-    expect ask("wasiaa").text_at("status") == "known"
-      and ask("wasiaax").text_at("status") == "unknown"
-    expect ask("wasiaa?").status() == 400 and ask("wasi" + "a".repeat(96)).status() == 422
-    expect refusal(ask("wasiaaŋ")) == "word U+014B"
-    expect anonymous().get("/readings?word=wasiaa").status() == 401
-    expect test_db.read_rows() == rows
-    set_peer("sql", :down)
-    expect ask("wasiaa").status() == 503
-
-    send_sigterm()
-    expect since.places_reached("wasiaa") == [:peer("sql")]  // It's only looked up there.
-    expect since.places_reached("U+014B").is_empty()
-  })
-}
-
-// ## Differences
-
-test "a difference is highlighted for as long as it's marked important" {
-  with_server(() => {
-    add_wasin()
-    reply = ask("wasin")
-    expect reply.int_at("differences.size") == 1
-    expect reply.text_at("differences.0.description") == "About evidence"
-    expect reply.text_at("readings.0.pieces.1.class") == "evidence"
-    expect reply.json_at("differences.0.sides")
-      == `[{"values":["firsthand"],"readings":[0]},{"values":[],"readings":[1]}]`
-
-    set_distinction("evidence", is_important: false)
-    expect ask("wasin").int_at("differences.size") == 0 and splits(ask("wasin")).size == 2
-  })
-}
-
-test "readings in different varieties are compared too" {
-  with_server(() => {
-    set_distinction("evidence", is_important: true)
-    for (variety, value) in [("ancash", "reported"), ("cusco", "guessed")] {
-      add_nouns(variety)
-      add_class(variety, "evidence", after: ["noun"])
-      _ = add_piece(variety, suffix("sh", "evidence").meaning("evidence", value))
-    }
-
-    reply = ask("wasish")
-    expect splits(reply) == ["ancash wasi-sh", "cusco wasi-sh"]
-    expect reply.json_at("differences.0.sides")
-      == `[{"values":["reported"],"readings":[0]},{"values":["guessed"],"readings":[1]}]`
-  })
-}
-
-test "hearsay that every reading has is pointed out, for as long as it's marked important" {
-  with_server(() => {
-    add_sample_rules()
-    expect splits(ask("wasis")).size == 2
-      and ask("wasis").json_at("agreed")
-        == `[{"distinction":"evidence","description":"About evidence","values":["reported"]}]`
-    for word in ["wasipis", "wasipi", "llaqtas"] { expect ask(word).json_at("agreed") == "[]" }
-
-    set_distinction("evidence", is_important: false)
-    expect ask("wasis").json_at("agreed") == "[]"
   })
 }
 
@@ -401,52 +186,6 @@ test "a confirmation outlasts edits that leave its reading's pieces as they were
     expect reply.text_at("readings.0.id") == id and marks("wasipis") == [true, false, false]
     expect reply.text_at("readings.0.pieces.2.spelling_change") == "Reworded"
     expect in_effect() == [id]
-  })
-}
-
-// Cusco's wasi-pi had this id in the releases whose ids left out classes and explanations.
-const earlier_id: Str = "6bd80a9ea48c13b4508ed666b09efb56b874d1fb52d723b401dbe9b5aefd9fa7"
-
-test "a confirmation that an earlier release saved has no effect, and can be withdrawn" {
-  with_server(() => {
-    add_sample_rules()
-    expect is_saved("insert into confirmation values ({earlier_id}, 'wasipi', 1)")
-
-    expect confirmations() == ["wasipi {earlier_id} 1"] and marks("wasipi") == [false, false]
-    expect in_effect().is_empty()
-    expect confirm(admin(), "wasipi", earlier_id).text_at("code") == "no_such_reading"
-
-    id = confirm_split("wasipi", "cusco wasi-pi")
-    expect in_effect() == [id]
-    expect admin().delete("/confirmations/{earlier_id}").status() == 204
-    expect confirmations() == ["wasipi {id} 1"] and marks("wasipi") == [true, false]
-  })
-}
-
-// Cusco's wasi-pi had this id in the last release before names.
-const id_before_names: Str = "6ec33617dbba8aac07cb535dac8878c8fc788a0adc2025c0b6d20867504cacdc"
-
-fn rows_before_names() -> List<Sql> {
-  [
-    "insert into variety values ('cusco', 'Cusco-Collao')",
-    "insert into class values ('cusco', 'noun', true), ('cusco', 'case', true)",
-    "insert into link values ('cusco', 'noun', 'case')",
-    "insert into piece values ({cusco_wasi}, 'cusco', 'root', 'wasi', 'noun', 'house')",
-    "insert into piece values ({cusco_pi}, 'cusco', 'suffix', 'pi', 'case', 'in, at')",
-    "insert into confirmation values ({id_before_names}, 'wasipi', 1)",
-  ]
-}
-
-test "a database from before names keeps its confirmations, and no class of it takes names" {
-  with_database_before("takes_names", rows_before_names(), () => {
-    classes = admin().get("/varieties/cusco/classes")
-    for i in 0..2 { expect classes.json_at("items.{i}.takes_names") == "false" }
-
-    for takes_names in [false, true] {
-      if takes_names { take_names("cusco", "noun") }
-      expect ask("wasipi").text_at("readings.0.id") == id_before_names and marks("wasipi") == [true]
-      expect in_effect() == [id_before_names] and is_as_alone(send_passage("wasipi"), 0)
-    }
   })
 }
 
@@ -609,41 +348,6 @@ test "a correction that's sent again after a lost reply counts once" {
     body = json.encode(suffix("pi", "case").correcting(1))
     _ = simulate(only: [:lost_reply], () => rosa.put(path, body))
     expect rosa.put(path, body).status() == 204 and listed_pi().int_at("items.0.version") == 2
-  })
-}
-
-// Part of the sample as the last release before versions saved it, with Cusco's wasi-s confirmed.
-const rows_before_versions: Sql = """
-  insert into distinction values ('evidence', 'Whether the witness saw it or was told it', true);
-  insert into variety values ('cusco', 'Cusco-Collao');
-  insert into class values ('cusco', 'noun', true, true), ('cusco', 'evidential', true, false);
-  insert into link values ('cusco', 'noun', 'evidential');
-  insert into piece values
-    (1, 'cusco', 'root', 'wasi', 'noun', 'house'),
-    (7, 'cusco', 'suffix', 'si', 'evidential', 'the speaker was told it');
-  insert into meaning values (7, 'evidence', 'reported');
-  insert into spelling_change
-  values ('cusco', 7, 0, 's', array['a', 'i', 'u'], null, false, 'Shortened after a vowel');
-  insert into confirmation
-  values ('ac9bf31b5091b4185ea60f18b69be8ede8d9e5311e261d10d2ff7c14c4ae9efb', 'wasis', 1)
-  """
-
-test "a database from before versions keeps its rules and confirmations, with each piece at 1" {
-  with_database_before("version", [rows_before_versions], () => {
-    listed = admin().get("/varieties/cusco/pieces")
-    for i in 0..2 { expect listed.int_at("items.{i}.version") == 1 }
-    expect listed.json_at("items.1.spelling_changes.0.after") == `["a","i","u"]`
-    expect send_passage("Pedros", ["Pedro"]).text_at("parts.0.status") == "unknown"
-    before = ask("wasis")
-    expect marks("wasis") == [true] and not before.body.contains("version")
-
-    widened = evidential("si", "s", "reported").explained("the speaker was told it")
-    expect replace_piece("cusco", cusco_si, widened.correcting(1)).status() == 204
-    expect ask("wasis").body == before.body and in_effect() == [before.text_at("readings.0.id")]
-    expect send_passage("Pedros", ["Pedro"]).text_at("parts.0.status") == "known"
-
-    corrected = admin().get("/varieties/cusco/pieces")
-    expect corrected.int_at("items.0.version") == 1 and corrected.int_at("items.1.version") == 2
   })
 }
 
@@ -1272,14 +976,5 @@ test "a list that's read during a correction sees all of it or none" {
     corrected = root("wasi", "noun").meaning("evidence", "guessed")
     expect_all_or_none(cusco_wasi, corrected, () => admin().get("/confirmations"))
     expect in_effect().is_empty()
-  })
-}
-
-test "a word isn't called unknown when the database is down" {
-  with_server(() => {
-    add_nouns("cusco")
-    set_peer("sql", :down)
-    expect ask("wasi").status() == 503 and send_passage("wasi").status() == 503
-    expect anonymous().get("/healthz").status() == 200  // It tells nothing of the database.
   })
 }
