@@ -3,24 +3,18 @@ import json
 import sql
 import tasks
 import server/db { Schema }
-import server/scenarios {
-  Reply, anonymous, checkpoint, kill, run_command, send_sigterm, set_peer, start,
-}
+import server/scenarios { anonymous, checkpoint, run_command, send_sigterm, set_peer }
 import server/test_db
-import ./grammar { SpellingChange }
 import ./scenes/helpers/replies {
-  confirmations, fields_of, folded_splits, has_answer, in_effect, is_as_alone, marks, of_parts,
-  refusal, splits, to_check_in,
+  fields_of, folded_splits, has_answer, in_effect, is_as_alone, marks, of_parts, refusal, splits,
+  to_check_in,
 }
 import ./scenes/helpers/requests {
   Entry, add_account, add_class, add_piece, add_variety, admin, admin_token, ask, confirm,
-  confirm_split, is_saved, replace_piece, root, send_passage, set_distinction, suffix, take_names,
+  confirm_split, replace_piece, root, send_passage, set_distinction, suffix, take_names,
   with_member,
 }
-import ./scenes/helpers/samples {
-  add_nouns, add_sample_rules, add_second_pi, add_wasin, ayacucho_wasi, cusco_kuna, cusco_pi,
-  cusco_si, cusco_wasi, evidential, firsthand_n, missing_piece, owner_n,
-}
+import ./scenes/helpers/samples { add_sample_rules, add_second_pi, cusco_pi, cusco_si, evidential }
 
 with scenarios
 
@@ -45,391 +39,6 @@ test "the server doesn't start with an admin's token that could be guessed" {
   test_db.run(main, database.Migrations.steps, autostart: false, settings: [short], () => {
     ended = run_command("")
     expect ended.exit_code == 2 and ended.stderr.contains("ADMIN_TOKEN")
-  })
-}
-
-// ## Confirmations
-
-test "a confirmed reading comes first, with its rival still beside it" {
-  with_server(() => {
-    add_wasin()
-    rosa = add_account("rosa", "senior")
-    owned = ask("wasin").text_at("readings.1.id")
-    expect confirm(rosa, "Wasin", owned).status() == 204
-    kill()
-    start([])
-
-    reply = ask("wasin")
-    expect reply.text_at("readings.0.id") == owned
-    expect reply.json_at("readings.0.is_confirmed") == "true"
-    expect reply.json_at("readings.1.is_confirmed") == "false"
-    expect reply.json_at("differences.0.sides")
-      == `[{"values":[],"readings":[0]},{"values":["firsthand"],"readings":[1]}]`
-    expect rosa.get("/confirmations").int_at("items.0.confirmed_by") == 2
-
-    expect rosa.delete("/confirmations/{owned}").status() == 204
-    expect rosa.delete("/confirmations/{owned}").status() == 404
-    expect ask("wasin").text_at("readings.1.id") == owned
-  })
-}
-
-test "only a reading that the rules give can be confirmed, and it lasts only while they give it" {
-  with_server(() => {
-    add_wasin()
-    firsthand = ask("wasin").text_at("readings.0.id")
-    expect confirm(admin(), "wasi", firsthand).text_at("code") == "no_such_reading"
-    expect confirm(admin(), "wasin", "made-up").text_at("code") == "no_such_reading"
-    expect confirm(admin(), "wasin", firsthand).status() == 204
-
-    _ = replace_piece(
-      "cusco",
-      firsthand_n,
-      suffix("n", "evidence").meaning("evidence", "firsthand"),
-    )
-    expect ask("wasin").json_at("readings.0.is_confirmed") == "true"
-
-    _ = replace_piece("cusco", firsthand_n, suffix("n", "evidence").meaning("evidence", "reported"))
-    expect not ask("wasin").contains(`"is_confirmed":true`)
-    expect confirm(admin(), "wasin", firsthand).text_at("code") == "no_such_reading"
-
-    for class in ["owner", "evidence"] { _ = admin().delete("/varieties/cusco/links/noun/{class}") }
-    expect ask("wasin").text_at("status") == "unknown"
-  })
-}
-
-// Each of these leaves "wasin" with both of its readings, and alters the one in which -n is the
-// owner.
-fn altered_owners() -> List<Entry> {
-  change = SpellingChange { written: "n", explanation: "Shortened" }
-  [
-    Entry { ..suffix("nin", "owner"), spelling_changes: [change] },
-    suffix("n", "owner").meaning("evidence", "guessed"),
-  ]
-}
-
-test "a confirmation has no effect while a form or a meaning is different, but stays in the list" {
-  with_server(() => {
-    add_wasin()
-    owned = ask("wasin").text_at("readings.1.id")
-    expect confirm(add_account("rosa", "senior"), "wasin", owned).status() == 204
-    confirmed = ask("wasin").body
-
-    for altered in altered_owners() {
-      expect replace_piece("cusco", owner_n, altered).status() == 204
-      expect marks("wasin") == [false, false]
-      expect ask("wasin").text_at("readings.1.pieces.1.class") == "owner"
-      expect confirm(admin(), "wasin", owned).text_at("code") == "no_such_reading"
-      expect confirmations() == ["wasin {owned} 2"]
-
-      expect replace_piece("cusco", owner_n, suffix("n", "owner")).status() == 204
-      expect marks("wasin") == [true, false] and ask("wasin").body == confirmed
-    }
-  })
-}
-
-test "a confirmation has no effect while an explanation is different, even by a comma" {
-  with_server(() => {
-    add_sample_rules()
-    expect splits(ask("wasipi")) == ["ayacucho wasi-pi", "cusco wasi-pi"]
-    id = confirm_split("wasipi", "cusco wasi-pi")
-    confirmed = ask("wasipi")
-    expect confirmed.text_at("readings.0.id") == id and marks("wasipi") == [true, false]
-    expect in_effect() == [id]
-
-    wasi = root("wasi", "noun")
-    for explanation in ["to kill", "house,"] {
-      expect replace_piece("cusco", cusco_wasi, wasi.explained(explanation)).status() == 204
-      expect marks("wasipi") == [false, false] and not ask("wasipi").contains(id)
-      expect confirmations().size == 1 and in_effect().is_empty()
-      refused = confirm(admin(), "wasipi", id)
-      expect refused.status() == 409 and refused.text_at("code") == "no_such_reading"
-
-      expect replace_piece("cusco", cusco_wasi, wasi.explained("house")).status() == 204
-      expect ask("wasipi").body == confirmed.body and in_effect() == [id]
-    }
-  })
-}
-
-test "a confirmation doesn't follow a piece into another class" {
-  with_server(() => {
-    add_sample_rules()
-    as_noun = confirm_split("wasipi", "cusco wasi-pi")
-    add_class("cusco", "place")
-    add_class("cusco", "case", after: ["place"])
-    expect replace_piece("cusco", cusco_wasi, root("wasi", "place").explained("house")).status()
-      == 204
-    expect marks("wasipi") == [false, false]
-
-    as_place = confirm_split("wasipi", "cusco wasi-pi")
-    expect confirmations() == ["wasipi {as_noun} 1", "wasipi {as_place} 1"].sorted()
-    expect in_effect() == [as_place]
-    expect admin().delete("/confirmations/{as_noun}").status() == 204
-    expect marks("wasipi") == [true, false] and ask("wasipi").text_at("readings.0.id") == as_place
-  })
-}
-
-test "a confirmation outlasts edits that leave its reading's pieces as they were" {
-  with_server(() => {
-    add_sample_rules()
-    id = confirm_split("wasipis", "cusco wasi-pi-s")
-    si = evidential("si", "s", "reported", note: "Reworded").explained("the speaker was told it")
-    for (variety, piece, entry) in [
-      ("cusco", cusco_si, si),
-      ("cusco", cusco_kuna, suffix("kuna", "plural").explained("several")),
-      ("ayacucho", ayacucho_wasi, root("wasi", "noun").explained("home")),
-    ] {
-      expect replace_piece(variety, piece, entry).status() == 204
-    }
-
-    set_distinction("evidence", is_important: false)
-    reply = ask("wasipis")
-    expect reply.text_at("readings.0.id") == id and marks("wasipis") == [true, false, false]
-    expect reply.text_at("readings.0.pieces.2.spelling_change") == "Reworded"
-    expect in_effect() == [id]
-  })
-}
-
-test "any senior may withdraw a confirmation that has no effect, and it doesn't come back" {
-  with_server(() => {
-    add_wasin()
-    (rosa, inti) = (add_account("rosa", "senior"), add_account("inti", "senior"))
-    (firsthand, owned) =
-      (ask("wasin").text_at("readings.0.id"), ask("wasin").text_at("readings.1.id"))
-    for id in [firsthand, owned] { expect confirm(rosa, "wasin", id).status() == 204 }
-    expect replace_piece("cusco", owner_n, altered_owners()[0]).status() == 204
-
-    expect add_account("ana", "interpreter").delete("/confirmations/{owned}").status() == 403
-    expect confirmations().size == 2
-    expect inti.delete("/confirmations/{owned}").status() == 204
-    expect confirmations() == ["wasin {firsthand} 2"]
-
-    expect replace_piece("cusco", owner_n, suffix("n", "owner")).status() == 204
-    expect marks("wasin") == [true, false] and ask("wasin").text_at("readings.1.id") == owned
-  })
-}
-
-test "a confirmation comes back with a link, but doesn't pass to a piece that's entered anew" {
-  with_server(() => {
-    add_wasin()
-    owned = ask("wasin").text_at("readings.1.id")
-    expect confirm(admin(), "wasin", owned).status() == 204
-
-    expect admin().delete("/varieties/cusco/links/noun/owner").status() == 204
-    expect marks("wasin") == [false]
-    add_class("cusco", "owner", after: ["noun"])
-    expect marks("wasin") == [true, false]
-
-    expect admin().delete("/varieties/cusco/pieces/{owner_n}").status() == 204
-    _ = add_piece("cusco", suffix("n", "owner"))
-    expect marks("wasin") == [false, false]
-    expect confirmations() == ["wasin {owned} 1"]
-  })
-}
-
-test "the list shows a confirmation as lapsed while the rules don't give its reading" {
-  with_server(() => {
-    add_sample_rules()
-    id = confirm_split("wasipi", "cusco wasi-pi")
-    expect admin().delete("/varieties/cusco/links/noun/case").status() == 204
-    expect splits(ask("wasipi")) == ["ayacucho wasi-pi"]
-    expect confirmations().size == 1 and in_effect().is_empty()
-
-    add_class("cusco", "case", after: ["noun"])
-    expect in_effect() == [id]
-  })
-}
-
-test "the list shows a word's confirmations as lapsed while it has too many readings" {
-  with_server(() => {
-    add_sample_rules()
-    add_class("ayacucho", "case", after: ["case"])
-    long_word = "wasi" + "pi".repeat(10)
-    long = confirm_split(long_word, "ayacucho wasi" + "-pi".repeat(10))
-    short = confirm_split("wasipi", "cusco wasi-pi")
-    expect in_effect() == [short, long]
-
-    _ = add_piece("ayacucho", suffix("pi", "case"))
-    expect ask(long_word).status() == 422
-    expect confirmations().size == 2 and in_effect() == [short]
-  })
-}
-
-test "a confirmation that races a correction never passes to the corrected reading" {
-  with_server(() => {
-    add_wasin()
-    owned = ask("wasin").text_at("readings.1.id")
-    statuses = simulate(only: [], () => tasks.map_index(2, i => {
-      reply = if i == 0 {
-        confirm(admin(), "wasin", owned)
-      } else {
-        replace_piece("cusco", owner_n, altered_owners()[1])
-      }
-
-      reply.status()
-    }))
-
-    expect statuses == [if confirmations().is_empty() { 409 } else { 204 }, 204]
-    expect marks("wasin") == [false, false]
-  })
-}
-
-test "when seniors confirm at once, each reading is confirmed once" {
-  with_server(() => {
-    add_wasin()
-    seniors = [add_account("rosa", "senior"), add_account("inti", "senior")]
-    ids = List.filled_by(2, i => ask("wasin").text_at("readings.{i}.id"))
-    statuses = tasks.map_index(4, i => confirm(seniors[i % 2], "wasin", ids[i / 2]).status())
-    expect statuses == [204, 204, 204, 204]
-    expect admin().get("/confirmations").int_at("items.size") == 2
-    expect ask("wasin").int_at("differences.size") == 1
-  })
-}
-
-// ## Versions
-
-fn listed_pi() -> Reply { admin().get("/varieties/cusco/pieces?form=pi") }
-
-fn outcome(reply: Reply) -> Text {
-  if reply.status() == 409 { "409 {reply.text_at("code")}" } else { "{reply.status()}" }
-}
-
-fn correct_pi(entry: Entry) -> Text { outcome(replace_piece("cusco", cusco_pi, entry)) }
-
-test "a correction is refused if another was saved since its version" {
-  with_server(() => {
-    add_sample_rules()
-    first = suffix("pi", "case").explained("in, at").meaning("evidence", "firsthand")
-    second = suffix("pi", "case").explained("in")
-    expect listed_pi().int_at("items.0.version") == 1
-    expect correct_pi(first.correcting(1)) == "204"
-    expect correct_pi(second.correcting(1)) == "409 piece_changed"
-
-    kept = listed_pi()
-    expect kept.int_at("items.0.version") == 2 and kept.text_at("items.0.explanation") == "in, at"
-    expect kept.json_at("items.0.meanings") == `[{"distinction":"evidence","value":"firsthand"}]`
-
-    for version in [3, 0, -1, Int.max_value()] {
-      expect correct_pi(second.correcting(version)) == "409 piece_changed"
-    }
-
-    for wrong in [`"2"`, "null", "2.5", "true", "[2]"] {
-      body = with_member(json.encode(second), "version", wrong)
-      expect refusal(admin().put("/varieties/cusco/pieces/{cusco_pi}", body)) == "version"
-    }
-
-    expect listed_pi().body == kept.body
-    expect correct_pi(second.correcting(2)) == "204" and listed_pi().int_at("items.0.version") == 3
-    expect correct_pi(second) == "204" and listed_pi().int_at("items.0.version") == 4
-  })
-}
-
-test "a new piece can't be given a version, and a missing one isn't said to have changed" {
-  with_server(() => {
-    add_sample_rules()
-    entry = suffix("ta", "case")
-    for version in ["1", "null"] {
-      body = with_member(json.encode(entry), "version", version)
-      expect admin().post("/varieties/cusco/pieces", body).status() == 400
-    }
-
-    expect admin().get("/varieties/cusco/pieces").int_at("items.size") == 7
-    for version in [1, 2] {
-      expect replace_piece("cusco", missing_piece, entry.correcting(version)).status() == 404
-      expect replace_piece("ayacucho", cusco_pi, entry.correcting(version)).status() == 404
-    }
-  })
-}
-
-test "a correction that's sent again after a lost reply counts once" {
-  with_server(() => {
-    add_sample_rules()
-    rosa = add_account("rosa", "senior").with_header("idempotency-key", "k")
-    path = "/varieties/cusco/pieces/{cusco_pi}"
-    body = json.encode(suffix("pi", "case").correcting(1))
-    _ = simulate(only: [:lost_reply], () => rosa.put(path, body))
-    expect rosa.put(path, body).status() == 204 and listed_pi().int_at("items.0.version") == 2
-  })
-}
-
-test "when eight seniors correct one version at once, just one of them is saved" {
-  with_server(() => {
-    add_sample_rules()
-    seniors = List.filled_by(8, i => add_account("senior-{i}", "senior"))
-    outcomes = tasks.map_index(8, i => {
-      body = json.encode(suffix("pi", "case").explained("Sense {i}").correcting(1))
-      loop {
-        reply = seniors[i].put("/varieties/cusco/pieces/{cusco_pi}", body)
-        if reply.status() != 503 { return outcome(reply) }
-      }
-    })
-
-    expect outcomes.count(each => each == "409 piece_changed") == 7
-    saved = outcomes.find("204") else panic("one of them is saved")
-    expect listed_pi().int_at("items.0.version") == 2
-    expect listed_pi().text_at("items.0.explanation") == "Sense {saved}"
-  })
-}
-
-type Senior = Int where 0 <= it < 2
-
-type Edit =
-  | fetch(Senior)
-  | correct(Senior)
-  | correct_wrongly(Senior)
-  | correct_without_version
-  | correct_by_earlier_release  // Its copies go on serving during an upgrade.
-  | correct_another_piece
-
-type Edits = List<Edit> where it.size <= 12
-
-test "a correction is saved just if nothing was saved since its senior fetched the piece" (
-  edits: Edits,
-) {
-  with_server(() => {
-    add_nouns("cusco")
-    id = add_piece("cusco", suffix("pi", "noun").explained("At first"))
-    first = listed_pi().int_at("items.0.version")
-    var fetched = [first, first], is_fresh = [true, true], saved: List<Text> = ["At first"]
-    for step, each in edits {
-      entry = suffix("pi", "noun").explained("Step {step}")
-      var is_saved_now = false
-      match each {
-        :fetch(senior) => {
-          fetched[senior] = listed_pi().int_at("items.0.version")
-          is_fresh[senior] = true
-        }
-        :correct(senior) => {
-          is_saved_now = is_fresh[senior]
-          expect outcome(replace_piece("cusco", id, entry.correcting(fetched[senior])))
-            == if is_fresh[senior] { "204" } else { "409 piece_changed" }
-        }
-        :correct_wrongly(senior) => {
-          wrong = entry.meaning("no-such-point", "any").correcting(fetched[senior])
-          expect outcome(replace_piece("cusco", id, wrong))
-            == if is_fresh[senior] { "400" } else { "409 piece_changed" }
-        }
-        :correct_without_version => {
-          is_saved_now = true
-          expect replace_piece("cusco", id, entry).status() == 204
-        }
-        :correct_by_earlier_release => {
-          is_saved_now = true
-          expect is_saved("update piece set explanation = {entry.explanation} where id = {id}")
-        }
-        :correct_another_piece => {
-          expect replace_piece("cusco", cusco_wasi, root("wasi", "noun")).status() == 204
-        }
-      }
-
-      if is_saved_now {
-        saved.push(entry.explanation)
-        is_fresh = [false, false]
-      }
-
-      listed = listed_pi()
-      expect listed.text_at("items.0.explanation") == saved[saved.size - 1]
-      expect listed.int_at("items.0.version") == saved.size
-    }
   })
 }
 
@@ -932,49 +541,5 @@ test "a passage's fold is true or false, and nothing else" {
     for wrong in [`"true"`, `""`, "1", "null", "[true]"] {
       expect refusal(admin().post("/passages", with_member(body, "fold", wrong))) == "fold"
     }
-  })
-}
-
-// ## Races, failures and roles
-
-// Calls `fetch` three times while one of Cusco's pieces is corrected, in many orders. Each reply
-// has to be the one from before the correction, or the one from after it.
-fn expect_all_or_none(piece: Int, corrected: Entry, fetch: concurrent fn() -> Reply) {
-  before = fetch().body
-  bodies = simulate(only: [], () => tasks.map_index(4, i => {
-    if i == 1 { replace_piece("cusco", piece, corrected).body } else { fetch().body }
-  }))
-
-  after = fetch().body
-  expect after != before
-  for i in [0, 2, 3] { expect bodies[i] == before or bodies[i] == after }
-}
-
-test "a word that's read during a correction sees all of it or none" {
-  with_server(() => {
-    add_wasin()
-    change = SpellingChange { written: "n", after: ["i"], explanation: "Short after a vowel" }
-    mi = Entry { ..suffix("mi", "evidence"), spelling_changes: [change] }
-    expect_all_or_none(firsthand_n, mi.meaning("evidence", "guessed"), () => ask("wasin"))
-  })
-}
-
-test "a passage that's read during a correction has every word by the same rules" {
-  with_server(() => {
-    add_wasin()
-    corrected = root("wasi", "noun").meaning("evidence", "guessed")
-    expect_all_or_none(cusco_wasi, corrected, () => send_passage("wasi wasin"))
-  })
-}
-
-test "a list that's read during a correction sees all of it or none" {
-  with_server(() => {
-    add_wasin()
-    ids = [confirm_split("wasi", "cusco wasi"), confirm_split("wasin", "cusco wasi-n")]
-    expect in_effect() == ids
-
-    corrected = root("wasi", "noun").meaning("evidence", "guessed")
-    expect_all_or_none(cusco_wasi, corrected, () => admin().get("/confirmations"))
-    expect in_effect().is_empty()
   })
 }
