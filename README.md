@@ -307,7 +307,7 @@ the reply are only tested,** so each rule below relies on those tests too.
   past 30 s, which two of those slowest words could reach.
 - Putting a word's case, accents and apostrophes in standard form, before it's taken apart, and
   refusing other letters. Every character of Unicode is tried.
-- That a correction that sends its version never overwrites one that was saved since. src/main.tests
+- That a correction that sends its version never overwrites one that was saved since. src/scenes/versions.tests
   tries generated orders of fetches and corrections, and test/corrections.py races eight seniors.
 - Signing in, what only the admin may do, and the limits on what's entered.
 - That a token, a passage, its names or a word that's only asked about isn't saved or written to the
