@@ -13,8 +13,8 @@ pub fn with_server(scene: fn()) {
   test_db.run(main, database.Migrations.steps, settings: ["ADMIN_TOKEN={admin_token}"], scene)
 }
 
-// Starts the server on a database that has these rows, and no migration from the one that added
-// this column on.
+// Starts the server on an earlier release's database, which has these rows. Its migrations stop
+// just short of the one that adds this column.
 pub fn with_database_before(column: Str, rows: [Sql], scene: fn()) {
   steps = database.Migrations.steps
   count = steps.find_where(step => adds_column(step, column)) else panic("a migration adds it")

@@ -28,21 +28,29 @@ fn rows_before_names() -> List<Sql> {
   ]
 }
 
-// Part of the sample as the last release before versions saved it, with Cusco's wasi-s confirmed.
-const rows_before_versions: Sql = """
-  insert into distinction values ('evidence', 'Whether the witness saw it or was told it', true);
-  insert into variety values ('cusco', 'Cusco-Collao');
-  insert into class values ('cusco', 'noun', true, true), ('cusco', 'evidential', true, false);
-  insert into link values ('cusco', 'noun', 'evidential');
-  insert into piece values
-    (1, 'cusco', 'root', 'wasi', 'noun', 'house'),
-    (7, 'cusco', 'suffix', 'si', 'evidential', 'the speaker was told it');
-  insert into meaning values (7, 'evidence', 'reported');
-  insert into spelling_change
-  values ('cusco', 7, 0, 's', array['a', 'i', 'u'], null, false, 'Shortened after a vowel');
-  insert into confirmation
-  values ('ac9bf31b5091b4185ea60f18b69be8ede8d9e5311e261d10d2ff7c14c4ae9efb', 'wasis', 1)
-  """
+// Cusco's wasi-s had this id in the last release before versions.
+const id_before_versions: Str = "ac9bf31b5091b4185ea60f18b69be8ede8d9e5311e261d10d2ff7c14c4ae9efb"
+
+// Part of the sample as that release saved it.
+fn rows_before_versions() -> List<Sql> {
+  [
+    "insert into distinction values ('evidence', 'Whether the witness saw it or was told it', true)",
+    "insert into variety values ('cusco', 'Cusco-Collao')",
+    "insert into class values ('cusco', 'noun', true, true), ('cusco', 'evidential', true, false)",
+    "insert into link values ('cusco', 'noun', 'evidential')",
+    "insert into piece values ({cusco_wasi}, 'cusco', 'root', 'wasi', 'noun', 'house')",
+    """
+      insert into piece
+      values ({cusco_si}, 'cusco', 'suffix', 'si', 'evidential', 'the speaker was told it')
+      """,
+    "insert into meaning values ({cusco_si}, 'evidence', 'reported')",
+    """
+      insert into spelling_change values
+      ('cusco', {cusco_si}, 0, 's', array['a', 'i', 'u'], null, false, 'Shortened after a vowel')
+      """,
+    "insert into confirmation values ({id_before_versions}, 'wasis', 1)",
+  ]
+}
 
 test "a piece that an earlier release saved with another letter can be corrected or removed" {
   with_server(() => {
@@ -91,7 +99,7 @@ test "a database from before names keeps its confirmations, and no class of it t
 }
 
 test "a database from before versions keeps its rules and confirmations, with each piece at 1" {
-  with_database_before("version", [rows_before_versions], () => {
+  with_database_before("version", rows_before_versions(), () => {
     listed = admin().get("/varieties/cusco/pieces")
     for i in 0..2 { expect listed.int_at("items.{i}.version") == 1 }
     expect listed.json_at("items.1.spelling_changes.0.after") == `["a","i","u"]`
