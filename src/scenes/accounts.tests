@@ -1,13 +1,15 @@
 // Accounts, their tokens, and what each role may do.
+import json
 import server/access_test { Customer }
 import server/scenarios { anonymous, checkpoint, send_sigterm }
 import /src/grammar { SpellingChange }
 import /src/main { with_server }
+import ./helpers/replies { confirmations, in_effect, marks, splits }
 import ./helpers/requests {
   Entry, add_account, add_piece, admin, admin_token, ask, confirm, replace_piece, set_distinction,
   suffix, with_token,
 }
-import ./helpers/samples { add_wasin }
+import ./helpers/samples { add_sample_rules, add_wasin }
 
 with scenarios
 
@@ -85,6 +87,36 @@ test "a token is shown once, and is never saved or logged" {
     send_sigterm()
     expect since.places_reached("Rosa Mamani") == [:peer("sql")]
     expect since.places_reached(token).is_empty() and since.places_reached(admin_token).is_empty()
+  })
+}
+
+test "an account's name has 1 to 100 characters, and no U+0000" {
+  with_server(() => {
+    for (name, status) in [
+      (copy "", 400),
+      ("ñ".repeat(101), 400),
+      (copy "a\u{0}", 400),
+      ("ñ".repeat(100), 201),
+    ] {
+      body = json.object().put("name", name).put("role", "senior").finish()
+      expect admin().post("/accounts", body).status() == status
+    }
+  })
+}
+
+test "a senior's confirmation outlasts their token" {
+  with_server(() => {
+    add_sample_rules()
+    senior = add_account("ñ".repeat(100), "senior")
+    account = admin().get("/accounts").int_at("items.1.id")
+    id = ask("wasis").text_at("readings.1.id")
+    expect confirm(senior, "wasis", id).status() == 204
+    expect admin().delete("/accounts/{account}/token").status() == 204
+    expect senior.get("/varieties").status() == 401
+
+    expect splits(ask("wasis")) == ["cusco wasi-s", "ayacucho wasi-s"]
+    expect marks("wasis") == [true, false]
+    expect confirmations() == ["wasis {id} {account}"] and in_effect() == [id]
   })
 }
 

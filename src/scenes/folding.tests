@@ -196,6 +196,26 @@ test "each word of a passage is folded as it is alone, and a name's repeat has n
   })
 }
 
+test "a name's reading repeats an entered root's only if that's explained as a name is" {
+  with_server(() => {
+    add_sample_rules()
+    take_names("cusco", "noun")
+    killa = root("killa", "noun")
+    id = add_piece("ayacucho", killa.explained("a name that you gave"))
+    alike = send_passage("killapi", ["Killa"], fold: true)
+    expect splits(alike, "parts.0.readings") == ["ayacucho killa-pi"]
+    expect alike.text_at("parts.0.readings.0.pieces.0.kind") == "root"
+    expect alike.json_at("parts.0.readings.0.also_in")
+      == `[{"variety":"cusco","is_confirmed":false}]`
+    expect alike.json_at("to_check") == "[]"
+
+    expect replace_piece("ayacucho", id, killa.explained("month")).status() == 204
+    apart = send_passage("killapi", ["Killa"], fold: true)
+    expect folded_splits(apart, "parts.0.readings") == ["ayacucho killa-pi []", "cusco killa-pi []"]
+    expect apart.json_at("to_check") == "[]"
+  })
+}
+
 test "folding leaves a passage's other parts alone, and a word that differs is still to check" {
   with_server(() => {
     add_sample_rules()

@@ -5,7 +5,7 @@ import server/test_db
 import /src/main { with_server }
 import ./helpers/replies { in_effect, of_parts, refusal, splits, to_check_in }
 import ./helpers/requests {
-  add_piece, add_variety, admin, ask, confirm_split, root, send_passage, take_names,
+  add_piece, add_variety, admin, ask, confirm_split, root, send_passage, suffix, take_names,
 }
 import ./helpers/samples { add_sample_rules, add_second_pi }
 
@@ -94,6 +94,18 @@ test "a word with no capital is to check while only a name makes it known" {
     _ = add_piece("cusco", root("killa", "noun").explained("month"))
     expect send_passage(text, ["Killa", "Wasi"]).int_at("parts.0.readings.size") == 2
     expect to_check_in(text, ["Killa", "Wasi"]) == "[]"
+  })
+}
+
+test "a name is to check if it ends in a colon, even with a capital" {
+  with_server(() => {
+    add_sample_rules()
+    take_names("cusco", "noun")
+    _ = add_piece("cusco", suffix(":", "owner"))
+    text = "Juan:, juan: Juan:pi juan:pi :"
+    statuses = of_parts(send_passage(text, ["Juan"]), "status").filter(status => status != "gap")
+    expect statuses == ["known", "known", "known", "known", "unknown"]
+    expect to_check_in(text, ["Juan"]) == "[0,2,6,8]"
   })
 }
 

@@ -2,9 +2,9 @@
 import server/scenarios
 import /src/grammar { SpellingChange }
 import /src/main { with_server }
-import ./helpers/replies { refusal, splits }
+import ./helpers/replies { of_parts, refusal, splits }
 import ./helpers/requests {
-  Entry, add_piece, admin, ask, confirm, enter, replace_piece, root, suffix,
+  Entry, add_piece, admin, ask, confirm, enter, replace_piece, root, send_passage, suffix,
 }
 import ./helpers/samples { add_nouns, add_sample_rules, cusco_wasi }
 
@@ -80,5 +80,17 @@ test "accents, the apostrophe and the colon are letters, however they're typed" 
     ] {
       expect splits(ask(word)) == ["cusco {split}"]
     }
+  })
+}
+
+test "an accent counts toward a word's 100 letters only if it can't be composed" {
+  with_server(() => {
+    add_sample_rules()
+    longest = "q\u{308}".repeat(50)
+    expect ask(longest).text_at("status") == "unknown" and refusal(ask(longest + "a")) == "word"
+    expect ask("n\u{303}".repeat(100)).text_at("status") == "unknown"
+    expect refusal(ask("n\u{303}".repeat(101))) == "word"
+    expect of_parts(send_passage("{longest} {longest}a"), "status")
+      == ["unknown", "gap", "unreadable"]
   })
 }

@@ -4,8 +4,8 @@ import server/scenarios { anonymous }
 import /src/main { with_server }
 import ./helpers/replies { is_as_alone, marks, of_parts, refusal, splits, to_check_in }
 import ./helpers/requests {
-  add_account, add_piece, ask, confirm_split, root, send_passage, set_distinction, suffix,
-  take_names,
+  add_account, add_piece, admin, ask, confirm_split, root, send_passage, set_distinction, suffix,
+  take_names, with_member,
 }
 import ./helpers/samples { add_sample_rules, add_second_pi }
 
@@ -124,5 +124,15 @@ test "a passage is taken at its limits, from anyone who's signed in, and refused
     for text in ["wasi ".repeat(201), "1 ".repeat(201), "", " ".repeat(5001)] {
       expect refusal(send_passage(text)) == "text"
     }
+  })
+}
+
+test "a passage's names can't be null, and its body may have 256 KiB" {
+  with_server(() => {
+    add_sample_rules()
+    body = `{"text": "wasi"}`
+    expect refusal(admin().post("/passages", with_member(body, "names", "null"))) == "names"
+    expect admin().post("/passages", body.pad_end(262_144)).status() == 200
+    expect admin().post("/passages", body.pad_end(262_145)).status() == 413
   })
 }

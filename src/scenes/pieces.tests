@@ -9,7 +9,7 @@ import ./helpers/requests {
   Entry, add_account, add_class, add_piece, add_variety, admin, ask, enter, replace_piece, root,
   set_distinction, suffix,
 }
-import ./helpers/samples { add_nouns, cusco_wasi, missing_piece }
+import ./helpers/samples { add_nouns, add_sample_rules, cusco_wasi, missing_piece }
 
 with scenarios
 
@@ -57,6 +57,15 @@ test "a piece is entered, found, corrected and removed" {
     expect admin().delete("/varieties/ancash/pieces/{id}").status() == 404
     expect admin().delete("/varieties/cusco/pieces/{id}").status() == 204
     expect admin().get("/varieties/cusco/pieces").int_at("items.size") == 1
+  })
+}
+
+test "an empty form lists every piece" {
+  with_server(() => {
+    add_sample_rules()
+    listed = admin().get("/varieties/cusco/pieces?form=")
+    expect listed.int_at("items.size") == 7
+    expect listed.body == admin().get("/varieties/cusco/pieces").body
   })
 }
 

@@ -3,11 +3,13 @@ import json
 import tasks
 import server/scenarios { Reply }
 import /src/main { with_server }
-import ./helpers/replies { refusal }
+import ./helpers/replies { refusal, splits }
 import ./helpers/requests {
-  Entry, add_account, add_piece, admin, is_saved, replace_piece, root, suffix, with_member,
+  Entry, add_account, add_piece, admin, ask, is_saved, replace_piece, root, suffix, with_member,
 }
-import ./helpers/samples { add_nouns, add_sample_rules, cusco_pi, cusco_wasi, missing_piece }
+import ./helpers/samples {
+  add_nouns, add_sample_rules, cusco_kuna, cusco_pi, cusco_wasi, missing_piece,
+}
 
 with scenarios
 
@@ -56,6 +58,44 @@ test "a correction is refused if another was saved since its version" {
     expect listed_pi().body == kept.body
     expect correct_pi(second.correcting(2)) == "204" and listed_pi().int_at("items.0.version") == 3
     expect correct_pi(second) == "204" and listed_pi().int_at("items.0.version") == 4
+  })
+}
+
+test "a version is a whole number of 64 bits, and a stale one is found before a wrong class" {
+  with_server(() => {
+    add_sample_rules()
+    path = "/varieties/cusco/pieces/{cusco_pi}"
+    body = json.encode(suffix("pi", "case").explained("in, at"))
+    for wrong in ["1e0", "9223372036854775808"] {
+      expect refusal(admin().put(path, with_member(body, "version", wrong))) == "version"
+    }
+
+    expect admin().put(path, with_member(body, "version", "1.0")).status() == 204
+    kept = listed_pi()
+    expect kept.int_at("items.0.version") == 2
+
+    verb = suffix("pi", "verb")
+    expect correct_pi(verb.correcting(1)) == "409 piece_changed"
+    expect refusal(replace_piece("cusco", cusco_pi, verb.correcting(2))) == "class"
+    expect listed_pi().body == kept.body
+  })
+}
+
+test "a correction that would repeat another piece is refused, and leaves the version as it was" {
+  with_server(() => {
+    add_sample_rules()
+    before = admin().get("/varieties/cusco/pieces").body
+    pi = suffix("pi", "case").correcting(1)
+    refused = replace_piece("cusco", cusco_kuna, pi.explained("in, at"))
+    expect refused.status() == 409 and not refused.contains("piece_changed")
+    expect admin().get("/varieties/cusco/pieces").body == before
+    expect admin().get("/varieties/cusco/pieces?form=kuna").int_at("items.0.version") == 1
+
+    expect replace_piece("cusco", cusco_kuna, pi.explained("on")).status() == 204
+    listed = listed_pi()
+    expect listed.int_at("items.0.id") == cusco_kuna and listed.int_at("items.0.version") == 2
+    expect listed.int_at("items.1.id") == cusco_pi and listed.int_at("items.1.version") == 1
+    expect splits(ask("wasipi")) == ["ayacucho wasi-pi", "cusco wasi-pi", "cusco wasi-pi"]
   })
 }
 
