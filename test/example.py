@@ -6,16 +6,13 @@ import subprocess
 import unicodedata
 from pathlib import Path
 
-from service import ADMIN_TOKEN, ask, call, running, send_passage
+from support.entering import set_class
+from support.service import ADMIN_TOKEN, ask, running, send_passage
 
 
 def splits(answer):
     return [reading["variety"] + " " + "-".join(piece["written"] for piece in reading["pieces"])
             for reading in answer["readings"]]
-
-
-def take_names(variety):
-    call("PUT", f"/varieties/{variety}/classes/noun", {"may_end_word": True, "takes_names": True}, 204)
 
 
 def last_pieces(part):
@@ -74,9 +71,9 @@ with running():
     assert splits(ask("wasipim")) == ["ayacucho wasi-pi-m"]
     assert ask("wasipispim")["status"] == "unknown"
 
-    take_names("cusco")
+    set_class("cusco", "noun", takes_names=True)
     check_names()
 
-    take_names("ayacucho")
+    set_class("ayacucho", "noun", takes_names=True)
     for letter in string.ascii_lowercase + "áéíóúýàüñ'":
         check_evidence_after(letter)

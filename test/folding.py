@@ -5,7 +5,7 @@ The rules have few letters and explanations, so that readings often repeat or ne
 An argument gives another seed.
 """
 from history import CLASSES, SEED, Variety, expected_agreed, expected_differences, rng, seen
-from service import ask, call, running, send_passage
+from support.service import ask, call, running, send_passage
 
 DISTINCTIONS = {"evidence": {"description": "How they know", "is_important": True},
                 "number": {"description": "How many", "is_important": False}}

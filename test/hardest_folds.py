@@ -2,8 +2,9 @@
 """Sends the words that are hardest to fold through the built program. largest.py folds the largest answers."""
 from concurrent.futures import ThreadPoolExecutor
 
-from largest import WIDE, add_piece, add_variety, timed
-from service import ask, call, running, send_passage
+from support.entering import add_link, add_piece, add_variety, piece, set_class, set_distinction
+from support.service import ask, running, send_passage
+from support.sizes import WIDE, timed
 
 
 def most_repeats():
@@ -12,11 +13,11 @@ def most_repeats():
         add_variety(variety)
         for number in range(50):
             for name, kind, form in [(f"r{number}", "root", "q"), (f"s{number}", "suffix", "u")]:
-                call("PUT", f"/varieties/{variety}/classes/{name}", {"may_end_word": True}, 204)
-                add_piece(variety, kind, form, WIDE * 300, class_name=name)
-        links = [f"/varieties/{variety}/links/r{root}/s{suffix}" for root in range(50) for suffix in range(50)]
+                set_class(variety, name)
+                add_piece(variety, piece(kind, form, name, WIDE * 300))
+        links = [(f"r{root}", f"s{suffix}") for root in range(50) for suffix in range(50)]
         with ThreadPoolExecutor(4) as seniors:
-            list(seniors.map(lambda link: call("PUT", link, None, 204), links))
+            list(seniors.map(lambda link: add_link(variety, *link), links))
 
     long = timed("most repeats", lambda: ask("qu"))["readings"]
     folded = [{**first, "also_in": [{"variety": "alike-2", "id": second["id"], "is_confirmed": False}]}
@@ -28,13 +29,14 @@ def most_repeats():
 
 def most_differences():
     """5,000 readings that differ on 1,000 distinctions."""
-    add_variety("differing")
+    add_variety("differing", ["any"], [("any", "any")])
     for kind, form, senses, count in [("root", "v", 100, 6), ("suffix", "x", 50, 8)]:
         for sense in range(senses):
             names = [f"{kind}-{sense}-{number}" for number in range(count)]
             for name in names:
-                call("PUT", f"/distinctions/{name}", {"description": "x", "is_important": True}, 204)
-            add_piece("differing", kind, form, f"sense {sense}", [{"distinction": name, "value": "v"} for name in names])
+                set_distinction(name)
+            meanings = [{"distinction": name, "value": "v"} for name in names]
+            add_piece("differing", piece(kind, form, "any", f"sense {sense}", meanings))
 
     differences = timed("most differences", lambda: ask("vx"))["differences"]
     assert len(differences) == 1000

@@ -13,7 +13,8 @@ import sys
 import unicodedata
 
 from model import spellings
-from service import ask, call, list_all, running
+from support.entering import add_senior
+from support.service import ask, call, list_all, running
 
 # There are few, so that pieces overlap. Between them they have letters of one to three bytes.
 SYLLABLES = ["a", "n", "ña", "ch'i", "q\u0308u:", "ḥệ"]
@@ -179,11 +180,6 @@ def vouched_for(reading):
     """What a senior who confirms the reading vouches for, by NOTES.md."""
     fields = ["piece_id", "written", "form", "class", "explanation", "meanings"]
     return repr([[part[field] for field in fields] for part in reading["pieces"]])
-
-
-def add_senior(name):
-    account = call("POST", "/accounts", {"name": name, "role": "senior"}, 201)["id"]
-    return account, call("POST", f"/accounts/{account}/token", None, 201)["token"]
 
 
 class History:

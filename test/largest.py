@@ -1,35 +1,20 @@
 #!/usr/bin/env python3
 """Sends the largest words, pieces, passages and answers that the limits allow through the built program."""
 import itertools
-import time
 import unicodedata
 from concurrent.futures import ThreadPoolExecutor
 
-from service import ask, call, running, send_passage
+from support.entering import add_piece, add_variety, piece, replace_piece, set_class, set_distinction
+from support.service import ask, call, running, send_passage
+from support.sizes import WIDE, timed
 
-WIDE = "\U00010428"  # A character that takes four bytes.
-LETTER = "ḥ"  # It takes three, and no letter takes more.
+LETTER = "ḥ"  # It takes three bytes, and no letter takes more.
 DISTINCTIONS = [f"{i}".ljust(60, "d") for i in range(10)]
 
 
-def add_variety(variety):
-    """Any of its pieces may follow any other, and end a word."""
-    call("PUT", f"/varieties/{variety}", {"description": WIDE * 300}, 204)
-    call("PUT", f"/varieties/{variety}/classes/any", {"may_end_word": True}, 204)
-    call("PUT", f"/varieties/{variety}/links/any/any", None, 204)
-
-
-def add_piece(variety, kind, form, explanation="x", meanings=(), changes=(), class_name="any"):
-    piece = {"kind": kind, "form": form, "class": class_name, "explanation": explanation,
-             "meanings": list(meanings), "spelling_changes": list(changes)}
-    return call("POST", f"/varieties/{variety}/pieces", piece, 201)["id"], piece
-
-
-def timed(label, work):
-    start = time.monotonic()
-    result = work()
-    print(f"{label}: {time.monotonic() - start:.2f} s")
-    return result
+def add_looping_variety(variety):
+    """Its pieces go in the class "any", so each may follow any other, and end a word."""
+    add_variety(variety, ["any"], [("any", "any")], description=WIDE * 300)
 
 
 def effects():
@@ -42,7 +27,7 @@ def statuses(text, names=()):
 
 def largest_answer():
     """100 readings of 100 pieces, each with every field full."""
-    add_variety("wide")
+    add_looping_variety("wide")
     endings = ["z" * 18] * 99 + [LETTER]  # This nearly fills a body of 64 KiB.
     changes = [{"written": LETTER, "after": endings, "explanation": WIDE * 200}] * 19
     changes.insert(0, {"written": LETTER, "explanation": WIDE * 300})
@@ -50,10 +35,10 @@ def largest_answer():
     def meanings(value):
         return [{"distinction": name, "value": f"{value}".ljust(60, "v")} for name in DISTINCTIONS]
 
-    suffix_id, suffix = add_piece("wide", "suffix", LETTER * 100, WIDE * 300, meanings(0), changes)
-    call("PUT", f"/varieties/wide/pieces/{suffix_id}", suffix, 204)
+    suffix = piece("suffix", LETTER * 100, "any", WIDE * 300, meanings(0), changes)
+    replace_piece("wide", add_piece("wide", suffix), suffix)
     for i in range(100):
-        add_piece("wide", "root", "k", f"{i}".ljust(300, WIDE), meanings(i))
+        add_piece("wide", piece("root", "k", "any", f"{i}".ljust(300, WIDE), meanings(i)))
 
     word = "k" + LETTER * 99
     answer = timed("largest answer", lambda: ask(word))
@@ -77,7 +62,7 @@ def largest_answer():
     assert timed("listing it", effects) == [True]
     assert len(call("GET", "/varieties/wide/pieces")["items"]) == 101
 
-    add_piece("wide", "root", "k", "one too many")
+    add_piece("wide", piece("root", "k", "any", "one too many"))
     assert ask(word, 422)["code"] == "too_many_readings"
     assert effects() == [False]
     assert timed("a passage of it", lambda: statuses(" ".join([word] * 49))) == ["too_many_readings"] * 49
@@ -86,27 +71,27 @@ def largest_answer():
 
 def fullest_page():
     """200 confirmed words of 100 letters, which then all get too many readings."""
-    add_variety("page")
-    add_piece("page", "suffix", "ệ")
+    add_looping_variety("page")
+    add_piece("page", piece("suffix", "ệ", "any"))
     for letters in itertools.product("bcdfghjlmn", "bcdfghjlmn", "eo"):
         root = "".join(letters) + "ṣṭ" * 20
-        add_piece("page", "root", root)
+        add_piece("page", piece("root", root, "any"))
         word = root.ljust(100, "ệ")
         call("POST", "/confirmations", {"word": word, "reading_id": ask(word)["readings"][0]["id"]}, 204)
 
     assert timed("a page of the longest words", effects) == [True] * 200
     text = " ".join(item["word"] for item in call("GET", "/confirmations")["items"][:49])
     assert timed("a passage of the longest words", lambda: statuses(text)) == ["known"] * 49
-    add_piece("page", "suffix", "ệ", "another sense")
+    add_piece("page", piece("suffix", "ệ", "any", "another sense"))
     assert timed("a page of refused words", effects) == [False] * 200
 
 
 def densest_word():
     """Every run of the word is a suffix, in ten ways."""
-    add_variety("dense")
-    add_piece("dense", "root", "t")
+    add_looping_variety("dense")
+    add_piece("dense", piece("root", "t", "any"))
     for size, sense in itertools.product(range(1, 100), range(10)):
-        add_piece("dense", "suffix", "a" * size, f"sense {sense}")
+        add_piece("dense", piece("suffix", "a" * size, "any", f"sense {sense}"))
 
     timed("countless readings", lambda: ask("t" + "a" * 99, 422))
     timed("confirming in them", lambda: call("POST", "/confirmations", {"word": "t" + "a" * 99, "reading_id": "x"}, 422))
@@ -119,10 +104,10 @@ def narrowly_refused():
     """One variety gives a word 10,000 full pieces, and only the next takes it past the limit."""
     meanings = [{"distinction": name, "value": "v" * 60} for name in DISTINCTIONS]
     for variety, senses in [("narrow-1", 500), ("narrow-2", 1)]:
-        add_variety(variety)
-        add_piece(variety, "suffix", "y", WIDE * 300, meanings)
+        add_looping_variety(variety)
+        add_piece(variety, piece("suffix", "y", "any", WIDE * 300, meanings))
         for sense in range(senses):
-            add_piece(variety, "root", "w", f"sense {sense}")
+            add_piece(variety, piece("root", "w", "any", f"sense {sense}"))
 
     text = " ".join(["w" + "y" * 19] * 200)
     assert timed("a passage of narrowly refused words", lambda: statuses(text)) == ["too_many_readings"] * 200
@@ -131,9 +116,9 @@ def narrowly_refused():
 def most_names():
     """50 names of 100 letters, in 100 classes of each of 6 varieties."""
     for variety in range(6):
-        add_variety(f"names-{variety}")
+        add_looping_variety(f"names-{variety}")
         for number in range(100):
-            call("PUT", f"/varieties/names-{variety}/classes/c{number}", {"may_end_word": True, "takes_names": True}, 204)
+            set_class(f"names-{variety}", f"c{number}", takes_names=True)
     names = ["".join(letters).ljust(100, "ệ") for letters in itertools.product("ḅḍḥḳḷ", "ṃṇṛṣṭṿẉẓạị")]
     parts = timed("a passage of names", lambda: send_passage(" ".join(names[:49]), names))["parts"]
     assert [len(part["readings"]) for part in parts[::2]] == [600] * 49
@@ -147,22 +132,22 @@ def most_names():
 
 
 def large_dictionary():
-    add_variety("large")
+    add_looping_variety("large")
     syllables = [consonant + vowel for consonant in ["ch", "ll", "m", "ñ", "p'"] for vowel in "aiu"]
-    roots = ["".join(parts) for parts in itertools.product(syllables, repeat=3)]
+    roots = ["".join(three) for three in itertools.product(syllables, repeat=3)]
+    bodies = [piece("root", form, "any") for form in roots]
     with ThreadPoolExecutor(4) as seniors:
-        timed(f"entering {len(roots)} roots", lambda: list(seniors.map(lambda form: add_piece("large", "root", form), roots)))
-    add_piece("large", "suffix", "pi")
+        timed(f"entering {len(roots)} roots", lambda: list(seniors.map(lambda body: add_piece("large", body), bodies)))
+    add_piece("large", piece("suffix", "pi", "any"))
     assert len(timed("one word among them", lambda: ask(roots[-1] + "pi"))["readings"]) == 1
 
 
-if __name__ == "__main__":
-    with running():
-        for name in DISTINCTIONS:
-            call("PUT", f"/distinctions/{name}", {"description": WIDE * 300, "is_important": True}, 204)
-        largest_answer()
-        fullest_page()
-        densest_word()
-        large_dictionary()
-        narrowly_refused()
-        most_names()
+with running():
+    for name in DISTINCTIONS:
+        set_distinction(name, WIDE * 300)
+    largest_answer()
+    fullest_page()
+    densest_word()
+    large_dictionary()
+    narrowly_refused()
+    most_names()

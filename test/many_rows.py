@@ -2,21 +2,10 @@
 """Enters more than a page of each thing, and checks that no list and no answer is cut short."""
 import itertools
 
-from service import ask, call, list_all, running, send_passage
+from support.entering import add_link, add_piece, add_variety, piece, replace_piece, set_distinction
+from support.service import ask, call, list_all, running, send_passage
 
 NAMES = [f"n-{i}" for i in range(205)]
-
-
-def add_variety(variety, classes):
-    call("PUT", f"/varieties/{variety}", {"description": "Many"}, 204)
-    for name in classes:
-        call("PUT", f"/varieties/{variety}/classes/{name}", {"may_end_word": True}, 204)
-
-
-def add_piece(variety, kind, form, class_name, explanation="x", meanings=(), changes=()):
-    piece = {"kind": kind, "form": form, "class": class_name, "explanation": explanation,
-             "meanings": list(meanings), "spelling_changes": list(changes)}
-    return call("POST", f"/varieties/{variety}/pieces", piece, 201)["id"]
 
 
 def check_list(path, field, expected):
@@ -28,8 +17,8 @@ def many_varieties():
     """Each has the word, with a meaning of its own."""
     for name in NAMES:
         add_variety(name, ["noun"])
-        call("PUT", f"/distinctions/{name}", {"description": "Many", "is_important": True}, 204)
-        add_piece(name, "root", "wasi", "noun", meanings=[{"distinction": name, "value": "yes"}])
+        set_distinction(name)
+        add_piece(name, piece("root", "wasi", "noun", meanings=[{"distinction": name, "value": "yes"}]))
 
     answer = ask("wasi")
     assert sorted(reading["variety"] for reading in answer["readings"]) == sorted(NAMES)
@@ -43,12 +32,11 @@ def many_words():
     roots = ["".join(letters) for letters in itertools.product("chklmnpqt", "aiu", "chklmnpqt", "a")][:len(NAMES)]
     varieties = [f"words-{i}" for i in range(10)]
     for variety in varieties:
-        add_variety(variety, ["noun"])
-        call("PUT", f"/varieties/{variety}/links/noun/noun", None, 204)
+        add_variety(variety, ["noun"], [("noun", "noun")])
         for form in ["yki", "kuna", "manta", "pas", "si"]:
-            add_piece(variety, "suffix", form, "noun")
+            add_piece(variety, piece("suffix", form, "noun"))
         for form in roots:
-            add_piece(variety, "root", form, "noun")
+            add_piece(variety, piece("root", form, "noun"))
 
     expected = {}
     for i, form in enumerate(roots):
@@ -57,9 +45,8 @@ def many_words():
         call("POST", "/confirmations", {"word": word, "reading_id": reading["id"]}, 204)
         expected[word] = i % 3 != 0
         if not expected[word]:
-            corrected = {"kind": "root", "form": form, "class": "noun", "explanation": "Another sense",
-                         "meanings": [], "spelling_changes": []}
-            call("PUT", f"/varieties/{reading['variety']}/pieces/{reading['pieces'][0]['piece_id']}", corrected, 204)
+            corrected = piece("root", form, "noun", "Another sense")
+            replace_piece(reading["variety"], reading["pieces"][0]["piece_id"], corrected)
 
     items = list_all("/confirmations")
     assert {item["word"]: item["is_in_effect"] for item in items} == expected
@@ -76,10 +63,10 @@ def many_words():
 def many_links():
     """Each gives the word a reading, by a spelling change, and each reading is confirmed."""
     add_variety("linked", NAMES)
-    roots, suffixes = [add_piece("linked", "root", "sara", NAMES[0])], []
+    roots, suffixes = [add_piece("linked", piece("root", "sara", NAMES[0]))], []
     for name in NAMES:
-        call("PUT", f"/varieties/linked/links/{NAMES[0]}/{name}", None, 204)
-        suffixes.append(add_piece("linked", "suffix", "mi", name, changes=[{"written": "n", "explanation": "Short"}]))
+        add_link("linked", NAMES[0], name)
+        suffixes.append(add_piece("linked", piece("suffix", "mi", name, changes=[{"written": "n", "explanation": "Short"}])))
 
     readings = ask("saran")["readings"]
     assert sorted(reading["pieces"][1]["piece_id"] for reading in readings) == suffixes
@@ -96,7 +83,7 @@ def many_links():
 
 def many_senses():
     add_variety("senses", ["noun"])
-    ids = [add_piece("senses", "root", "qucha", "noun", f"Sense {i}") for i in range(1100)]
+    ids = [add_piece("senses", piece("root", "qucha", "noun", f"Sense {i}")) for i in range(1100)]
     assert sorted(reading["pieces"][0]["piece_id"] for reading in ask("qucha")["readings"]) == ids
 
 

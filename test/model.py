@@ -7,7 +7,7 @@ ones that bear on a word.
 import itertools
 import random
 
-from service import ask, call, running
+from support.service import ask, call, running
 
 LETTERS = "añ"
 LONGEST = 5

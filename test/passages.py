@@ -7,9 +7,10 @@ An argument gives another seed.
 import copy
 import itertools
 
-from history import (CLASSES, SEED, History, add_senior, expected_agreed, expected_differences, is_too_many, rng, seen,
+from history import (CLASSES, SEED, History, expected_agreed, expected_differences, is_too_many, rng, seen,
                      some_letters, typed)
-from service import ask, running, send_passage
+from support.entering import add_senior
+from support.service import ask, running, send_passage
 
 SEPARATORS = ' \t\n\u00a0\u2003.,;!?¿¡"“”«»()[]…–—'
 UNREADABLE = ["a-n", "1990", "tʻa", "\u0303a", "a" * 101]

@@ -1,4 +1,4 @@
-"""Starts the built program for the scripts beside this file, and calls it."""
+"""Starts the built program for the scripts in the folder above, and calls it."""
 import contextlib
 import json
 import os
