@@ -4,8 +4,9 @@
 The rules have few letters and explanations, so that readings often repeat or nearly do.
 An argument gives another seed.
 """
-from history import CLASSES, SEED, Variety, expected_agreed, expected_differences, rng, seen
+from history import CLASSES, SEED, Variety, rng, seen
 from support.service import ask, call, running, send_passage
+from support.slow_model import expected_agreed, expected_differences
 
 DISTINCTIONS = {"evidence": {"description": "How they know", "is_important": True},
                 "number": {"description": "How many", "is_important": False}}

@@ -12,9 +12,9 @@ import random
 import sys
 import unicodedata
 
-from model import spellings
 from support.entering import add_senior
 from support.service import ask, call, list_all, running
+from support.slow_model import Grammar, expected_agreed, expected_differences, is_too_many
 
 # There are few, so that pieces overlap. Between them they have letters of one to three bytes.
 SYLLABLES = ["a", "n", "ña", "ch'i", "q\u0308u:", "ḥệ"]
@@ -65,22 +65,12 @@ def as_typed(piece):
     return {**piece, "form": typed(piece["form"]), "spelling_changes": changes, "meanings": meanings}
 
 
-# ## The model
-
-def change_named(piece, written, so_far, next_class):
-    if written == piece["form"]:
-        return None
-    return next(change["explanation"] for change in piece["spelling_changes"]
-                if change["written"] == written and change["before_class"] in (None, next_class)
-                and so_far.endswith(tuple(change["after"] or [""])))
-
-
-class Variety:
+class Variety(Grammar):
     """One variety's rules. Each method that changes them makes the same change in the program."""
 
     def __init__(self, name):
-        self.name, self.path = name, f"/varieties/{name}"
-        self.pieces, self.links, self.endings, self.name_classes = {}, set(), set(), set()
+        super().__init__(name, CLASSES)
+        self.path = f"/varieties/{name}"
         call("PUT", self.path, {"description": "Random"}, 204)
         for name in CLASSES:
             self.set_ending(name, rng.random() < 0.7)
@@ -107,28 +97,6 @@ class Variety:
         call("DELETE", f"{self.path}/pieces/{piece_id}", None, 204)
         del self.pieces[piece_id]
 
-    def ways_on(self, so_far, wanted_class):
-        """Yields each piece that may be written next, and the class that it's written to come before."""
-        for piece_id, piece in self.pieces.items():
-            if (piece["kind"], piece["class"]) != (("suffix", wanted_class) if so_far else ("root", piece["class"])):
-                continue
-            for next_class in CLASSES + [None]:
-                if (piece["class"], next_class) in self.links if next_class else piece["class"] in self.endings:
-                    for written in sorted(spellings(piece, so_far, next_class)):
-                        yield next_class, {
-                            "written": written, "piece_id": piece_id,
-                            "spelling_change": change_named(piece, written, so_far, next_class),
-                            **{field: piece[field] for field in ["kind", "form", "class", "explanation", "meanings"]}}
-
-    def build(self, word, so_far="", wanted_class=None):
-        """Yields each list of pieces that builds the word."""
-        for next_class, part in self.ways_on(so_far, wanted_class):
-            longer = so_far + part["written"]
-            if next_class is None and longer == word:
-                yield [part]
-            elif next_class and word.startswith(longer):
-                yield from ([part] + rest for rest in self.build(word, longer, next_class))
-
     def random_word(self):
         """Follows the rules for a few pieces. It may stop short of a whole word."""
         word, next_class = "", None
@@ -136,50 +104,22 @@ class Variety:
             ways = [way for way in self.ways_on(word, next_class) if len(word + way[1]["written"]) <= 100]
             if not ways:
                 break
-            next_class, part = rng.choice(ways)
-            word += part["written"]
+            next_class, piece = rng.choice(ways)
+            word += piece["written"]
             if next_class is None:
                 break
         return word or some_letters()
 
 
-def expected_differences(readings, distinctions):
-    differences = []
-    for name, marked in sorted(distinctions.items()):
-        sides = {}
-        for position, reading in enumerate(readings):
-            values = tuple(meaning["value"] for part in reading["pieces"] for meaning in part["meanings"]
-                           if meaning["distinction"] == name)
-            sides.setdefault(values, []).append(position)
-        if marked["is_important"] and len(sides) > 1:
-            differences.append({"distinction": name, "description": marked["description"], "sides": [
-                {"values": list(values), "readings": positions} for values, positions in sides.items()]})
-    return differences
-
-
-def expected_agreed(readings, distinctions):
-    agreed = []
-    for name, marked in sorted(distinctions.items()):
-        said = [[meaning["value"] for part in reading["pieces"] for meaning in part["meanings"]
-                 if meaning["distinction"] == name] for reading in readings]
-        if marked["is_important"] and any(said) and said.count(said[0]) == len(said):
-            agreed.append({"distinction": name, "description": marked["description"], "values": said[0]})
-    return agreed
-
-
-def is_too_many(readings):
-    return sum(len(parts) for _, parts in readings) > 10_000
-
-
 def by_split(reading):
-    variety, parts = reading
-    return variety, [(part["piece_id"], part["written"]) for part in parts]
+    variety, pieces = reading
+    return variety, [(piece["piece_id"], piece["written"]) for piece in pieces]
 
 
 def vouched_for(reading):
     """What a senior who confirms the reading vouches for, by NOTES.md."""
     fields = ["piece_id", "written", "form", "class", "explanation", "meanings"]
-    return repr([[part[field] for field in fields] for part in reading["pieces"]])
+    return repr([[piece[field] for field in fields] for piece in reading["pieces"]])
 
 
 class History:
@@ -209,8 +149,8 @@ class History:
     def some_piece(self):
         """Half the time it's one that's in a confirmed reading."""
         pieces = [(variety, piece_id) for variety in self.varieties for piece_id in variety.pieces]
-        vouched = {part["piece_id"] for _, reading in self.sent if reading["id"] in self.confirmed
-                   for part in reading["pieces"]}
+        vouched = {piece["piece_id"] for _, reading in self.sent if reading["id"] in self.confirmed
+                   for piece in reading["pieces"]}
         aimed = [(variety, piece_id) for variety, piece_id in pieces if piece_id in vouched]
         return rng.choice(aimed if aimed and rng.random() < 0.5 else pieces)
 
@@ -255,7 +195,7 @@ class History:
         word, reading = rng.choice(rng.choice([self.shown[-3:], self.sent or self.shown]))
         self.sent.append((word, reading))
         readings = self.readings_of(word)
-        is_given = any(vouched_for({"pieces": parts}) == vouched_for(reading) for _, parts in readings)
+        is_given = any(vouched_for({"pieces": pieces}) == vouched_for(reading) for _, pieces in readings)
         status = 422 if is_too_many(readings) else 204 if is_given else 409
         account, token = rng.choice(self.seniors)
         call("POST", "/confirmations", {"word": typed(word), "reading_id": reading["id"]}, status, token)
@@ -273,7 +213,7 @@ class History:
     # ## Checks
 
     def readings_of(self, word):
-        return [(variety.name, parts) for variety in self.varieties for parts in variety.build(word)]
+        return [(variety.name, pieces) for variety in self.varieties for pieces in variety.build(word)]
 
     def check(self, word):
         """Returns the readings that were shown."""
@@ -284,7 +224,7 @@ class History:
 
         answer = ask(typed(word))
         readings = answer["readings"]
-        shown = [(reading["variety"], [{"spelling_change": None, **part} for part in reading["pieces"]])
+        shown = [(reading["variety"], [{"spelling_change": None, **piece} for piece in reading["pieces"]])
                  for reading in readings]
         assert sorted(shown, key=by_split) == sorted(expected, key=by_split), (word, shown, expected)
         assert (answer["word"], answer["status"]) == (word, "known" if expected else "unknown"), answer
@@ -292,12 +232,12 @@ class History:
         assert answer["agreed"] == expected_agreed(readings, self.distinctions), answer
         self.check_confirmations(word, readings)
 
-        parts = [part for _, parts in expected for part in parts]
+        pieces = [piece for _, pieces in expected for piece in pieces]
         seen["unknown"] += not expected
         seen["with a difference"] += bool(answer["differences"])
         seen["with several readings that agree"] += len(readings) > 1 and bool(answer["agreed"])
-        seen["with a form of over 40 letters"] += any(len(part["written"]) > 40 and not part["spelling_change"] for part in parts)
-        seen["with a changed spelling of over 40 letters"] += any(len(part["written"]) > 40 and part["spelling_change"] for part in parts)
+        seen["with a form of over 40 letters"] += any(len(piece["written"]) > 40 and not piece["spelling_change"] for piece in pieces)
+        seen["with a changed spelling of over 40 letters"] += any(len(piece["written"]) > 40 and piece["spelling_change"] for piece in pieces)
         return readings
 
     def check_confirmations(self, word, readings):

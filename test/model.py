@@ -2,7 +2,7 @@
 """Compares the built program with a model that builds words from random rules, and parses none.
 
 The proofs start from rules that are already in memory. This covers saving them, and fetching the
-ones that bear on a word.
+ones that bear on a word. Its way of building words is kept apart from support/slow_model.py's.
 """
 import itertools
 import random
@@ -104,12 +104,11 @@ def compare(varieties):
     return [len(expected.get(word, [])) for word in words]
 
 
-if __name__ == "__main__":
-    with running():
-        for name in ["evidence", "number"]:
-            call("PUT", f"/distinctions/{name}", {"description": name, "is_important": name == "evidence"}, 204)
-        counts = [count for i in range(20) for count in compare([f"north-{i}", f"south-{i}"])]
+with running():
+    for name in ["evidence", "number"]:
+        call("PUT", f"/distinctions/{name}", {"description": name, "is_important": name == "evidence"}, 204)
+    counts = [count for i in range(20) for count in compare([f"north-{i}", f"south-{i}"])]
 
-    unknown, ambiguous = counts.count(0), sum(count > 1 for count in counts)
-    print(f"{len(counts)} words agree: {unknown} unknown, and {ambiguous} with several readings")
-    assert unknown > 100 and ambiguous > 100
+unknown, ambiguous = counts.count(0), sum(count > 1 for count in counts)
+print(f"{len(counts)} words agree: {unknown} unknown, and {ambiguous} with several readings")
+assert unknown > 100 and ambiguous > 100

@@ -7,10 +7,10 @@ An argument gives another seed.
 import copy
 import itertools
 
-from history import (CLASSES, SEED, History, expected_agreed, expected_differences, is_too_many, rng, seen,
-                     some_letters, typed)
+from history import CLASSES, SEED, History, rng, seen, some_letters, typed
 from support.entering import add_senior
 from support.service import ask, running, send_passage
+from support.slow_model import expected_agreed, expected_differences, is_too_many
 
 SEPARATORS = ' \t\n\u00a0\u2003.,;!?¿¡"“”«»()[]…–—'
 UNREADABLE = ["a-n", "1990", "tʻa", "\u0303a", "a" * 101]
@@ -25,15 +25,15 @@ def with_names(variety, names):
     return named
 
 
-def as_shown(part):
+def as_shown(piece):
     """A name's key in the model isn't a number."""
-    if not isinstance(part["piece_id"], int):
-        part = {**part, "kind": "name", "piece_id": None}
-    return {field: value for field, value in part.items() if value is not None}
+    if not isinstance(piece["piece_id"], int):
+        piece = {**piece, "kind": "name", "piece_id": None}
+    return {field: value for field, value in piece.items() if value is not None}
 
 
 def in_any_order(readings):
-    return sorted(repr((variety, [sorted(part.items()) for part in parts])) for variety, parts in readings)
+    return sorted(repr((variety, [sorted(piece.items()) for piece in pieces])) for variety, pieces in readings)
 
 
 def some_gap():
@@ -109,8 +109,8 @@ class Hearing(History):
         for word in words:
             segments += [(word if word in UNREADABLE else typed_in_passage(word), word), (some_gap(), None)]
         segments = segments[rng.randint(0, 1):len(segments) - rng.randint(0, 1)]
-        expected = {word: [(variety.name, [as_shown(part) for part in parts])
-                           for variety in varieties for parts in variety.build(word)]
+        expected = {word: [(variety.name, [as_shown(piece) for piece in pieces])
+                           for variety in varieties for pieces in variety.build(word)]
                     for word in words if word not in UNREADABLE}
 
         passage = send_passage("".join(text for text, _ in segments), [typed(name) for name in names])
