@@ -4,13 +4,21 @@
 The rules have few letters and explanations, so that readings often repeat or nearly do.
 An argument gives another seed.
 """
-from history import CLASSES, SEED, Variety, rng, seen
+import collections
+
+from support.dice import CLASSES, Dice, chosen_seed
+from support.entering import set_distinction
 from support.service import ask, call, running, send_passage
 from support.slow_model import expected_agreed, expected_differences
+from support.variety import Variety
 
 DISTINCTIONS = {"evidence": {"description": "How they know", "is_important": True},
                 "number": {"description": "How many", "is_important": False}}
 WORDS = ["a", "aa", "aaa", "an", "ana", "na", "naa"]
+
+seed = chosen_seed()
+dice = Dice(seed)
+seen = collections.Counter()  # How often each case was reached.
 
 
 # ## The model
@@ -62,40 +70,39 @@ def folded(long):
 # ## Random rules
 
 def random_piece():
-    change = {"written": "a", "after": [], "is_optional": True, "explanation": rng.choice(["Short", "Clipped"])}
-    return {"kind": rng.choice(["root", "suffix"]), "form": rng.choice(["a", "a", "aa", "n"]),
-            "class": rng.choice(CLASSES), "explanation": rng.choice(["one", "one", "other"]),
-            "meanings": [{"distinction": name, "value": rng.choice("pq")} for name in DISTINCTIONS if rng.random() < 0.2],
-            "spelling_changes": [change] if rng.random() < 0.3 else []}
+    change = {"written": "a", "after": [], "is_optional": True, "explanation": dice.choice(["Short", "Clipped"])}
+    return {"kind": dice.choice(["root", "suffix"]), "form": dice.choice(["a", "a", "aa", "n"]),
+            "class": dice.choice(CLASSES), "explanation": dice.choice(["one", "one", "other"]),
+            "meanings": [{"distinction": name, "value": dice.choice("pq")} for name in DISTINCTIONS if dice.random() < 0.2],
+            "spelling_changes": [change] if dice.random() < 0.3 else []}
 
 
 def enter_anew(variety):
-    for piece_id in list(variety.pieces):
-        variety.remove(piece_id)
+    variety.remove_pieces()
     pieces = [random_piece() for _ in range(10)]
     for piece in {(each["kind"], each["form"], each["class"], each["explanation"]): each for each in pieces}.values():
         variety.add(piece)
 
-    variety.name_classes = set(rng.sample(CLASSES, rng.randint(0, 2)))
+    name_classes = dice.sample(CLASSES, dice.randint(0, 2))
     for name in CLASSES:
-        variety.set_ending(name, rng.random() < 0.8)
+        variety.set_class(name, may_end_word=dice.random() < 0.8, takes_names=name in name_classes)
 
 
 with running():
     for name, marked in DISTINCTIONS.items():
-        call("PUT", f"/distinctions/{name}", marked, 204)
-    varieties = [Variety(name) for name in ["east", "north", "south", "west"]]
+        set_distinction(name, **marked)
+    varieties = [Variety(name, dice) for name in ["east", "north", "south", "west"]]
 
     for _ in range(60):
-        enter_anew(rng.choice(varieties))
+        enter_anew(dice.choice(varieties))
         for word in WORDS:
-            for reading in rng.sample(readings := ask(word)["readings"], min(len(readings), rng.randint(0, 2))):
+            for reading in dice.sample(readings := ask(word)["readings"], min(len(readings), dice.randint(0, 2))):
                 call("POST", "/confirmations", {"word": word, "reading_id": reading["id"]}, 204)
             assert ask(word, fold=True) == folded(ask(word)), word
 
-        text, names = ", ".join(rng.sample(WORDS + ["1990"], 4)), rng.sample(WORDS, 2)
+        text, names = ", ".join(dice.sample(WORDS + ["1990"], 4)), dice.sample(WORDS, 2)
         long = send_passage(text, names)
         assert send_passage(text, names, fold=True) == {**long, "parts": [folded(part) for part in long["parts"]]}, (text, names)
 
-print(f"seed {SEED}, reached:", dict(seen))
+print(f"seed {seed}, reached:", dict(seen))
 assert min(seen.values()) >= 10, "the random rules seldom reach one of those cases"

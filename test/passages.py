@@ -4,16 +4,22 @@
 It uses history.py's random rules and its model, in which a name is here just one more root.
 An argument gives another seed.
 """
+import collections
 import copy
 import itertools
 
-from history import CLASSES, SEED, History, rng, seen, some_letters, typed
+from history import History
+from support.dice import CLASSES, Dice, chosen_seed
 from support.entering import add_senior
 from support.service import ask, running, send_passage
 from support.slow_model import expected_agreed, expected_differences, is_too_many
 
 SEPARATORS = ' \t\n\u00a0\u2003.,;!?¿¡"“”«»()[]…–—'
 UNREADABLE = ["a-n", "1990", "tʻa", "\u0303a", "a" * 101]
+
+seed = chosen_seed()
+dice = Dice(seed)
+seen = collections.Counter()  # How often each case was reached.
 
 
 def with_names(variety, names):
@@ -37,13 +43,13 @@ def in_any_order(readings):
 
 
 def some_gap():
-    return "".join(rng.choices(SEPARATORS, k=rng.randint(1, 3)))
+    return "".join(dice.choices(SEPARATORS, k=dice.randint(1, 3)))
 
 
 def typed_in_passage(word):
     """It may have just one capital, anywhere."""
-    at = rng.randrange(len(word))
-    return rng.choice([typed(word), typed(word), word[:at] + word[at].upper() + word[at + 1:]])
+    at = dice.randrange(len(word))
+    return dice.choice([dice.typed(word), dice.typed(word), word[:at] + word[at].upper() + word[at + 1:]])
 
 
 def needs_check(part):
@@ -67,9 +73,8 @@ def needs_check(part):
 
 class Hearing(History):
     def toggle_names(self):
-        variety, name = rng.choice(self.varieties), rng.choice(CLASSES)
-        variety.name_classes ^= {name}
-        variety.set_ending(name, name in variety.endings)
+        variety, name = dice.choice(self.varieties), dice.choice(CLASSES)
+        variety.set_class(name, may_end_word=name in variety.endings, takes_names=name not in variety.name_classes)
 
     def check_word(self, part, word, expected):
         if is_too_many(expected):
@@ -96,24 +101,24 @@ class Hearing(History):
 
     def check_passage(self):
         confirmed = [word for word, _ in self.confirmed.values()][-2:]
-        names = [some_letters() for _ in range(rng.randint(0, 4))] + confirmed[:rng.randint(0, 1)]
+        names = [dice.letters() for _ in range(dice.randint(0, 4))] + confirmed[:dice.randint(0, 1)]
         roots = [piece["form"] for variety in self.varieties for piece in variety.pieces.values() if piece["kind"] == "root"]
-        namesake = rng.choice(roots or [some_letters()])  # So that a word often has readings of both kinds.
+        namesake = dice.choice(roots or [dice.letters()])  # So that a word often has readings of both kinds.
         names.append(namesake)
         varieties = [with_names(variety, names) for variety in self.varieties]
-        words = [rng.choice(varieties).random_word() for _ in range(4)] + confirmed + [namesake, rng.choice(UNREADABLE)]
-        rng.shuffle(words)
+        words = [dice.word(dice.choice(varieties)) for _ in range(4)] + confirmed + [namesake, dice.choice(UNREADABLE)]
+        dice.shuffle(words)
 
         # Each has its text, and then its standard form unless it's a gap.
         segments = [(some_gap(), None)]
         for word in words:
             segments += [(word if word in UNREADABLE else typed_in_passage(word), word), (some_gap(), None)]
-        segments = segments[rng.randint(0, 1):len(segments) - rng.randint(0, 1)]
+        segments = segments[dice.randint(0, 1):len(segments) - dice.randint(0, 1)]
         expected = {word: [(variety.name, [as_shown(piece) for piece in pieces])
                            for variety in varieties for pieces in variety.build(word)]
                     for word in words if word not in UNREADABLE}
 
-        passage = send_passage("".join(text for text, _ in segments), [typed(name) for name in names])
+        passage = send_passage("".join(text for text, _ in segments), [dice.typed(name) for name in names])
         assert [part["text"] for part in passage["parts"]] == [text for text, _ in segments], passage
         for part, (text, word) in zip(passage["parts"], segments):
             if word is None:
@@ -129,21 +134,19 @@ class Hearing(History):
         steps = [self.mark, self.add_piece, self.toggle_link, self.set_ending, self.correct_piece]
         steps += [self.toggle_names] * 3 + [self.confirm] * 3
         for _ in range(count):
-            rng.choice(steps)()
+            dice.choice(steps)()
             self.check_passage()
 
         for variety in self.varieties:
-            variety.name_classes.clear()
             for name in CLASSES:
-                variety.set_ending(name, False)
+                variety.set_class(name, may_end_word=False, takes_names=False)
         super().run(0)  # That takes away the rest.
 
 
 with running():
     seniors = [add_senior("Rosa")]
     for number in range(6):
-        Hearing(number, seniors).run(40)
+        Hearing(number, seniors, dice).run(40)
 
-reached = {case: count for case, count in seen.items() if "name" in case or "to check" in case}
-print(f"seed {SEED}, reached:", reached)
-assert min(reached.values()) >= 10, "the random passages seldom reach one of those cases"
+print(f"seed {seed}, reached:", dict(seen))
+assert min(seen.values()) >= 10, "the random passages seldom reach one of those cases"

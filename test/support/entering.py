@@ -29,6 +29,10 @@ def add_link(variety, class_name, next_class):
     call("PUT", f"/varieties/{variety}/links/{class_name}/{next_class}", None, 204)
 
 
+def remove_link(variety, class_name, next_class):
+    call("DELETE", f"/varieties/{variety}/links/{class_name}/{next_class}", None, 204)
+
+
 def piece(kind, form, class_name, explanation="x", meanings=(), changes=()):
     """Returns the body that enters a piece."""
     return {"kind": kind, "form": form, "class": class_name, "explanation": explanation,
