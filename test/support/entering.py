@@ -1,4 +1,4 @@
-"""Enters accounts and rules, for the scripts in the folder above."""
+"""Enters accounts and rules."""
 from .service import call
 
 
