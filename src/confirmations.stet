@@ -8,9 +8,10 @@ import server/owned
 import server/verbs { Verbs }
 import ./access { Confirmation }
 import ./answers
+import ./chains { TooManyReadings }
+import ./errors
 import ./letters
 import ./rules
-import ./words
 
 pub fn add_routes(edit router: http.Router<Text>) {
   router.change("DELETE /confirmations/:reading_id", withdraw)
@@ -58,7 +59,10 @@ data NewConfirmation is Json { word: Text, reading_id: Text }
 // Confirming a reading again changes nothing.
 fn confirm(senior: Staff<Text>, edit tx: Tx, new: NewConfirmation) {
   word = letters.read_field("word", new.word)
-  answer = words.answer(word, rules.for_words(edit tx, [word]))
+  answer = answers.for_word(word, rules.for_words(edit tx, [word])) catch TooManyReadings(_) {
+    fail errors.too_many_readings(:word)
+  }
+
   if not answer.readings.any(reading => reading.id == new.reading_id) {
     fail error.conflict("the rules don't give the word that reading", code: "no_such_reading")
   }

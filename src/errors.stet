@@ -11,6 +11,13 @@ pub fn reply(request: http.Request, failure: error.Error) -> http.Response {
   http.json(failure.status, json.object().put("error", message).put("field", field).finish())
 }
 
+pub type Subject = word | passage
+
+// The readings would pass the limit on pieces, so none of them is shown.
+pub fn too_many_readings(subject: Subject) -> error.Error {
+  error.new(422, "the {subject} has too many readings to show together", code: "too_many_readings")
+}
+
 // Returns the `error` that the failure's reply would have.
 pub fn message_of(failure: error.Error) -> Text {
   field_sentence(failure) else failure.public_message()

@@ -4,12 +4,12 @@ import json { Json }
 import server/db
 import server/http { SignedIn }
 import server/verbs { Verbs }
-import ./answers { Rules }
 import ./chains { TooManyReadings }
+import ./errors
 import ./letters
 import ./rules
 import ./segments
-import ./testimony { Passage }
+import ./testimony
 
 // It's a POST only because a passage doesn't fit in a URL. As a `read`, it can't save anything.
 pub fn add_routes(edit router: http.Router<Text>) {
@@ -39,17 +39,10 @@ fn read_passage(_: SignedIn<Text>, request: http.Request, asked: Asked) -> http.
 
   // The JSON is written there too, since a large answer would hold up other requests.
   http.json(200, request.compute(() => {
-    long = answer(asked.text, names, known)
+    long = testimony.for_passage(asked.text, names, known) catch TooManyReadings(_) {
+      fail errors.too_many_readings(:passage)
+    }
+
     json.encode(if asked.fold { testimony.fold(long, known.distinctions) } else { long })
   }))
-}
-
-fn answer(text: Str, names: Set<Text>, known: Rules) -> Passage {
-  testimony.for_passage(text, names, known) catch TooManyReadings(_) {
-    fail error.new(
-      422,
-      "the passage has too many readings to show together",
-      code: "too_many_readings",
-    )
-  }
 }

@@ -11,7 +11,6 @@ import ./given_names { is_built_on_name }
 import ./letters
 import ./readings { Reading, has_all, is_allowed, pieces_in }
 import ./segments { Segment }
-import ./words
 
 // The most pieces that a passage's readings may have between them.
 const max_pieces = 30_000
@@ -142,8 +141,8 @@ fn outcome_of(segment: Segment, rules: Rules) -> Outcome {
     return :unreadable(Refusal { error: errors.message_of(refused) })
   }
 
-  answer = words.answer(standard, rules) catch refused {
-    return :too_many_readings(Refusal { error: errors.message_of(refused) })
+  answer = answers.for_word(standard, rules) catch TooManyReadings(_) {
+    return :too_many_readings(Refusal { error: errors.message_of(errors.too_many_readings(:word)) })
   }
 
   outcome_from(answer)

@@ -1,11 +1,11 @@
 // The route that takes a word apart.
-import error
 import json
 import server/db
 import server/http { SignedIn }
 import server/verbs { Verbs }
 import ./answers { Answer, Rules }
 import ./chains { TooManyReadings }
+import ./errors
 import ./folding
 import ./letters
 import ./rules
@@ -28,16 +28,9 @@ fn read_word(_: SignedIn<Text>, request: http.Request, asked: Asked) -> http.Res
 }
 
 fn answer_as_asked(word: Str, known: Rules, fold: Flag) -> Answer {
-  long = answer(word, known)
-  if fold == "true" { folding.fold(long, known.distinctions) } else { long }
-}
-
-pub fn answer(word: Str, known: Rules) -> Answer {
-  answers.for_word(word, known) catch TooManyReadings(_) {
-    fail error.new(
-      422,
-      "the word has too many readings to show together",
-      code: "too_many_readings",
-    )
+  long = answers.for_word(word, known) catch TooManyReadings(_) {
+    fail errors.too_many_readings(:word)
   }
+
+  if fold == "true" { folding.fold(long, known.distinctions) } else { long }
 }

@@ -110,6 +110,7 @@ test "a word with too many readings is refused by itself, and a passage with too
     expect send_passage(long.repeat(5)).int_at("parts.8.readings.size") == 512
     refused = send_passage(long.repeat(6))
     expect refused.status() == 422 and refused.text_at("code") == "too_many_readings"
+    expect refused.text_at("error") == "the passage has too many readings to show together"
   })
 }
 

@@ -61,6 +61,7 @@ test "a word with too many readings is refused, and not called unknown" {
     for form in ["a", "aa"] { _ = add_piece("cusco", suffix(form, "loop")) }
     reply = ask("wasi" + "a".repeat(96))
     expect reply.status() == 422 and reply.text_at("code") == "too_many_readings"
+    expect reply.text_at("error") == "the word has too many readings to show together"
     expect ask("wasi" + "a".repeat(95) + "x").text_at("status") == "unknown"
   })
 }
