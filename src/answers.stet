@@ -6,18 +6,33 @@ import ./differences {
 }
 import ./grammar { Grammar }
 import ./readings {
-  Reading, are_given_once, has_all, has_no_repeats, has_too_many, pieces_in, is_allowed, spells,
-  split_of, is_rightly_marked,
+  Reading, are_given_once, has_all, has_no_repeats, has_none, has_too_many, pieces_in, is_allowed,
+  spells, split_of, is_rightly_marked,
 }
 
 pub type Status = known | unknown
+pub Status is Json
 
-pub data Answer is Json {
+pub data Answer {
   word: Text,
-  status: Status,
   differences: List<Difference>,
   agreed: List<Agreement>,
   readings: List<Reading>,
+}
+
+pub fn Answer.status(self) -> Status {
+  if @readings.is_empty() { :unknown } else { :known }
+}
+
+// The reply for a single word. The status isn't a field, since a passage's part writes its own.
+pub fn Answer.to_json(self) -> Text {
+  json.object()
+    .put("word", @word)
+    .put("status", @status())
+    .put("differences", @differences)
+    .put("agreed", @agreed)
+    .put("readings", @readings)
+    .finish()
 }
 
 // What the seniors have entered that bears on a word. `confirmed` has the ids of readings.
@@ -41,9 +56,11 @@ pub fn for_word(word: Str, rules: Rules) -> Answer {
     every reading in result.readings { is_allowed(reading, rules.grammars, word) }
   }
 
-  // No reading is left out, and the word is unknown just when there's none.
+  // No reading is left out, and the word is unknown just when the rules give it none.
   claim if succeeds { has_all(result.readings, rules.grammars, word) }
-  claim if succeeds { (result.status is :unknown) == result.readings.is_empty() }
+  claim if succeeds {
+    (result.status() is :unknown) == has_none(rules.grammars, word)
+  }
 
   // No reading is listed twice.
   claim if succeeds and are_given_once(rules.grammars) { has_no_repeats(result.readings) }
@@ -86,7 +103,6 @@ pub fn for_word(word: Str, rules: Rules) -> Answer {
   found = confirmed_first(readings.find(rules.grammars, word, rules.confirmed))
   Answer {
     word,
-    status: if found.is_empty() { :unknown } else { :known },
     differences: differences.find(found, rules.distinctions),
     agreed: differences.agreed(found, rules.distinctions),
     readings: found,

@@ -88,7 +88,7 @@ spec fn stands_for(shown: Reading, group: [Size], long: [Reading]) -> Bool {
 pub fn fold(long: Answer, distinctions: [Distinction]) -> Answer {
   claim never panics
   claim is_folded(result.readings, long.readings, distinctions)
-  claim result.word == long.word, result.status == long.status, result.agreed == long.agreed
+  claim result.word == long.word, result.status() == long.status(), result.agreed == long.agreed
 
   // Folding hides no important difference, and the sides refer to the readings that are shown.
   claim misses_none(result.differences, long.readings, distinctions)
@@ -104,7 +104,6 @@ pub fn fold(long: Answer, distinctions: [Distinction]) -> Answer {
   proof keeps_disagreements(shown, long.readings, distinctions, groups)
   Answer {
     word: long.word,
-    status: long.status,
     differences: differences.find(shown, distinctions),
     agreed: long.agreed,
     readings: shown,

@@ -28,13 +28,7 @@ fn folded(given: [(Str, List<Part>)]) -> Text {
   })
 
   differing = differences.find(long, marked)
-  answer = Answer {
-    word: "aaa",
-    status: :known,
-    differences: differing,
-    agreed: [],
-    readings: long,
-  }
+  answer = Answer { word: "aaa", differences: differing, agreed: [], readings: long }
 
   fold(answer, marked).readings.map(ids_in).join(" ")
 }

@@ -62,6 +62,12 @@ pub spec fn has_all(readings: [Reading], grammars: [Grammar], word: [u8]) -> Boo
   }
 }
 
+pub spec fn has_none(grammars: [Grammar], word: [u8]) -> Bool {
+  every grammar in grammars {
+    every chain: Chain { not is_chain(grammar, word, chain) }
+  }
+}
+
 // No two of these have the same variety and the same pieces, written the same way.
 pub spec fn has_no_repeats(readings: [Reading]) -> Bool {
   readings.all_distinct(reading => split_of(reading))

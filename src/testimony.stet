@@ -4,7 +4,7 @@ import json { Json }
 import unicode
 import ./answers { Answer, Rules }
 import ./chains { TooManyReadings }
-import ./differences { Agreement, Difference, Distinction }
+import ./differences { Distinction }
 import ./errors
 import ./folding
 import ./given_names { is_built_on_name }
@@ -22,20 +22,12 @@ pub data Part is Json { text: Text, outcome: format.Flat<Outcome> }
 
 pub type Outcome =
   | gap
-  | known(Findings)
-  | unknown(Findings)
+  | known(Answer)
+  | unknown(Answer)
   | unreadable(Refusal)
   | too_many_readings(Refusal)
 
 pub Outcome is Json { tag = :member("status") }
-
-// A word's answer, apart from its status.
-pub data Findings {
-  word: Text,
-  differences: List<Difference>,
-  agreed: List<Agreement>,
-  readings: List<Reading>,
-}
 
 pub data Refusal { error: Text }
 
@@ -130,10 +122,8 @@ fn outcome_of(segment: Segment, rules: Rules) -> Outcome {
     :known(found) | :unknown(found) => not segment.is_gap
       and letters.standardize(segment.text) == found.word
       and answers.for_word(found.word, rules) returns alone
-      and (result is :known(_)) == (alone.status is :known)
-      and found.differences == alone.differences
-      and found.agreed == alone.agreed
-      and found.readings == alone.readings
+      and found == alone
+      and (result is :known(_)) == (alone.status() is :known)
   }
 
   if segment.is_gap { return :gap }
@@ -145,15 +135,9 @@ fn outcome_of(segment: Segment, rules: Rules) -> Outcome {
     return :too_many_readings(Refusal { error: errors.message_of(errors.too_many_readings(:word)) })
   }
 
-  outcome_from(answer)
-}
-
-fn outcome_from(take answer: Answer) -> Outcome {
-  Answer { word, status, differences: differing, agreed, readings: found } = take answer
-  findings = Findings { word, differences: differing, agreed, readings: found }
-  match status {
-    :known => :known(findings)
-    :unknown => :unknown(findings)
+  match answer.status() {
+    :known => :known(answer)
+    :unknown => :unknown(answer)
   }
 }
 
@@ -203,28 +187,14 @@ pub fn fold(long: Passage, distinctions: [Distinction]) -> Passage {
 fn Outcome.folded(self, distinctions: [Distinction]) -> Outcome {
   // A known word is folded just as it is alone, and any other part is left as it was.
   claim if self is :known(long) {
-    alone = folding.fold(long.as_known(), distinctions)
-    result is :known(short) and short.as_known() == alone
+    result == :known(folding.fold(long, distinctions))
   } else {
     result == self
   }
 
   match self {
-    :known(found) => outcome_from(folding.fold(found.as_known(), distinctions))
+    :known(found) => :known(folding.fold(found, distinctions))
     :gap | :unknown(_) | :unreadable(_) | :too_many_readings(_) => self
-  }
-}
-
-fn Findings.as_known(self) -> Answer {
-  claim result.word == @word, result.differences == @differences, result.agreed == @agreed
-  claim result.readings == @readings
-
-  Answer {
-    word: @word,
-    status: :known,
-    differences: @differences,
-    agreed: @agreed,
-    readings: @readings,
   }
 }
 

@@ -1,5 +1,4 @@
 // The route that takes a word apart.
-import json
 import server/db
 import server/http { SignedIn }
 import server/verbs { Verbs }
@@ -24,7 +23,7 @@ fn read_word(_: SignedIn<Text>, request: http.Request, asked: Asked) -> http.Res
   known = db.snapshot(tx => rules.for_words(edit tx, [word]))
 
   // The JSON is written there too, since a large answer could pass the limit on CPU time.
-  http.json(200, request.compute(() => json.encode(answer_as_asked(word, known, asked.fold))))
+  http.json(200, request.compute(() => answer_as_asked(word, known, asked.fold).to_json()))
 }
 
 fn answer_as_asked(word: Str, known: Rules, fold: Flag) -> Answer {

@@ -43,6 +43,15 @@ test "a passage has its gaps and words in order, and each word has its own answe
   })
 }
 
+test "an answer's fields keep their order, alone and in a passage" {
+  with_server(() => {
+    lists = `"differences":[],"agreed":[],"readings":[]}`
+    expect ask("Wasi").body == `{"word":"wasi","status":"unknown",` + lists
+    expect send_passage("Wasi").json_at("parts.0")
+      == `{"status":"unknown","text":"Wasi","word":"wasi",` + lists
+  })
+}
+
 test "the order of a word's readings doesn't depend on the words before it" {
   with_server(() => {
     add_sample_rules()
