@@ -6,8 +6,8 @@ import ./differences {
 }
 import ./grammar { Grammar }
 import ./readings {
-  Reading, are_given_once, has_all, has_no_repeats, has_none, has_too_many, pieces_in, is_allowed,
-  spells, split_of, is_rightly_marked,
+  Reading, are_given_once, has_all, has_no_repeats, has_none, has_too_many, total_pieces,
+  is_allowed, spells, split_of, is_rightly_marked,
 }
 
 pub type Status = known | unknown
@@ -41,7 +41,7 @@ pub data Rules { grammars: List<Grammar>, distinctions: List<Distinction>, confi
 pub fn for_word(word: Str, rules: Rules) -> Answer {
   // A word is refused just when its readings have over 10,000 pieces between them.
   claim if fails { has_too_many(rules.grammars, word, 10_000) }
-  claim if succeeds { pieces_in(result.readings) <= 10_000 }
+  claim if succeeds { total_pieces(result.readings) <= 10_000 }
 
   // Nor can a word go unanswered through a crash, or a search that never ends.
   claim never panics
@@ -134,7 +134,7 @@ spec fn has_confirmed_first(shown: [Reading]) -> Bool {
 
 fn confirmed_first(found: [Reading]) -> List<Reading> {
   claim has_confirmed_first(result)
-  claim is_permutation(result, found), pieces_in(result) == pieces_in(found)
+  claim is_permutation(result, found), total_pieces(result) == total_pieces(found)
   claim if has_no_repeats(found) { has_no_repeats(result) }
 
   claim every reading in found { result.has(reading) },

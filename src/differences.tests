@@ -1,9 +1,9 @@
 import ./grammar { Meaning }
-import ./readings { Part }
+import ./readings { ShownPiece }
 
 // Returns a reading with a piece for each of these meanings.
 fn saying(meanings: [(Str, Str)]) -> Reading {
-  pieces = meanings.map(((distinction, value)) => Part {
+  pieces = meanings.map(((distinction, value)) => ShownPiece {
     written: "a",
     piece_id: 0,
     kind: :suffix,

@@ -1,12 +1,12 @@
 import ./grammar { Meaning }
-import ./readings { Part }
+import ./readings { ShownPiece }
 
 const marked: List<Distinction> = [
   Distinction { name: "evidence", description: "How they know", is_important: true },
 ]
 
-fn piece(written: Str, evidence: [Str] = []) -> Part {
-  Part {
+fn piece(written: Str, evidence: [Str] = []) -> ShownPiece {
+  ShownPiece {
     written,
     piece_id: 0,
     kind: :suffix,
@@ -19,7 +19,7 @@ fn piece(written: Str, evidence: [Str] = []) -> Part {
 }
 
 // Folds readings that have these varieties and pieces, and returns their positions, as in "0+2 1".
-fn folded(given: [(Str, List<Part>)]) -> Text {
+fn folded(given: [(Str, List<ShownPiece>)]) -> Text {
   long = List.filled_by(given.size, i => Reading {
     id: "{i}",
     variety: given[i].0,
@@ -57,9 +57,9 @@ test "a repeat has to cut the word at the same places" {
 }
 
 test "a repeat has to give the same important values in the same order, on whichever pieces" {
-  early: List<Part> = [piece("a", ["heard"]), piece("aa")]
-  late: List<Part> = [piece("a"), piece("aa", ["heard"])]
-  rising: List<Part> = [piece("a", ["heard"]), piece("aa", ["seen"])]
-  falling: List<Part> = [piece("a", ["seen"]), piece("aa", ["heard"])]
+  early: List<ShownPiece> = [piece("a", ["heard"]), piece("aa")]
+  late: List<ShownPiece> = [piece("a"), piece("aa", ["heard"])]
+  rising: List<ShownPiece> = [piece("a", ["heard"]), piece("aa", ["seen"])]
+  falling: List<ShownPiece> = [piece("a", ["seen"]), piece("aa", ["heard"])]
   expect folded([("x", rising), ("x", early), ("y", late), ("y", falling)]) == "0 1+2 3"
 }

@@ -5,7 +5,7 @@ part proofs/given_names
 import ./answers { Rules }
 import ./chains { Chain, Span, is_chain, is_placed, leads_to }
 import ./grammar { Grammar, Piece }
-import ./readings { Part, Reading, has_all, is_allowed, shows }
+import ./readings { ShownPiece, Reading, has_all, is_allowed, shows }
 
 // The names have to be in standard form.
 pub fn added_to(rules: Rules, names: Set<Text>) -> Rules {
@@ -78,7 +78,7 @@ pub spec fn is_built_on_name(reading: Reading, entered: [Grammar], names: Set<Te
     }
 }
 
-spec fn is_entered_suffix(shown: Part, grammar: Grammar) -> Bool {
+spec fn is_entered_suffix(shown: ShownPiece, grammar: Grammar) -> Bool {
   shown.kind is :suffix and any piece in grammar.pieces {
     piece.kind is :suffix
       and shown.piece_id == piece.id

@@ -33,8 +33,8 @@ fn stray_in(text: Str) -> Char? {
 
 // In either case, and with any accents that are composed with it.
 fn is_a_to_z(char: Char) -> Bool {
-  parts = unicode.nfd("{char}").char_list()
-  parts[0] is 'a'..='z' | 'A'..='Z' and parts[1..].all(part => is_accent(part))
+  chars = unicode.nfd("{char}").char_list()
+  chars[0] is 'a'..='z' | 'A'..='Z' and chars[1..].all(mark => is_accent(mark))
 }
 
 // The apostrophe marks an ejective, as in t'anta. Central varieties write a long vowel with a

@@ -10,10 +10,10 @@ import ./chains {
 import ./grammar { Grammar, Kind, Meaning, is_right_note }
 
 // The most pieces that a word's readings may have between them, as in 1,000 readings of 10 each.
-pub const max_parts = 10_000
+pub const max_pieces_per_word = 10_000
 
 // One piece of a reading. `written` is its letters in this word.
-pub data Part is Json {
+pub data ShownPiece is Json {
   written: Text,
   piece_id: Int?,  // A name has none.
   kind: Kind,
@@ -29,7 +29,7 @@ pub data Reading is Json {
   id: Text?,
   variety: Text,
   is_confirmed: Bool,
-  pieces: List<Part>,
+  pieces: List<ShownPiece>,
   also_in: List<Repeat>? = none,  // Only a folded answer's readings have this.
 }
 
@@ -40,7 +40,7 @@ pub data Repeat is Json { variety: Text, id: Text?, is_confirmed: Bool }
 
 pub spec fn spells(reading: Reading, word: [u8]) -> Bool { letters_of(reading.pieces) == word }
 
-spec fn letters_of(pieces: [Part]) -> [u8] { pieces.flat_map(piece => piece.written.bytes) }
+spec fn letters_of(pieces: [ShownPiece]) -> [u8] { pieces.flat_map(piece => piece.written.bytes) }
 
 // The reading is one that a single variety's rules give the word.
 pub spec fn is_allowed(reading: Reading, grammars: [Grammar], word: [u8]) -> Bool {
@@ -96,7 +96,9 @@ pub spec fn is_rightly_marked(reading: Reading, confirmed: Set<Text>) -> Bool {
   reading.is_confirmed == (reading.id is some(id) and confirmed.has(id))
 }
 
-pub spec fn pieces_in(readings: [Reading]) -> Int { readings.sum(reading => reading.pieces.size) }
+pub spec fn total_pieces(readings: [Reading]) -> Int {
+  readings.sum(reading => reading.pieces.size)
+}
 
 // A list of chains for each grammar. It may stop short of the last ones.
 spec data Samples { by_grammar: [[[Span]]] }
@@ -130,7 +132,13 @@ pub spec fn shows(reading: Reading, grammar: Grammar, word: [u8], chain: [Span])
     }
 }
 
-spec fn shows_span(shown: Part, grammar: Grammar, word: [u8], span: Span, next: Span?) -> Bool {
+spec fn shows_span(
+  shown: ShownPiece,
+  grammar: Grammar,
+  word: [u8],
+  span: Span,
+  next: Span?,
+) -> Bool {
   piece = grammar.pieces.get(span.piece) else return false
   next_class = if next is some(follower) { grammar.pieces.get(follower.piece)?.class } else { none }
   span.start <= span.end <= word.size
@@ -163,7 +171,7 @@ pub fn find(
   grammars: [Grammar],
   word: Str,
   confirmed: Set<Text>,
-  limit: Size = max_parts,
+  limit: Size = max_pieces_per_word,
 ) -> List<Reading> {
   claim if succeeds {
     every reading in result { is_right(reading, grammars, word, confirmed) }
@@ -175,7 +183,7 @@ pub fn find(
 
   claim if succeeds { has_all(result, grammars, word) }
   claim if succeeds and are_given_once(grammars) { has_no_repeats(result) }
-  claim if succeeds { pieces_in(result) <= limit } else { has_too_many(grammars, word, limit) }
+  claim if succeeds { total_pieces(result) <= limit } else { has_too_many(grammars, word, limit) }
 
   // Nothing is explained until the word is known to fit. That's most of the work, and a passage may
   // have 200 words that don't.
@@ -190,7 +198,7 @@ pub fn find(
     invariant has_all(readings, grammars[..i], word)
     invariant every reading in readings { is_right(reading, grammars, word, confirmed) }
     invariant every reading in readings { reading.id == id_of(reading.pieces) }
-    invariant pieces_in(readings) == found[..i].sum(each => spans_in(each))
+    invariant total_pieces(readings) == found[..i].sum(each => spans_in(each))
 
     readings.append(explain_all(grammar, word, found[i], confirmed))
   }
@@ -234,7 +242,7 @@ fn explain_all(grammar: Grammar, word: Str, found: [Chain], confirmed: Set<Text>
       and reading.also_in is none
   }
 
-  claim pieces_in(result) == spans_in(found)
+  claim total_pieces(result) == spans_in(found)
   claim if has_each_piece_once(grammar) { has_no_repeats(result) } by {
     none_look_alike(grammar, word, result, found)
   }
@@ -256,8 +264,8 @@ fn explain(grammar: Grammar, word: Str, chain: Chain, confirmed: Set<Text>) -> R
   Reading { id, variety: grammar.variety, is_confirmed, pieces }
 }
 
-// Confirmations are saved under the id, so a change to this, or to Part's JSON, ends them all.
-pub fn id_of(pieces: [Part]) -> Text? {
+// Confirmations are saved under the id, so a change to this or to ShownPiece's JSON ends them all.
+pub fn id_of(pieces: [ShownPiece]) -> Text? {
   claim (result is none) == any piece in pieces { piece.kind is :name }
 
   if pieces.any(piece => piece.kind is :name) { return none }
@@ -266,8 +274,8 @@ pub fn id_of(pieces: [Part]) -> Text? {
 
 // A senior who confirms a reading vouches for all that's shown of its pieces, apart from the notes
 // on their spelling. It's written as JSON, so that no explanation can pass for other fields.
-fn vouched_for(pieces: [Part]) -> Text {
-  json.encode(pieces.map(piece => Part {
+fn vouched_for(pieces: [ShownPiece]) -> Text {
+  json.encode(pieces.map(piece => ShownPiece {
     ..piece,
     meanings: piece.meanings.sorted_by(meaning => meaning.distinction[..]),
     spelling_change: none,
@@ -276,13 +284,13 @@ fn vouched_for(pieces: [Part]) -> Text {
 
 // The text can be read back, so a confirmation could only pass to other pieces if SHA-256 gave two
 // texts the same hash.
-pub proof fn vouches_for_no_other(one: [Part], other: [Part]) {
+pub proof fn vouches_for_no_other(one: [ShownPiece], other: [ShownPiece]) {
   claim if vouched_for(one) == vouched_for(other) {
-    json.try_decode<List<Part>>(vouched_for(one)) is not none and are_same_pieces(one, other)
+    json.try_decode<List<ShownPiece>>(vouched_for(one)) is not none and are_same_pieces(one, other)
   }
 }
 
-spec fn are_same_pieces(one: [Part], other: [Part]) -> Bool {
+spec fn are_same_pieces(one: [ShownPiece], other: [ShownPiece]) -> Bool {
   one.size == other.size and every i, piece in one {
     piece.piece_id == other[i].piece_id
       and piece.written == other[i].written
@@ -293,7 +301,7 @@ spec fn are_same_pieces(one: [Part], other: [Part]) -> Bool {
   }
 }
 
-fn explain_span(grammar: Grammar, word: Str, span: Span, next: Span?) -> Part {
+fn explain_span(grammar: Grammar, word: Str, span: Span, next: Span?) -> ShownPiece {
   proved require if next is some(follower) {
     leads_to(grammar, word, span, follower)
   } else {
@@ -307,7 +315,7 @@ fn explain_span(grammar: Grammar, word: Str, span: Span, next: Span?) -> Part {
   place = chains.place_of(grammar, word, span, next)
   change =
     piece.spelling_changes.first_where(each => each.written == written and each.applies(place))
-  Part {
+  ShownPiece {
     written,
     piece_id: piece.id,
     kind: piece.kind,

@@ -31,7 +31,7 @@ fn grammars_for(edit tx: Tx, words: [Text], has_names: Bool) -> List<Grammar> {
   // A word can have 5,000 runs of letters, so they're sent for one word at a time.
   var rows = Map<Int, PieceRow>()
   for word in words {
-    for row in pieces_in(edit tx, word) { rows[row.id] = row }
+    for row in fetch_pieces_for(edit tx, word) { rows[row.id] = row }
   }
 
   classes = tx.all<Class>("""
@@ -51,7 +51,7 @@ fn grammars_for(edit tx: Tx, words: [Text], has_names: Bool) -> List<Grammar> {
   grammars
 }
 
-fn pieces_in(edit tx: Tx, word: Str) -> List<PieceRow> {
+fn fetch_pieces_for(edit tx: Tx, word: Str) -> List<PieceRow> {
   runs = letters.runs(word)
   tx.all<PieceRow>("""
     select * from {access.pieces()} where form = any({runs})

@@ -9,15 +9,16 @@ import ./errors
 import ./folding
 import ./given_names { is_built_on_name }
 import ./letters
-import ./readings { Reading, has_all, is_allowed, pieces_in }
+import ./readings { Reading, has_all, is_allowed, total_pieces }
 import ./segments { Segment }
 
 // The most pieces that a passage's readings may have between them.
-const max_pieces = 30_000
+const max_pieces_per_passage = 30_000
 
 // `to_check` has positions in `parts`.
 pub data Passage is Json { parts: List<Part>, to_check: List<Size> }
 
+// A word or a gap.
 pub data Part is Json { text: Text, outcome: format.Flat<Outcome> }
 
 pub type Outcome =
@@ -102,7 +103,7 @@ pub fn for_passage(text: Str, names: Set<Text>, entered: Rules) -> Passage {
     // This can't wait for the last word, since 200 full answers wouldn't fit in memory.
     piece_count += outcome.piece_count()
     prove piece_count == typed[..position + 1].sum(each => pieces_shown(outcome_of(each, rules)))
-    if piece_count > max_pieces { fail TooManyReadings {} }
+    if piece_count > max_pieces_per_passage { fail TooManyReadings {} }
 
     if outcome.needs_check(segment.text) { to_check.push(position) }
     parts.push(Part { text: segment.text, outcome: format.Flat(outcome) })
@@ -233,5 +234,5 @@ spec fn is_capitalized(typed: Str) -> Bool {
 spec fn pieces_shown(outcome: Outcome) -> Int {
   claim result >= 0
 
-  if outcome is :known(found) | :unknown(found) { pieces_in(found.readings) } else { 0 }
+  if outcome is :known(found) | :unknown(found) { total_pieces(found.readings) } else { 0 }
 }
