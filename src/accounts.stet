@@ -25,9 +25,9 @@ fn list_accounts(admin: Staff<Text>, paging: owned.Wanted<200>) -> Page<Account>
   db.page<Account>(access.accounts_for(admin).read_only(), "id", paging.page())
 }
 
-type Name = Text where 1 <= it.char_count() <= 100
+type AccountName = Text where 1 <= it.char_count() <= 100
 
-data NewAccount is Json { name: Name, role: Role }
+data NewAccount is Json { name: AccountName, role: Role }
 data Added is Json, Row { id: Int }
 
 fn add_account(admin: Staff<Text>, edit tx: Tx, new: NewAccount) -> Created<Added> {

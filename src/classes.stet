@@ -7,7 +7,7 @@ import server/http { SignedIn, Staff }
 import server/owned
 import server/verbs { Verbs }
 import ./access { Class, Link }
-import ./names { Name }
+import ./labels { Label }
 import ./varieties
 
 pub fn add_routes(edit router: http.Router<Text>) {
@@ -27,7 +27,7 @@ pub fn exists(edit tx: Tx, variety: Str, class: Str) -> Bool {
 fn list_classes(
   _: SignedIn<Text>,
   edit tx: Tx,
-  variety: Name,
+  variety: Label,
   paging: owned.Wanted<200>,
 ) -> Page<Class> {
   varieties.must_exist(edit tx, variety)
@@ -36,7 +36,7 @@ fn list_classes(
 
 data NewClass is Json { may_end_word: Bool, takes_names: Bool = false }
 
-fn set_class(senior: Staff<Text>, edit tx: Tx, variety: Name, class: Name, new: NewClass) {
+fn set_class(senior: Staff<Text>, edit tx: Tx, variety: Label, class: Label, new: NewClass) {
   varieties.must_exist(edit tx, variety)
   tx.execute("""
     insert into {access.classes_for(senior)} (variety, name, may_end_word, takes_names)
@@ -47,7 +47,7 @@ fn set_class(senior: Staff<Text>, edit tx: Tx, variety: Name, class: Name, new: 
 }
 
 // A foreign key refuses this with 409 while anything names the class.
-fn remove_class(senior: Staff<Text>, edit tx: Tx, variety: Name, class: Name) {
+fn remove_class(senior: Staff<Text>, edit tx: Tx, variety: Label, class: Label) {
   tx.must_change(
     "delete from {access.classes_for(senior)} where variety = {variety} and name = {class}"
   )
@@ -56,14 +56,14 @@ fn remove_class(senior: Staff<Text>, edit tx: Tx, variety: Name, class: Name) {
 fn list_links(
   _: SignedIn<Text>,
   edit tx: Tx,
-  variety: Name,
+  variety: Label,
   paging: owned.Wanted<200>,
 ) -> Page<Link> {
   varieties.must_exist(edit tx, variety)
   tx.page<Link>(access.links().where("variety = {variety}"), "class, next_class", paging.page())
 }
 
-fn add_link(senior: Staff<Text>, edit tx: Tx, variety: Name, class: Name, next_class: Name) {
+fn add_link(senior: Staff<Text>, edit tx: Tx, variety: Label, class: Label, next_class: Label) {
   if not exists(edit tx, variety, class) or not exists(edit tx, variety, next_class) {
     fail error.not_found("the variety has no such class")
   }
@@ -75,7 +75,7 @@ fn add_link(senior: Staff<Text>, edit tx: Tx, variety: Name, class: Name, next_c
     """)
 }
 
-fn remove_link(senior: Staff<Text>, edit tx: Tx, variety: Name, class: Name, next_class: Name) {
+fn remove_link(senior: Staff<Text>, edit tx: Tx, variety: Label, class: Label, next_class: Label) {
   tx.must_change("""
     delete from {access.links_for(senior)}
     where variety = {variety} and class = {class} and next_class = {next_class}

@@ -32,7 +32,7 @@ fn list_confirmations(
   paging: owned.Wanted<200>,
 ) -> Page<Listed> {
   // One snapshot, so that the whole page is true of one moment.
-  (page, page_words, known) = db.snapshot(tx => {
+  (page, page_words, fetched) = db.snapshot(tx => {
     saved = tx.page<Confirmation>(
       access.confirmations_for(senior).read_only(),
       "word, reading_id",
@@ -43,7 +43,7 @@ fn list_confirmations(
   })
 
   in_effect = request.compute(
-    () => Set.of(page_words.flat_map(word => answers.shown_as_confirmed(word, known)))
+    () => Set.of(page_words.flat_map(word => answers.shown_as_confirmed(word, fetched)))
   )
   Page {
     items: page.items.map(item => Listed {

@@ -7,7 +7,7 @@ import server/owned
 import server/verbs { Verbs }
 import ./access
 import ./differences { Distinction }
-import ./names { Description, Name }
+import ./labels { Description, Label }
 
 pub fn add_routes(edit router: http.Router<Text>) {
   router.read("GET /distinctions", list_distinctions)
@@ -25,7 +25,7 @@ fn list_distinctions(_: SignedIn<Text>, paging: owned.Wanted<200>) -> Page<Disti
 
 data NewDistinction is Json { description: Description, is_important: Bool }
 
-fn set_distinction(senior: Staff<Text>, edit tx: Tx, name: Name, new: NewDistinction) {
+fn set_distinction(senior: Staff<Text>, edit tx: Tx, name: Label, new: NewDistinction) {
   tx.execute("""
     insert into {access.distinctions_for(senior)} (name, description, is_important)
     values ({name}, {new.description}, {new.is_important})
@@ -35,6 +35,6 @@ fn set_distinction(senior: Staff<Text>, edit tx: Tx, name: Name, new: NewDistinc
 }
 
 // A foreign key refuses this with 409 while any piece has a meaning for it.
-fn remove_distinction(senior: Staff<Text>, edit tx: Tx, name: Name) {
+fn remove_distinction(senior: Staff<Text>, edit tx: Tx, name: Label) {
   tx.must_change("delete from {access.distinctions_for(senior)} where name = {name}")
 }

@@ -42,20 +42,20 @@ spec fn has_just_names_added(named: Grammar, entered: Grammar, names: Set<Text>)
     and named.endings == entered.endings
     and entered.pieces.is_prefix_of(named.pieces)
     and (every i in entered.pieces.size..named.pieces.size {
-      is_name(named.pieces[i])
+      is_given_name(named.pieces[i])
         and names.has(named.pieces[i].form)
         and entered.name_classes.has(named.pieces[i].class)
     })
     and every class in entered.name_classes {
       every form in names {
         any piece in named.pieces {
-          is_name(piece) and piece.form == form and piece.class == class
+          is_given_name(piece) and piece.form == form and piece.class == class
         }
       }
     }
 }
 
-spec fn is_name(piece: Piece) -> Bool {
+spec fn is_given_name(piece: Piece) -> Bool {
   piece.kind is :name
     and piece.id is none
     and piece.meanings.size == 0

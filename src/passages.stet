@@ -20,9 +20,9 @@ pub fn add_routes(edit router: http.Router<Text>) {
 }
 
 type PassageText = Text where 1 <= it.char_count() <= 5000, "must have 1 to 5,000 characters"
-type Names = List<Text> where it.size <= 50, "must have at most 50 items"
+type GivenNames = List<Text> where it.size <= 50, "must have at most 50 items"
 
-data Asked is Json { text: PassageText, names: Names = [], fold: Bool = false }
+data Asked is Json { text: PassageText, names: GivenNames = [], fold: Bool = false }
 
 fn read_passage(_: SignedIn<Text>, request: http.Request, asked: Asked) -> http.Response {
   typed = segments.split(asked.text).filter(segment => not segment.is_gap)
@@ -35,14 +35,14 @@ fn read_passage(_: SignedIn<Text>, request: http.Request, asked: Asked) -> http.
 
   // One snapshot, so that every word is read by the same rules.
   words = Set.of(typed.filter_map(word => letters.standardize(word.text))).keys()
-  known = db.snapshot(tx => rules.for_words(edit tx, words, has_names: not names.is_empty()))
+  fetched = db.snapshot(tx => rules.for_words(edit tx, words, has_names: not names.is_empty()))
 
   // The JSON is written there too, since a large answer would hold up other requests.
   http.json(200, request.compute(() => {
-    long = testimony.for_passage(asked.text, names, known) catch TooManyReadings(_) {
+    long = testimony.for_passage(asked.text, names, fetched) catch TooManyReadings(_) {
       fail errors.too_many_readings(:passage)
     }
 
-    json.encode(if asked.fold { testimony.fold(long, known.distinctions) } else { long })
+    json.encode(if asked.fold { testimony.fold(long, fetched.distinctions) } else { long })
   }))
 }

@@ -12,8 +12,8 @@ import ./access { ChangeRow, MeaningRow, PieceRow }
 import ./classes
 import ./distinctions
 import ./grammar { Meaning, Piece, SpellingChange }
+import ./labels { Description, Label }
 import ./letters
-import ./names { Description, Name }
 import ./varieties
 
 pub fn add_routes(edit router: http.Router<Text>) {
@@ -53,7 +53,7 @@ data Listed is Json { piece: format.Flat<Piece>, version: Int }
 fn list_pieces(
   _: SignedIn<Text>,
   edit tx: Tx,
-  variety: Name,
+  variety: Label,
   filter: Filter,
   paging: owned.Wanted<200>,
 ) -> Page<Listed> {
@@ -82,14 +82,14 @@ NewKind is Row
 data NewPiece is Json {
   kind: NewKind,
   form: Text,
-  class: Name,
+  class: Label,
   explanation: Description,
   meanings: NewMeanings,
   spelling_changes: NewChanges,
 }
 
 type NewMeanings = List<NewMeaning> where it.size <= 10, "must have at most 10 items"
-data NewMeaning is Json { distinction: Name, value: Name }
+data NewMeaning is Json { distinction: Label, value: Label }
 
 type NewChanges = List<NewChange> where it.size <= 20, "must have at most 20 items"
 type Endings = List<Text> where it.size <= 100, "must have at most 100 items"
@@ -97,7 +97,7 @@ type Endings = List<Text> where it.size <= 100, "must have at most 100 items"
 data NewChange is Json {
   written: Text,
   after: Endings = [],
-  before_class: Name? = none,
+  before_class: Label? = none,
   is_optional: Bool = false,
   explanation: Description,
 }
@@ -105,7 +105,7 @@ data NewChange is Json {
 data Added is Json, Row { id: Int }
 
 // A unique key refuses a piece that's been entered already, with 409.
-fn add_piece(senior: Staff<Text>, edit tx: Tx, variety: Name, new: NewPiece) -> Created<Added> {
+fn add_piece(senior: Staff<Text>, edit tx: Tx, variety: Label, new: NewPiece) -> Created<Added> {
   varieties.must_exist(edit tx, variety)
   require_class(edit tx, variety, "class", new.class)
   form = letters.read_field("form", new.form)
@@ -124,7 +124,7 @@ fn add_piece(senior: Staff<Text>, edit tx: Tx, variety: Name, new: NewPiece) -> 
 data Correction { piece: format.Flat<NewPiece>, version: Int? = none }
 Correction is Json { null_is_none = false }
 
-fn replace_piece(senior: Staff<Text>, edit tx: Tx, variety: Name, id: Int, sent: Correction) {
+fn replace_piece(senior: Staff<Text>, edit tx: Tx, variety: Label, id: Int, sent: Correction) {
   varieties.must_exist(edit tx, variety)
   if sent.version is some(version) { require_version(edit tx, variety, id, version) }
 
@@ -191,7 +191,7 @@ fn add_changes(senior: Staff<Text>, edit tx: Tx, variety: Str, piece_id: Int, pi
   }
 }
 
-fn remove_piece(senior: Staff<Text>, edit tx: Tx, variety: Name, id: Int) {
+fn remove_piece(senior: Staff<Text>, edit tx: Tx, variety: Label, id: Int) {
   tx.must_change("delete from {access.pieces_for(senior)} where variety = {variety} and id = {id}")
 }
 

@@ -6,7 +6,7 @@ import server/http { SignedIn, Staff }
 import server/owned
 import server/verbs { Verbs }
 import ./access { Variety }
-import ./names { Description, Name }
+import ./labels { Description, Label }
 
 pub fn add_routes(edit router: http.Router<Text>) {
   router.read("GET /varieties", list_varieties)
@@ -24,7 +24,7 @@ fn list_varieties(_: SignedIn<Text>, paging: owned.Wanted<200>) -> Page<Variety>
 
 data NewVariety is Json { description: Description }
 
-fn set_variety(senior: Staff<Text>, edit tx: Tx, variety: Name, new: NewVariety) {
+fn set_variety(senior: Staff<Text>, edit tx: Tx, variety: Label, new: NewVariety) {
   tx.execute("""
     insert into {access.varieties_for(senior)} (name, description)
     values ({variety}, {new.description})
@@ -33,6 +33,6 @@ fn set_variety(senior: Staff<Text>, edit tx: Tx, variety: Name, new: NewVariety)
 }
 
 // A foreign key refuses this with 409 while the variety has any rules.
-fn remove_variety(senior: Staff<Text>, edit tx: Tx, variety: Name) {
+fn remove_variety(senior: Staff<Text>, edit tx: Tx, variety: Label) {
   tx.must_change("delete from {access.varieties_for(senior)} where name = {variety}")
 }

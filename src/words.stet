@@ -20,16 +20,16 @@ fn read_word(_: SignedIn<Text>, request: http.Request, asked: Asked) -> http.Res
   word = letters.read_field("word", asked.word)
 
   // One snapshot, so that a senior's edit is seen whole or not at all.
-  known = db.snapshot(tx => rules.for_words(edit tx, [word]))
+  fetched = db.snapshot(tx => rules.for_words(edit tx, [word]))
 
   // The JSON is written there too, since a large answer could pass the limit on CPU time.
-  http.json(200, request.compute(() => answer_as_asked(word, known, asked.fold).to_json()))
+  http.json(200, request.compute(() => answer_as_asked(word, fetched, asked.fold).to_json()))
 }
 
-fn answer_as_asked(word: Str, known: Rules, fold: Flag) -> Answer {
-  long = answers.for_word(word, known) catch TooManyReadings(_) {
+fn answer_as_asked(word: Str, fetched: Rules, fold: Flag) -> Answer {
+  long = answers.for_word(word, fetched) catch TooManyReadings(_) {
     fail errors.too_many_readings(:word)
   }
 
-  if fold == "true" { folding.fold(long, known.distinctions) } else { long }
+  if fold == "true" { folding.fold(long, fetched.distinctions) } else { long }
 }
