@@ -4,12 +4,12 @@ import tasks
 import server/scenarios
 import /src/grammar { Meaning, SpellingChange }
 import /src/main { with_server }
-import ./helpers/replies { splits }
+import ./helpers/replies { refusal, splits }
 import ./helpers/requests {
   Entry, add_account, add_class, add_piece, add_variety, admin, ask, enter, replace_piece, root,
   set_distinction, suffix,
 }
-import ./helpers/samples { add_nouns, add_sample_rules, cusco_wasi, missing_piece }
+import ./helpers/samples { add_nouns, add_sample_rules, cusco_kuna, cusco_wasi, missing_piece }
 
 with scenarios
 
@@ -192,6 +192,44 @@ test "a piece's meanings name known distinctions, and are shown with it" {
     expect replace_piece("cusco", id, suffix("si", "evidence")).status() == 204
     expect ask("wasisi").int_at("readings.0.pieces.1.meanings.size") == 0
     expect admin().delete("/distinctions/evidence").status() == 204
+  })
+}
+
+// ## The order of faults
+
+test "a piece's faults are found in one order, whether it's new or corrected" {
+  with_server(() => {
+    add_sample_rules()
+    change = SpellingChange { written: "-", explanation: "Shortened" }
+    wrong_change = Entry { ..suffix("ta", "case").explained("in, at"), spelling_changes: [change] }
+
+    // Each of these adds a fault that's found sooner than those that it already has.
+    wrong_meaning = wrong_change.meaning("no-such-point", "any")
+    repeated = Entry { ..wrong_meaning, form: "pi" }
+    wrong_form = Entry { ..wrong_meaning, form: "" }
+    wrong_class = Entry { ..wrong_form, class: "verb" }
+
+    before = admin().get("/varieties/cusco/pieces").body
+    for (entry, field) in [
+      (wrong_change, "spelling_changes[0].written"),
+      (wrong_meaning, "meanings[0].distinction"),
+      (wrong_form, "form"),
+      (wrong_class, "class"),
+    ] {
+      expect enter("cusco", entry).text_at("field") == field
+      expect replace_piece("cusco", cusco_kuna, entry).text_at("field") == field
+    }
+
+    expect enter("cusco", repeated).status() == 409
+    expect replace_piece("cusco", cusco_kuna, repeated).status() == 409
+    expect enter("puno", wrong_class).status() == 404
+    expect replace_piece("puno", cusco_kuna, wrong_class).status() == 404
+
+    // A missing piece is found when it's saved, or before all of those if there's a version.
+    expect replace_piece("cusco", missing_piece, wrong_meaning).status() == 404
+    expect refusal(replace_piece("cusco", missing_piece, wrong_form)) == "form"
+    expect replace_piece("cusco", missing_piece, wrong_class.correcting(1)).status() == 404
+    expect admin().get("/varieties/cusco/pieces").body == before
   })
 }
 
