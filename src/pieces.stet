@@ -23,27 +23,35 @@ pub fn add_routes(edit router: http.Router<Text>) {
   router.change("DELETE /varieties/:variety/pieces/:id", remove_piece)
 }
 
-// Returns the pieces that these rows stand for, each with what other tables say of it.
-pub fn from_rows(edit tx: Tx, rows: [PieceRow]) -> List<Piece> {
+// What other tables say of some pieces, by their ids.
+pub type Details { meanings: Map<Int, List<MeaningRow>>, changes: Map<Int, List<ChangeRow>> }
+
+pub fn fetch_details(edit tx: Tx, rows: [PieceRow]) -> Details {
   ids = rows.map(row => row.id)
   meanings = tx.all<MeaningRow>("""
     select * from {access.meanings()} where piece_id = any({ids}) order by distinction
     """)
-    .group_by(row => row.piece_id)
   changes = tx.all<ChangeRow>("""
     select * from {access.spelling_changes()} where piece_id = any({ids}) order by position
     """)
-    .group_by(row => row.piece_id)
 
-  rows.map(row => Piece {
-    id: row.id,
-    kind: row.kind,
-    form: row.form,
-    class: row.class,
-    explanation: row.explanation,
-    meanings: (meanings.get(row.id) else []).map(each => each.meaning),
-    spelling_changes: (changes.get(row.id) else []).map(each => each.change),
-  })
+  Details {
+    meanings: meanings.group_by(row => row.piece_id),
+    changes: changes.group_by(row => row.piece_id),
+  }
+}
+
+// The row has to be one of those that the details were fetched for.
+pub fn Details.piece_of(self, saved: PieceRow) -> Piece {
+  Piece {
+    id: saved.id,
+    kind: saved.kind,
+    form: saved.form,
+    class: saved.class,
+    explanation: saved.explanation,
+    meanings: (@meanings.get(saved.id) else []).map(each => each.meaning),
+    spelling_changes: (@changes.get(saved.id) else []).map(each => each.change),
+  }
 }
 
 data Filter is http.Query { form: Text? = none }
@@ -64,11 +72,11 @@ fn list_pieces(
   }
 
   page = tx.page<PieceRow>(rows, "id", paging.page())
-  found = from_rows(edit tx, page.items)
-  var items = List<Listed>()
-  for i, piece in take found {
-    items.push(Listed { piece: format.Flat(piece), version: page.items[i].version })
-  }
+  details = fetch_details(edit tx, page.items)
+  items = page.items.map(row => Listed {
+    piece: format.Flat(details.piece_of(row)),
+    version: row.version,
+  })
 
   Page { items, next: page.next }
 }

@@ -68,9 +68,10 @@ fn grammar_of(edit tx: Tx, variety: Str, classes: [Class], rows: [PieceRow]) -> 
     where variety = {variety} and class = any({class_names}) and next_class = any({class_names})
     """)
 
+  details = pieces.fetch_details(edit tx, rows)
   Grammar {
     variety,
-    pieces: pieces.from_rows(edit tx, rows),
+    pieces: rows.map(row => details.piece_of(row)),
     links: Set.of(links.map(link => (link.class, link.next_class))),
     endings: Set.of(classes.filter(class => class.may_end_word).map(class => class.name)),
     name_classes: Set.of(classes.filter(class => class.takes_names).map(class => class.name)),
