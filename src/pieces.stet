@@ -115,16 +115,14 @@ data Added is Json, Row { id: Int }
 // A unique key refuses a piece that's been entered already, with 409.
 fn add_piece(senior: Staff<Text>, edit tx: Tx, variety: Label, new: NewPiece) -> Created<Added> {
   varieties.must_exist(edit tx, variety)
-  require_class(edit tx, variety, "class", new.class)
-  form = letters.read_field("form", new.form)
+  form = check_class_and_form(edit tx, variety, new)
   added = row.required(tx.execute_one<Added>("""
     insert into {access.pieces_for(senior)} (variety, kind, form, class, explanation)
     values ({variety}, {new.kind}, {form}, {new.class}, {new.explanation})
     returning id
     """))
 
-  add_meanings(senior, edit tx, added.id, new.meanings)
-  add_changes(senior, edit tx, variety, added.id, new)
+  add_details(senior, edit tx, variety, added.id, new)
   Created(added)
 }
 
@@ -137,8 +135,10 @@ fn replace_piece(senior: Staff<Text>, edit tx: Tx, variety: Label, id: Int, sent
   if sent.version is some(version) { require_version(edit tx, variety, id, version) }
 
   new = sent.piece.value
-  require_class(edit tx, variety, "class", new.class)
-  form = letters.read_field("form", new.form)
+  form = check_class_and_form(edit tx, variety, new)
+
+  // The trigger `count_corrections` in database.stet raises the version at each update of the row.
+  // So this has to be the only one, or the correction would count twice.
   tx.must_change("""
     update {access.pieces_for(senior)}
     set kind = {new.kind}, form = {form}, class = {new.class}, explanation = {new.explanation}
@@ -146,9 +146,21 @@ fn replace_piece(senior: Staff<Text>, edit tx: Tx, variety: Label, id: Int, sent
     """)
 
   tx.execute("delete from {access.meanings_for(senior)} where piece_id = {id}")
-  add_meanings(senior, edit tx, id, new.meanings)
   tx.execute("delete from {access.spelling_changes_for(senior)} where piece_id = {id}")
-  add_changes(senior, edit tx, variety, id, new)
+  add_details(senior, edit tx, variety, id, new)
+}
+
+// Checks what goes in the piece's own row, and returns its form in standard letters.
+fn check_class_and_form(edit tx: Tx, variety: Str, new: NewPiece) -> Text {
+  require_class(edit tx, variety, "class", new.class)
+  letters.read_field("form", new.form)
+}
+
+// Checks and saves what goes in other tables. It comes after the piece's own row is saved, so a
+// piece that's missing or is entered twice is refused as that, whatever else is wrong in these.
+fn add_details(senior: Staff<Text>, edit tx: Tx, variety: Str, piece_id: Int, new: NewPiece) {
+  add_meanings(senior, edit tx, piece_id, new.meanings)
+  add_changes(senior, edit tx, variety, piece_id, new)
 }
 
 fn add_meanings(senior: Staff<Text>, edit tx: Tx, piece_id: Int, meanings: [NewMeaning]) {
