@@ -1,30 +1,84 @@
 # Quechua Suffix Chains
 
-An HTTP service on Postgres that takes long Quechua words apart, and shows court interpreters where
-two readings would change the testimony. Seniors enter each regional variety's roots, suffixes,
-spelling changes and links. A colleague submits a word or a passage, and gets every reading that
-those allow.
+This is an HTTP service for court interpreters. It takes a long Quechua word apart into its root and
+suffixes, and shows where two readings of it would change the testimony. For example, *wasinkunapis*
+may mean "her houses too", or "in her houses, I'm told", which is hearsay.
 
-## Running it
+Senior interpreters enter each regional variety's roots, suffixes and spelling changes, and say what
+may follow what. A colleague then sends a word or a passage of testimony, and gets every reading that
+those rules allow, with each piece explained. Readings that a senior has confirmed come first. The
+service keeps its data in Postgres.
 
-Build it with `stet build`. It needs Postgres 14 or later, and creates its own tables.
+## Trying it
 
+You need `stet` on your `PATH`, and Postgres 14 or later installed, though it needn't be running. The
+example also uses `openssl`, `jq`, and `curl` 7.82 or later. Run all of it in one shell, from the top of
+the project.
+
+First build the service, and start it on a development database. The last line waits until it's ready.
+
+    stet build
     export ADMIN_TOKEN=$(openssl rand -hex 16)
-    kit/bin/with-database tmp/main &
-
-That serves http://127.0.0.1:8080 from a development database. Set `DATABASE_URL` to use your own,
-`HOST` and `PORT` to listen elsewhere, and `HOSTS` to the names that it's called by.
-
-Once it's listening, add a senior, enter the sample rules, and ask about a word:
-
+    kit/bin/with-database tmp/main > service.log 2>&1 &
     url=http://127.0.0.1:8080
-    curl $url/accounts --json '{"name": "Rosa", "role": "senior"}' -H "Authorization: Bearer $ADMIN_TOKEN"
-    token=$(curl -s -X POST $url/accounts/2/token -H "Authorization: Bearer $ADMIN_TOKEN" | jq -r .token)
-    examples/nouns.sh $url $token
-    curl -G $url/readings --data-urlencode word=wasinkunapis -H "Authorization: Bearer $token"
+    curl -s -o /dev/null --retry 30 --retry-delay 1 --retry-connrefused $url/healthz
 
-That word is *wasi-n-kuna-pis*, "her houses too", or *wasi-n-kuna-pi-s*, "in her houses, I'm told".
-The answer, shortened:
+As the admin, add a senior and get her token. Then have her enter the sample rules, which cover a few
+suffixes of nouns in two varieties.
+
+```sh
+admin="Authorization: Bearer $ADMIN_TOKEN"
+id=$(curl -sS $url/accounts -H "$admin" --json '{"name": "Rosa", "role": "senior"}' | jq .id)
+token=$(curl -sS -X POST $url/accounts/$id/token -H "$admin" | jq -r .token)
+rosa="Authorization: Bearer $token"
+examples/nouns.sh $url $token
+```
+
+**Ask about a word.** Here `jq` picks each reading's pieces out of the answer, and then the sides of each
+difference.
+
+```sh
+curl -sS -G $url/readings -H "$rosa" --data-urlencode word=wasinkunapis |
+  jq -c '(.readings[] | [.variety, .pieces[].written]), .differences[].sides[]'
+```
+
+```text
+["ayacucho","wasi","n","kuna","pi","s"]
+["cusco","wasi","n","kuna","pis"]
+["cusco","wasi","n","kuna","pi","s"]
+{"values":["reported"],"readings":[0,2]}
+{"values":[],"readings":[1]}
+```
+
+The word has three readings. Counting from 0, readings 0 and 2 are hearsay, and reading 1 isn't.
+
+**Send a passage.** This one has a person's name in it, so first let Cusco's nouns take names.
+
+```sh
+curl -sS -X PUT $url/varieties/cusco/classes/noun -H "$rosa" \
+  --json '{"may_end_word": true, "takes_names": true}'
+curl -sS $url/passages -H "$rosa" --json '{"text": "Juansi wasipis, 1990", "names": ["Juan"]}' |
+  jq -c '(.parts[] | [.text, .status]), {to_check}'
+```
+
+```text
+["Juansi","known"]
+[" ","gap"]
+["wasipis","known"]
+[", ","gap"]
+["1990","unreadable"]
+{"to_check":[2,4]}
+```
+
+Parts 2 and 4 need a closer look, since the readings of *wasipis* differ on hearsay, and *1990* isn't a
+word. Leave out `jq` to see the whole of each answer.
+
+Stop the service with `kill $!`. The development database keeps what you entered, so the sample rules
+are still there the next time, and entering them again gets 409.
+
+## Words
+
+`GET /readings?word=` answers one word. This is the answer for *wasinkunapis*, shortened:
 
 ```
 {"word": "wasinkunapis", "status": "known",
@@ -55,10 +109,7 @@ values, if they give any. So for *wasis* it has `evidence`, with its `descriptio
 ## Passages
 
 `POST /passages` reads each word of a `text`, by the rules of one moment. It may have `names` too.
-
-    curl -X PUT $url/varieties/cusco/classes/noun -H "Authorization: Bearer $token" \
-      --json '{"may_end_word": true, "takes_names": true}'
-    curl $url/passages --json '{"text": "Juansi, 1990", "names": ["Juan"]}' -H "Authorization: Bearer $token"
+This is the answer for "Juansi, 1990" with the name *Juan*, shortened:
 
 ```
 {"parts": [
@@ -98,8 +149,7 @@ values, if they give any. So for *wasis* it has `evidence`, with its `descriptio
 
 Neighboring varieties often read a word the same way. To see such a reading once, add `fold=true` to
 `GET /readings`, or `"fold": true` to a passage. It's false if left out, and any other value gets 400.
-
-    curl "$url/readings?word=wasipis&fold=true" -H "Authorization: Bearer $token"
+This is the folded answer for *wasipis*, shortened:
 
 ```
 {"word": "wasipis", "status": "known",
