@@ -142,8 +142,7 @@ This is the answer for "Juansi, 1990" with the name *Juan*, shortened:
 - **A word with a capital passes as the name,** as at the start of a sentence. Say that you give *Killa*,
   and nobody has entered *killa*, "month". Then *killapi* is in `to_check`, but *Killapi* isn't, though
   it too may mean "in the month".
-- Nothing of a passage is saved or logged. Its words are looked up in Postgres, as a single word is, so
-  keep Postgres from logging the parameters of statements.
+- Nothing of a passage is saved or logged. Its words are only looked up in Postgres, as a single word is.
 
 ## Folding repeated readings
 
@@ -190,7 +189,7 @@ This is the folded answer for *wasipis*, shortened:
 - **List the vowels that names bring, too.** An `after` matches only the letters that it lists, so *e*
   doesn't match *é*. With just a, i and u, *Pedron* would lose its "firsthand" reading without warning.
   The sample lists a, e, i, o, u, á, é, í, ó and ú, and doesn't count y as a vowel, so *Nancyn* is only
-  "his or her". Saved rules never change by themselves, so check any that came from an earlier sample.
+  "his or her".
 - A **distinction** is a point of meaning that all varieties share, such as `evidence`. A piece's
   **meanings** give its value for some of them. Those that are marked important get highlighted.
 
@@ -214,12 +213,10 @@ Every route but `/healthz` needs a token. `GET` on a collection lists it, 200 at
 reply's `next` as `?after=`. Pieces also take `?form=`. Only seniors list confirmations, and only
 the admin lists accounts.
 
-`/healthz` tells only that the service is running, and nothing of its database.
-
 ## Correcting a piece
 
-Each listed piece has a `version`. It starts at 1, even for a piece that an earlier release saved, and
-each `PUT` that succeeds adds 1, even if it alters nothing or is saved by a copy of an earlier release.
+Each listed piece has a `version`. It starts at 1, and each `PUT` that succeeds adds 1, even if it
+alters nothing.
 
 **Send the `version` that you fetched with each `PUT` of a piece.** If that's no longer the current one,
 you get 409 `piece_changed`, and nothing changes. Fetch the piece again, and make your correction on
@@ -244,9 +241,6 @@ allowed by its code, as in `U+02BB`.
 Any accent on a to z is allowed, even one that looks like an apostrophe. So *ť* (U+0165), and *t* with
 U+0315, are letters of their own. They aren't *t'*, and *ťanta* doesn't match *t'anta*.
 
-A piece that an earlier release saved with such a letter is still listed, and can be corrected or
-removed by its id. Until then, no word matches that spelling.
-
 ## Confirmations
 
 A confirmation holds for a word and its pieces, with the letters, form, class, explanation and
@@ -257,9 +251,43 @@ Each item of `GET /confirmations` has `is_in_effect`, which is true exactly when
 now, without `fold`, would show that reading as confirmed. So it's false for a word that has too many
 readings.
 
-**After an upgrade** from a release in which a confirmation outlasted a new class or explanation,
-confirm those readings again. The confirmations that it saved stay in the list and can be withdrawn,
-but have no effect, since nobody can tell what the senior saw.
+## Running the service
+
+This section is for whoever runs the service for others. `stet build` writes the program to tmp/main,
+and the program takes these settings from its environment.
+
+| Setting | What it's for |
+|-|-|
+| `ADMIN_TOKEN` | It's the admin's token, and needs at least 16 bytes. |
+| `DATABASE_URL` | It names a database on Postgres 14 or later, in which the service creates its own tables. |
+| `HOST`, `PORT` | They say where to listen, which is otherwise 127.0.0.1 and 8080. |
+| `HOSTS` | It lists the names that the service is called by. |
+
+- **The database should be near.** With 50 ms there and back, a passage of 200 words took 11 s.
+- **A restored backup brings back tokens that were ended since,** including those that a new token
+  replaced. So end them again, with `DELETE /accounts/:id/token`.
+- Each word that's asked about is looked up in Postgres, so keep Postgres from logging the parameters of
+  statements.
+- `/healthz` tells only that the service is running, and nothing of its database.
+
+### Upgrading
+
+A new release migrates the database when it starts. **The migration's role has to be able to create a
+function and a trigger,** as well as tables. That's the role in `DATABASE_URL`, and it needs them on a
+first start too.
+
+Each piece that was saved before there were versions starts at version 1. If a copy of the earlier
+release is still serving, each correction that it saves raises the version too.
+
+An upgrade never changes the saved rules, so ask the seniors to check these:
+
+- **Rules that came from an earlier sample** may shorten *mi* and *si* only after a, i and u. Widen those
+  to the vowels that names bring, as "How rules are entered" explains.
+- **A piece that was saved with a letter that's now refused** is still listed, and can be corrected or
+  removed by its id. Until then, no word matches that spelling.
+- **Confirmations from a release in which they outlasted a new class or explanation** have no effect,
+  since nobody can tell what the senior saw. They stay in the list and can be withdrawn. Confirm those
+  readings again.
 
 ## What's proved, and what's tested
 
