@@ -254,7 +254,7 @@ readings.
 ## Running the service
 
 This section is for whoever runs the service for others. `stet build` writes the program to tmp/main,
-and the program takes these settings from its environment.
+and names a file that has to stay beside it. The program takes these settings from its environment.
 
 | Setting | What it's for |
 |-|-|
@@ -290,6 +290,21 @@ An upgrade never changes the saved rules, so ask the seniors to check these:
   readings again.
 
 ## What's proved, and what's tested
+
+**If you're an interpreter, this is what you can rely on.** It's proved that every reading you're shown
+spells your word and follows one variety's rules, and that no reading which those rules allow is left
+out. It's also proved that whenever two readings differ in a meaning that the seniors marked as
+important, the difference is highlighted, even in a folded answer. A word that the rules can't complete
+is reported as unknown, and one with too many readings is refused whole. All of that holds for each word
+of a passage too, where a name that you gave may be a root.
+
+Reading your request, fetching the rules and sending you the answer are only tested. So is the promise
+that nothing you ask about is saved or logged. Nothing checks that the seniors' rules are right or
+complete, so a word may have a meaning that you aren't shown.
+
+The rest of this section gives the details, for a programmer or a reviewer.
+
+### What's proved
 
 The proofs are about working out an answer from the rules and confirmations that were fetched, with
 words and names already in standard form. **Reading the request, fetching from Postgres and writing
@@ -357,40 +372,62 @@ the reply are only tested,** so each rule below relies on those tests too.
 - Every route that can save something requires the staff role (src/main.stet). That seniors have it
   and interpreters don't is only tested.
 
-**These are only tested:**
+### What's only tested
 
-- Saving and fetching rules and confirmations, and writing the answer as JSON. test/model.py compares
-  every short word with an independent model. test/history.py compares whole answers while rules with
-  long spellings are corrected, and readings are confirmed and withdrawn. Give it a number to try
-  other histories. test/many_rows.py checks that nothing is cut short past a page of rows.
-- Fetching the rules for a passage, so that a word has the same readings in the same order as alone.
-  That a repeated name counts once, and what a refused word's `error` says. test/passages.py compares
-  whole passages with a model while the rules change.
-- That the routes fold only when they're asked to, by the distinctions that they fetched, and after the
+Each of these is checked by tests, and has no proof.
+
+- Rules and confirmations are saved and fetched correctly, and the answer is written correctly as JSON.
+  test/model.py compares every short word with an independent model. test/history.py compares whole
+  answers while rules with long spellings are corrected, and readings are confirmed and withdrawn. Give
+  it a number to try other histories. test/many_rows.py checks that nothing is cut short past a page of
+  rows.
+- The rules for a passage are fetched so that a word has the same readings in the same order as alone.
+  A repeated name counts once, and a refused word has the `error` that it would get alone.
+  test/passages.py compares whole passages with a model while the rules change.
+- The routes fold only when they're asked to, by the distinctions that they fetched, and after the
   limits are applied. test/folding.py compares folded words and passages with a model, and
   test/largest.py and test/hardest_folds.py run the largest, which can take two or three times as long
   when they're folded.
-- That other edits leave a reading's id as it was, and so do the upgrades that added names and
-  versions. That the ids from before they covered classes and explanations match no reading.
-- That the first spelling change is named if several fit, and that readings are grouped by variety.
-- That an answer fits the server's limits on time and memory. test/largest.py runs the longest words
-  and a full answer, which take about half a second. Nothing limits how many pieces sound alike, and
-  hundreds of them with full lists of spelling changes can make a word of 100 letters take 20 s.
-  Confirming a reading of a word that takes over 2 s gets 500.
-- That a page of confirmations fits those limits too. It takes each of its words apart, which for 200
+- An edit that doesn't touch what was confirmed leaves a reading's id as it was, and so do the upgrades
+  that added names and versions. The ids from before they covered classes and explanations match no
+  reading.
+- If several spelling changes fit, the first is named. Readings that aren't confirmed are grouped by
+  variety.
+- An answer fits the server's limits on time and memory. test/largest.py runs the longest words and a
+  full answer, which take about half a second. Nothing limits how many pieces sound alike, and hundreds
+  of them with full lists of spelling changes can make a word of 100 letters take 20 s. Confirming a
+  reading of a word that takes over 2 s gets 500.
+- A page of confirmations fits those limits too. It takes each of its words apart, which for 200
   ordinary words in 20 varieties takes about 1 s, and for 200 full answers up to 20 s. A page fails if
   it takes over 30 s, so then ask for a shorter one with `?limit=`.
-- That a passage fits them. Its route may use 768 MiB. The largest answer takes about 2 s, or 7 s with
+- A passage fits them, and its route may use 768 MiB. The largest answer takes about 2 s, or 7 s with
   thousands of senses or over a thousand differences. A passage costs what its words cost, and gets 504
   past 30 s, which two of those slowest words could reach.
-- Putting a word's case, accents and apostrophes in standard form, before it's taken apart, and
-  refusing other letters. Every character of Unicode is tried.
-- That a correction that sends its version never overwrites one that was saved since. src/scenes/versions.tests
-  tries generated orders of fetches and corrections, and test/corrections.py races eight seniors.
-- Signing in, what only the admin may do, and the limits on what's entered.
-- That a token, a passage, its names or a word that's only asked about isn't saved or written to the
-  service's log, and that one request's names never reach another.
-- What happens in a race, after a lost reply or while the database is down.
+- A word's case, accents and apostrophes are put in standard form before it's taken apart, and other
+  letters are refused. Every character of Unicode is tried.
+- A correction that sends its version never overwrites one that was saved since.
+  src/scenes/versions.tests tries generated orders of fetches and corrections, and test/corrections.py
+  races eight seniors.
+- Callers have to sign in, only the admin manages accounts, and what's entered keeps to its limits.
+- A token, a passage, its names or a word that's only asked about isn't saved or written to the
+  service's log, and one request's names never reach another.
+- Answers and saved rules stay right in a race and after a lost reply, and no word is called unknown
+  because the database is down.
 
 Two rules are checked at run time: the database refuses any rule that names another variety's class,
 and any piece that isn't a root or a suffix.
+
+## Working on it
+
+`stet prove` proves the claims, and `stet test --scripts` runs all of the tests. The scripts need Python
+3.10 or later, `curl` and `jq`. NOTES.md lists the rules that must always hold.
+
+- src/ has the program, and a module's own tests are beside it.
+- src/scenes/ has the tests that call the server, one file for each subject. The helpers that they share
+  are in src/scenes/helpers/, and src/main.tests starts the server for them.
+- test/ has the scripts that run the built program. What they share is in test/support/, and no script
+  imports another.
+
+The spec functions, and the slow models in the tests and scripts, look like copies of the code on
+purpose. Keep them apart from what they check, and keep test/model.py's way of building words apart
+from test/support/slow_model.py's.
